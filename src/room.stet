@@ -1,0 +1,131 @@
+// The assembly room: where each juror is, and which requests are pending. It uses no ports.
+import ./waiting_order { Badge, Ticket, Time, is_ahead }
+
+pub type Courtroom = Text
+pub type PanelSize = Int where it >= 1
+
+// A juror is in one place at a time, and stays in a courtroom until it returns them.
+pub type Place = waiting | in_courtroom(Courtroom)
+
+pub data Juror { checked_in: Time, place: Place = :waiting }
+pub data Request { courtroom: Courtroom, size: PanelSize, made: Time }
+
+// The jurors are in the order in which they were picked.
+pub data Panel { request: Request, jurors: List<Badge> }
+
+pub type Refusal = not_summoned(Badge) | already_checked_in(Badge)
+
+pub type Room {
+  pub readonly summoned: Set<Badge>,
+  pub readonly jurors: Map<Badge, Juror> = Map(),  // those who have checked in
+  pub readonly pending: List<Request> = [],        // oldest first
+}
+  // No step loses a juror, or changes their check-in time.
+  claim every method {
+    every badge, juror in old @jurors { @jurors.get(badge)?.checked_in == juror.checked_in }
+  }
+
+pub fn Room.new(take summoned: Set<Badge>) -> Room { Room { summoned } }
+
+pub spec fn Room.is_waiting(self, badge: Badge) -> Bool {
+  @jurors.get(badge) is some(juror) and juror.place is :waiting
+}
+
+spec fn Room.ticket(self, badge: Badge) -> Ticket {
+  Ticket { checked_in: @jurors.get(badge)?.checked_in else 0, badge }
+}
+
+pub fn Room.waiting_count(self) -> Int { @jurors.count((_, juror) => juror.place is :waiting) }
+
+fn Room.pool(self) -> List<Ticket> {
+  claim result.size == @waiting_count()
+  claim result.all_distinct(ticket => ticket.badge)
+  claim every ticket in result {
+    @is_waiting(ticket.badge) and ticket == @ticket(ticket.badge)
+  }
+
+  claim every badge: Badge {
+    if @is_waiting(badge) { result.has(@ticket(badge)) }
+  }
+
+  @jurors.filter_map((badge, juror) => {
+    if juror.place is :waiting { Ticket { checked_in: juror.checked_in, badge } } else { none }
+  })
+}
+
+pub fn Room.check_in(edit self, badge: Badge, now: Time) {
+  claim succeeds == (@summoned.has(badge) and not (old @jurors).has(badge))
+  claim if succeeds { @jurors.get(badge) == Juror { checked_in: now } }
+  claim if fails { identical(self, old self) }
+
+  if not @summoned.has(badge) { fail Refusal.not_summoned(badge) }
+  if @jurors.has(badge) { fail Refusal.already_checked_in(badge) }
+  @jurors[badge] = Juror { checked_in: now }
+}
+
+pub fn Room.request_panel(edit self, take request: Request) { @pending.push(request) }
+
+// Fills the oldest request that the room has enough jurors for.
+pub fn Room.send_next_panel(edit self) -> Panel? {
+  // A panel is sent whenever one can be, and otherwise nobody moves.
+  claim (result is none) == (old @pending).all(request => request.size > (old self).waiting_count())
+  claim if result is none { identical(self, old self) }
+
+  // It's sent whole.
+  claim if result is some(panel) {
+    (old @pending).has(panel.request)
+      and @pending.size == (old @pending).size - 1
+      and panel.jurors.size == panel.request.size
+      and panel.jurors.all_distinct(badge => badge)
+  }
+
+  // Its jurors were in the room, and so on no other panel. Nobody else moves.
+  claim if result is some(panel) {
+    every badge: Badge {
+      if panel.jurors.has(badge) {
+        (old self).is_waiting(badge)
+          and @jurors.get(badge)?.place == :in_courtroom(panel.request.courtroom)
+      } else {
+        @jurors.get(badge) == (old @jurors).get(badge)
+      }
+    }
+  }
+
+  // Nobody who is left had waited longer.
+  claim if result is some(panel) {
+    every sent in panel.jurors {
+      every left: Badge {
+        if @is_waiting(left) { is_ahead(@ticket(sent), @ticket(left)) }
+      }
+    }
+  }
+
+  if @pending.is_empty() { return none }
+  available = @waiting_count()
+  at = try @pending.find_where(request => request.size <= available)
+  picked = waiting_order.longest_waiting(@pool(), @pending[at].size).map(ticket => ticket.badge)
+  request = @pending.remove(at)
+  move_jurors(edit @jurors, picked, :in_courtroom(request.courtroom))
+  Panel { request, jurors: picked }
+}
+
+spec fn moved(juror: Juror, to: Place) -> Juror { Juror { ..juror, place: to } }
+
+fn move_jurors(edit jurors: Map<Badge, Juror>, badges: [Badge], to: Place) {
+  proved require every badge in badges { jurors.has(badge) }
+
+  claim every badge: Badge {
+    jurors.get(badge) == (old jurors).get(badge)
+      .map(juror => if badges.has(badge) { moved(juror, to) } else { juror })
+  }
+
+  for at, moving in badges {
+    invariant every badge: Badge {
+      jurors.get(badge) == (old jurors).get(badge)
+        .map(juror => if badges[..at].has(badge) { moved(juror, to) } else { juror })
+    }
+
+    edit juror = jurors.get(moving) else panic("only a juror who has checked in is moved")
+    juror.place = to
+  }
+}

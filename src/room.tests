@@ -1,0 +1,47 @@
+// Badges 1 to 9 are summoned, and those in `arrivals` check in a second apart.
+fn room_with(arrivals: [Badge]) -> Room {
+  var room = Room.new(Set.of([1, 2, 3, 4, 5, 6, 7, 8, 9]))
+  for second, badge in arrivals { room.check_in(badge, second) }
+  room
+}
+
+fn Room.ask(edit self, courtroom: Str, size: PanelSize) {
+  @request_panel(Request { courtroom, size, made: 0 })
+}
+
+fn Room.next_panel(edit self) -> Text {
+  panel = @send_next_panel() else return "none"
+  "{panel.request.courtroom} {panel.jurors}"
+}
+
+test "only a summoned juror checks in, and a second swipe keeps the first time" {
+  var room = room_with([4])
+  expect room.check_in(10, 5) fails :not_summoned(10)
+  expect room.check_in(4, 5) fails :already_checked_in(4)
+  expect room.jurors.values() == [Juror { checked_in: 0 }]
+}
+
+test "two panels get different jurors, the longest-waiting first" {
+  var room = room_with([5, 3, 9, 1, 2])
+  room.ask("a", 2)
+  room.ask("b", 2)
+  expect room.next_panel() == "a [5, 3]"
+  expect room.next_panel() == "b [9, 1]"
+  expect room.next_panel() == "none"
+}
+
+test "a request takes nobody until it can be filled whole" {
+  var room = room_with([1, 2])
+  room.ask("a", 3)
+  expect room.next_panel() == "none" and room.waiting_count() == 2
+  room.check_in(3, 60)
+  expect room.next_panel() == "a [1, 2, 3]"
+}
+
+test "a request that can't be filled yet doesn't hold up a smaller one" {
+  var room = room_with([1, 2])
+  room.ask("a", 3)
+  room.ask("b", 1)
+  expect room.next_panel() == "b [1]"
+  expect room.pending.map(request => request.courtroom) == ["a"]
+}
