@@ -7,13 +7,18 @@ pub type PanelSize = Int where it >= 1
 // A juror is in one place at a time, and stays in a courtroom until it returns them.
 pub type Place = waiting | in_courtroom(Courtroom)
 
-pub data Juror { checked_in: Time, place: Place = :waiting }
+pub data Juror { checked_in: Time, place: Place = :waiting, has_been_on_panel: Bool = false }
 pub data Request { courtroom: Courtroom, size: PanelSize, made: Time }
 
 // The jurors are in the order in which they were picked.
 pub data Panel { request: Request, jurors: List<Badge> }
 
-pub type Refusal = not_summoned(Badge) | already_checked_in(Badge)
+pub type Refusal =
+  | not_summoned(Badge)
+  | already_checked_in(Badge)
+  | not_in_this_courtroom(Badge)
+  | listed_twice(Badge)
+  | nothing_to_cancel
 
 pub type Room {
   pub readonly summoned: Set<Badge>,
@@ -29,6 +34,10 @@ pub fn Room.new(take summoned: Set<Badge>) -> Room { Room { summoned } }
 
 pub spec fn Room.is_waiting(self, badge: Badge) -> Bool {
   @jurors.get(badge) is some(juror) and juror.place is :waiting
+}
+
+fn Room.is_in(self, courtroom: Str, badge: Badge) -> Bool {
+  @jurors.get(badge) is some(juror) and juror.place is :in_courtroom(name) and name == courtroom
 }
 
 spec fn Room.ticket(self, badge: Badge) -> Ticket {
@@ -64,6 +73,14 @@ pub fn Room.check_in(edit self, badge: Badge, now: Time) {
 }
 
 pub fn Room.request_panel(edit self, take request: Request) { @pending.push(request) }
+
+// Withdraws all of a courtroom's pending requests, and returns them.
+pub fn Room.cancel_requests(edit self, courtroom: Str) -> List<Request> {
+  canceled = @pending.filter(request => request.courtroom == courtroom)
+  if canceled.is_empty() { fail Refusal.nothing_to_cancel }
+  @pending.retain(request => request.courtroom != courtroom)
+  canceled
+}
 
 // Fills the oldest request that the room has enough jurors for.
 pub fn Room.send_next_panel(edit self) -> Panel? {
@@ -109,7 +126,33 @@ pub fn Room.send_next_panel(edit self) -> Panel? {
   Panel { request, jurors: picked }
 }
 
-spec fn moved(juror: Juror, to: Place) -> Juror { Juror { ..juror, place: to } }
+// Takes back jurors that a courtroom didn't seat: all of them, or none if the list has a mistake.
+pub fn Room.take_back(edit self, courtroom: Str, badges: [Badge]) {
+  claim succeeds
+    == (badges.all_distinct(badge => badge)
+      and every badge in badges { (old self).is_in(courtroom, badge) })
+  claim if fails { identical(self, old self) }
+  claim if succeeds {
+    every badge: Badge {
+      if badges.has(badge) {
+        @is_waiting(badge)
+      } else {
+        @jurors.get(badge) == (old @jurors).get(badge)
+      }
+    }
+  }
+
+  for at, badge in badges {
+    if not @is_in(courtroom, badge) { fail Refusal.not_in_this_courtroom(badge) }
+    if badges[..at].has(badge) { fail Refusal.listed_twice(badge) }
+  }
+
+  move_jurors(edit @jurors, badges, :waiting)
+}
+
+spec fn moved(juror: Juror, to: Place) -> Juror {
+  Juror { ..juror, place: to, has_been_on_panel: juror.has_been_on_panel or to is :in_courtroom(_) }
+}
 
 fn move_jurors(edit jurors: Map<Badge, Juror>, badges: [Badge], to: Place) {
   proved require every badge in badges { jurors.has(badge) }
@@ -127,5 +170,6 @@ fn move_jurors(edit jurors: Map<Badge, Juror>, badges: [Badge], to: Place) {
 
     edit juror = jurors.get(moving) else panic("only a juror who has checked in is moved")
     juror.place = to
+    if to is :in_courtroom(_) { juror.has_been_on_panel = true }
   }
 }

@@ -45,3 +45,33 @@ test "a request that can't be filled yet doesn't hold up a smaller one" {
   expect room.next_panel() == "b [1]"
   expect room.pending.map(request => request.courtroom) == ["a"]
 }
+
+test "a juror who comes back unseated goes ahead of later arrivals" {
+  var room = room_with([7, 8, 1, 2])
+  room.ask("a", 2)
+  expect room.next_panel() == "a [7, 8]"
+  room.take_back("a", [8])
+  room.ask("b", 2)
+  expect room.next_panel() == "b [8, 1]"
+}
+
+test "a return with a mistake in it takes nobody back" {
+  var room = room_with([1, 2, 3])
+  room.ask("a", 2)
+  expect room.next_panel() == "a [1, 2]"
+  expect room.take_back("b", [1]) fails :not_in_this_courtroom(1)
+  expect room.take_back("a", [1, 3]) fails :not_in_this_courtroom(3)
+  expect room.take_back("a", [1, 9]) fails :not_in_this_courtroom(9)
+  expect room.take_back("a", [1, 2, 1]) fails :listed_twice(1)
+  expect room.waiting_count() == 1
+}
+
+test "a courtroom cancels only its own requests" {
+  var room = room_with([])
+  room.ask("a", 1)
+  room.ask("b", 2)
+  room.ask("a", 3)
+  expect room.cancel_requests("a").map(request => request.size) == [1, 3]
+  expect room.cancel_requests("a") fails :nothing_to_cancel
+  expect room.pending.map(request => request.courtroom) == ["b"]
+}
