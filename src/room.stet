@@ -14,6 +14,8 @@ pub data Request { courtroom: Courtroom, size: PanelSize, made: Time }
 pub data Panel { request: Request, jurors: List<Badge> }
 
 pub type Refusal =
+  | check_in_closed
+  | courtroom_done
   | not_summoned(Badge)
   | already_checked_in(Badge)
   | not_in_this_courtroom(Badge)
@@ -24,13 +26,17 @@ pub type Room {
   pub readonly summoned: Set<Badge>,
   pub readonly jurors: Map<Badge, Juror> = Map(),  // those who have checked in
   pub readonly pending: List<Request> = [],        // oldest first
+  pub readonly is_check_in_open: Bool = true,
+  pub readonly open_courtrooms: Set<Courtroom>,  // those that may still ask for or return jurors
 }
   // No step loses a juror, or changes their check-in time.
   claim every method {
     every badge, juror in old @jurors { @jurors.get(badge)?.checked_in == juror.checked_in }
   }
 
-pub fn Room.new(take summoned: Set<Badge>) -> Room { Room { summoned } }
+pub fn Room.new(take summoned: Set<Badge>, take courtrooms: Set<Courtroom>) -> Room {
+  Room { summoned, open_courtrooms: courtrooms }
+}
 
 pub spec fn Room.is_waiting(self, badge: Badge) -> Bool {
   @jurors.get(badge) is some(juror) and juror.place is :waiting
@@ -63,23 +69,75 @@ fn Room.pool(self) -> List<Ticket> {
 }
 
 pub fn Room.check_in(edit self, badge: Badge, now: Time) {
-  claim succeeds == (@summoned.has(badge) and not (old @jurors).has(badge))
+  claim succeeds == (@is_check_in_open and @summoned.has(badge) and not (old @jurors).has(badge))
   claim if succeeds { @jurors.get(badge) == Juror { checked_in: now } }
   claim if fails { identical(self, old self) }
 
+  if not @is_check_in_open { fail Refusal.check_in_closed }
   if not @summoned.has(badge) { fail Refusal.not_summoned(badge) }
   if @jurors.has(badge) { fail Refusal.already_checked_in(badge) }
   @jurors[badge] = Juror { checked_in: now }
 }
 
-pub fn Room.request_panel(edit self, take request: Request) { @pending.push(request) }
+pub fn Room.close_check_in(edit self) {
+  if not @is_check_in_open { fail Refusal.check_in_closed }
+  @is_check_in_open = false
+}
+
+fn Room.check_open(self, courtroom: Str) {
+  if not @open_courtrooms.has(courtroom) { fail Refusal.courtroom_done }
+}
+
+pub fn Room.request_panel(edit self, take request: Request) {
+  @check_open(request.courtroom)
+  @pending.push(request)
+}
 
 // Withdraws all of a courtroom's pending requests, and returns them.
 pub fn Room.cancel_requests(edit self, courtroom: Str) -> List<Request> {
-  canceled = @pending.filter(request => request.courtroom == courtroom)
+  @check_open(courtroom)
+  canceled = withdraw(edit @pending, courtroom)
   if canceled.is_empty() { fail Refusal.nothing_to_cancel }
-  @pending.retain(request => request.courtroom != courtroom)
   canceled
+}
+
+// The courtroom needs nobody else today, and has seated the jurors that it still has. Returns the
+// requests that this withdraws.
+pub fn Room.close_courtroom(edit self, courtroom: Str) -> List<Request> {
+  @check_open(courtroom)
+  @open_courtrooms.swap_remove(courtroom)
+  withdraw(edit @pending, courtroom)
+}
+
+fn withdraw(edit pending: List<Request>, courtroom: Str) -> List<Request> {
+  withdrawn = pending.filter(request => request.courtroom == courtroom)
+  pending.retain(request => request.courtroom != courtroom)
+  withdrawn
+}
+
+// Nobody else can arrive, be asked for or come back.
+pub fn Room.close_day(edit self) {
+  @is_check_in_open = false
+  @open_courtrooms = Set()
+}
+
+// The largest panel that could still be sent today, if everybody who may yet arrive or come back
+// did so.
+fn Room.largest_possible_panel(self) -> Int {
+  not_arrived = if @is_check_in_open { @summoned.size - @jurors.size } else { 0 }
+  not_arrived + @jurors.count((_, juror) => match juror.place {
+    :waiting => true
+    :in_courtroom(courtroom) => @open_courtrooms.has(courtroom)
+  })
+}
+
+// Drops the requests that can never be filled, so that nobody is kept waiting for them.
+pub fn Room.turn_down_requests(edit self) -> List<Request> {
+  if @pending.is_empty() { return [] }
+  largest = @largest_possible_panel()
+  turned_down = @pending.filter(request => request.size > largest)
+  @pending.retain(request => request.size <= largest)
+  turned_down
 }
 
 // Fills the oldest request that the room has enough jurors for.
@@ -129,7 +187,8 @@ pub fn Room.send_next_panel(edit self) -> Panel? {
 // Takes back jurors that a courtroom didn't seat: all of them, or none if the list has a mistake.
 pub fn Room.take_back(edit self, courtroom: Str, badges: [Badge]) {
   claim succeeds
-    == (badges.all_distinct(badge => badge)
+    == (@open_courtrooms.has(courtroom)
+      and badges.all_distinct(badge => badge)
       and every badge in badges { (old self).is_in(courtroom, badge) })
   claim if fails { identical(self, old self) }
   claim if succeeds {
@@ -142,6 +201,7 @@ pub fn Room.take_back(edit self, courtroom: Str, badges: [Badge]) {
     }
   }
 
+  @check_open(courtroom)
   for at, badge in badges {
     if not @is_in(courtroom, badge) { fail Refusal.not_in_this_courtroom(badge) }
     if badges[..at].has(badge) { fail Refusal.listed_twice(badge) }

@@ -1,6 +1,6 @@
 // Badges 1 to 9 are summoned, and those in `arrivals` check in a second apart.
 fn room_with(arrivals: [Badge]) -> Room {
-  var room = Room.new(Set.of([1, 2, 3, 4, 5, 6, 7, 8, 9]))
+  var room = Room.new(Set.of([1, 2, 3, 4, 5, 6, 7, 8, 9]), Set.of<Courtroom>(["a", "b"]))
   for second, badge in arrivals { room.check_in(badge, second) }
   room
 }
@@ -74,4 +74,36 @@ test "a courtroom cancels only its own requests" {
   expect room.cancel_requests("a").map(request => request.size) == [1, 3]
   expect room.cancel_requests("a") fails :nothing_to_cancel
   expect room.pending.map(request => request.courtroom) == ["b"]
+}
+
+test "a request waits for as long as late arrivals or returns could fill it" {
+  var room = room_with([1, 2, 3])
+  room.ask("a", 2)
+  expect room.next_panel() == "a [1, 2]"
+  for size in [10, 9, 4, 3, 2] { room.ask("b", size) }
+  expect room.turn_down_requests().map(request => request.size) == [10]
+  room.close_check_in()
+  expect room.turn_down_requests().map(request => request.size) == [9, 4]
+  expect room.close_courtroom("a").is_empty()
+  expect room.turn_down_requests().map(request => request.size) == [3, 2]
+}
+
+test "a courtroom that's done has no requests left, and can do nothing more" {
+  var room = room_with([1])
+  room.ask("a", 1)
+  room.ask("a", 2)
+  expect room.next_panel() == "a [1]"
+  expect room.close_courtroom("a").map(request => request.size) == [2]
+  expect room.pending.is_empty()
+  expect room.ask("a", 1) fails :courtroom_done
+  expect room.take_back("a", [1]) fails :courtroom_done
+  expect room.cancel_requests("a") fails :courtroom_done
+  expect room.close_courtroom("a") fails :courtroom_done
+}
+
+test "nobody checks in once check-in has closed" {
+  var room = room_with([])
+  room.close_check_in()
+  expect room.check_in(1, 0) fails :check_in_closed
+  expect room.close_check_in() fails :check_in_closed
 }
