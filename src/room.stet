@@ -5,7 +5,7 @@ pub type Courtroom = Text
 pub type PanelSize = Int where it >= 1
 
 // A juror is in one place at a time, and stays in a courtroom until it returns them.
-pub type Place = waiting | in_courtroom(Courtroom)
+pub type Place = waiting | in_courtroom(Courtroom) | released
 
 pub data Juror { checked_in: Time, place: Place = :waiting, has_been_on_panel: Bool = false }
 pub data Request { courtroom: Courtroom, size: PanelSize, made: Time }
@@ -28,14 +28,30 @@ pub type Room {
   pub readonly pending: List<Request> = [],        // oldest first
   pub readonly is_check_in_open: Bool = true,
   pub readonly open_courtrooms: Set<Courtroom>,  // those that may still ask for or return jurors
+
+  // How many jurors to keep for later requests. If it's none, everybody is kept.
+  pub readonly reserve: Size?,
 }
   // No step loses a juror, or changes their check-in time.
   claim every method {
     every badge, juror in old @jurors { @jurors.get(badge)?.checked_in == juror.checked_in }
   }
 
-pub fn Room.new(take summoned: Set<Badge>, take courtrooms: Set<Courtroom>) -> Room {
-  Room { summoned, open_courtrooms: courtrooms }
+  // The only way out of a courtroom is back to the room, and nobody is called back from home.
+  claim every method {
+    every badge, juror in old @jurors {
+      juror.place is :waiting
+        or @jurors.get(badge)?.place == juror.place
+        or (juror.place is :in_courtroom(_) and @is_waiting(badge))
+    }
+  }
+
+pub fn Room.new(
+  take summoned: Set<Badge>,
+  take courtrooms: Set<Courtroom>,
+  reserve: Size?,
+) -> Room {
+  Room { summoned, open_courtrooms: courtrooms, reserve }
 }
 
 pub spec fn Room.is_waiting(self, badge: Badge) -> Bool {
@@ -128,6 +144,7 @@ fn Room.largest_possible_panel(self) -> Int {
   not_arrived + @jurors.count((_, juror) => match juror.place {
     :waiting => true
     :in_courtroom(courtroom) => @open_courtrooms.has(courtroom)
+    :released => false
   })
 }
 
@@ -208,6 +225,52 @@ pub fn Room.take_back(edit self, courtroom: Str, badges: [Badge]) {
   }
 
   move_jurors(edit @jurors, badges, :waiting)
+}
+
+fn Room.has_been_on_panel(self, badge: Badge) -> Bool {
+  @jurors.get(badge) is some(juror) and juror.has_been_on_panel
+}
+
+// Sends home the jurors who aren't needed, the longest-waiting first, and returns their badges.
+pub fn Room.release_jurors(edit self) -> List<Badge> {
+  // Nobody leaves while a courtroom is waiting for a panel.
+  claim @pending.is_empty() or result.is_empty()
+
+  // Nobody who has yet to be on a panel leaves while any courtroom could still ask for them.
+  claim every badge in result {
+    (old self).has_been_on_panel(badge) or @open_courtrooms.is_empty()
+  }
+
+  // Nobody is kept once no request can come.
+  claim if @pending.is_empty() and @open_courtrooms.is_empty() {
+    every badge: Badge { not @is_waiting(badge) }
+  }
+
+  // Only those who are named leave, and they were in the room.
+  claim every badge: Badge {
+    if result.has(badge) {
+      (old self).is_waiting(badge) and @jurors.get(badge)?.place == :released
+    } else {
+      @jurors.get(badge) == (old @jurors).get(badge)
+    }
+  }
+
+  leaving = @free_to_leave().map(ticket => ticket.badge)
+  move_jurors(edit @jurors, leaving, :released)
+  leaving
+}
+
+fn Room.free_to_leave(self) -> List<Ticket> {
+  if not @pending.is_empty() { return [] }
+  if @open_courtrooms.is_empty() {
+    return waiting_order.longest_waiting(@pool(), @waiting_count())
+  }
+
+  reserve = @reserve else return []
+  pool = @pool()
+  if pool.size <= reserve { return [] }
+  returned = pool.filter(ticket => @has_been_on_panel(ticket.badge))
+  waiting_order.longest_waiting(returned, min(pool.size - reserve, returned.size))
 }
 
 spec fn moved(juror: Juror, to: Place) -> Juror {

@@ -1,6 +1,6 @@
 // Badges 1 to 9 are summoned, and those in `arrivals` check in a second apart.
-fn room_with(arrivals: [Badge]) -> Room {
-  var room = Room.new(Set.of([1, 2, 3, 4, 5, 6, 7, 8, 9]), Set.of<Courtroom>(["a", "b"]))
+fn room_with(arrivals: [Badge], reserve: Size? = none) -> Room {
+  var room = Room.new(Set.of([1, 2, 3, 4, 5, 6, 7, 8, 9]), Set.of<Courtroom>(["a", "b"]), reserve)
   for second, badge in arrivals { room.check_in(badge, second) }
   room
 }
@@ -106,4 +106,35 @@ test "nobody checks in once check-in has closed" {
   room.close_check_in()
   expect room.check_in(1, 0) fails :check_in_closed
   expect room.close_check_in() fails :check_in_closed
+}
+
+test "with no reserve set, everybody stays until the last courtroom is done" {
+  var room = room_with([3, 2, 1])
+  room.ask("a", 2)
+  expect room.next_panel() == "a [3, 2]"
+  room.take_back("a", [2])
+  expect room.close_courtroom("a").is_empty() and room.release_jurors().is_empty()
+  expect room.close_courtroom("b").is_empty() and room.release_jurors() == [2, 1]
+  room.check_in(9, 60)
+  expect room.release_jurors() == [9]
+}
+
+test "beyond the reserve, only jurors who have been on a panel leave early" (reserve: Reserve) {
+  var room = room_with([5, 4, 3, 2, 1], reserve)
+  room.ask("a", 3)
+  expect room.next_panel() == "a [5, 4, 3]"
+  room.take_back("a", [3, 4, 5])
+  expect room.release_jurors() == [5, 4, 3].first_items(5 - reserve)
+}
+
+type Reserve = Int where 0 <= it <= 5
+
+test "nobody leaves while a request is pending" {
+  var room = room_with([1, 2], reserve: 0)
+  room.ask("a", 2)
+  expect room.next_panel() == "a [1, 2]"
+  room.ask("b", 3)
+  room.take_back("a", [1, 2])
+  expect room.release_jurors().is_empty()
+  expect room.cancel_requests("b").size == 1 and room.release_jurors() == [1, 2]
 }
