@@ -84,7 +84,7 @@ fn Room.pool(self) -> List<Ticket> {
   })
 }
 
-pub fn Room.check_in(edit self, badge: Badge, now: Time) {
+pub fn Room.check_in(edit self, badge: Badge, now: Time) fails Refusal {
   claim succeeds == (@is_check_in_open and @summoned.has(badge) and not (old @jurors).has(badge))
   claim if succeeds { @jurors.get(badge) == Juror { checked_in: now } }
   claim if fails { identical(self, old self) }
@@ -95,7 +95,7 @@ pub fn Room.check_in(edit self, badge: Badge, now: Time) {
   @jurors[badge] = Juror { checked_in: now }
 }
 
-pub fn Room.close_check_in(edit self) {
+pub fn Room.close_check_in(edit self) fails Refusal {
   if not @is_check_in_open { fail Refusal.check_in_closed }
   @is_check_in_open = false
 }
@@ -104,13 +104,13 @@ fn Room.check_open(self, courtroom: Str) {
   if not @open_courtrooms.has(courtroom) { fail Refusal.courtroom_done }
 }
 
-pub fn Room.request_panel(edit self, take request: Request) {
+pub fn Room.request_panel(edit self, take request: Request) fails Refusal {
   @check_open(request.courtroom)
   @pending.push(request)
 }
 
 // Withdraws all of a courtroom's pending requests, and returns them.
-pub fn Room.cancel_requests(edit self, courtroom: Str) -> List<Request> {
+pub fn Room.cancel_requests(edit self, courtroom: Str) -> List<Request> fails Refusal {
   @check_open(courtroom)
   canceled = withdraw(edit @pending, courtroom)
   if canceled.is_empty() { fail Refusal.nothing_to_cancel }
@@ -119,7 +119,7 @@ pub fn Room.cancel_requests(edit self, courtroom: Str) -> List<Request> {
 
 // The courtroom needs nobody else today, and has seated the jurors that it still has. Returns the
 // requests that this withdraws.
-pub fn Room.close_courtroom(edit self, courtroom: Str) -> List<Request> {
+pub fn Room.close_courtroom(edit self, courtroom: Str) -> List<Request> fails Refusal {
   @check_open(courtroom)
   @open_courtrooms.swap_remove(courtroom)
   withdraw(edit @pending, courtroom)
@@ -202,7 +202,7 @@ pub fn Room.send_next_panel(edit self) -> Panel? {
 }
 
 // Takes back jurors that a courtroom didn't seat: all of them, or none if the list has a mistake.
-pub fn Room.take_back(edit self, courtroom: Str, badges: [Badge]) {
+pub fn Room.take_back(edit self, courtroom: Str, badges: [Badge]) fails Refusal {
   claim succeeds
     == (@open_courtrooms.has(courtroom)
       and badges.all_distinct(badge => badge)

@@ -1,0 +1,113 @@
+// A slow, plain version of the desk, written from SPEC.md and NOTES.md. It shares only types with
+// the program.
+import ./desk { Event, Notice }
+import ./room { Panel, Request }
+
+pub data Person { badge: Int, since: Size, was_sent: Bool = false }
+
+pub data Model {
+  expected: List<Int>,  // summoned, and still able to check in
+  courtrooms: List<Text>,
+  reserve: Int?,
+  has_reader: Bool = true,
+  line: List<Person> = [],
+  away: List<(Text, Person)> = [],
+  requests: List<Request> = [],
+}
+
+// Returns what the event leads to, or none if it's refused.
+pub fn Model.step(edit self, now: Size, event: Event) -> List<Notice>? {
+  var notices = try @accept(now, event)
+  for request in replace(edit @requests, []) {
+    if request.size > @line.size {
+      @requests.push(request)
+      continue
+    }
+
+    var jurors = List<Int>()
+    for _ in 0..request.size {
+      person = @line.remove(0)
+      jurors.push(person.badge)
+      @away.push((request.courtroom, Person { ..person, was_sent: true }))
+    }
+
+    notices.push(:sent(Panel { request, jurors: jurors.map(badge => badge) }))
+  }
+
+  for request in replace(edit @requests, []) {
+    if request.size > @line.size + @away.size + @expected.size {
+      notices.push(:turned_down(request))
+    } else {
+      @requests.push(request)
+    }
+  }
+
+  var leaving = List<Int>()
+  while @next_to_leave() is some(at) { leaving.push(@line.remove(at).badge) }
+  if leaving.size > 0 { notices.push(:released(leaving.map(badge => badge))) }
+  notices
+}
+
+fn Model.next_to_leave(self) -> Int? {
+  if @requests.size > 0 or @line.is_empty() { return none }
+  if @courtrooms.is_empty() { return 0 }
+  if @line.size <= try @reserve { return none }
+  @line.find_where(person => person.was_sent)
+}
+
+fn Model.join_line(edit self, take person: Person) {
+  ahead = @line.count(other => (other.since, other.badge) < (person.since, person.badge))
+  @line.insert(ahead, person)
+}
+
+fn Model.withdraw(edit self, courtroom: Str) -> List<Notice> {
+  theirs = @requests.filter(request => request.courtroom == courtroom)
+  @requests.retain(request => not theirs.has(request))
+  theirs.map(request => Notice.withdrawn(request))
+}
+
+fn Model.accept(edit self, now: Size, event: Event) -> List<Notice>? {
+  var notices = List<Notice>()
+  match event {
+    :check_in(badge) => {
+      _ = @expected.remove(try @expected.find(badge))
+      @join_line(Person { badge, since: now })
+      notices.push(:checked_in(badge))
+    }
+    :close_check_in => {
+      if not replace(edit @has_reader, false) { return none }
+      @expected.clear()
+      notices.push(:check_in_closed)
+    }
+    :request(courtroom, size) => {
+      if not @courtrooms.has(courtroom) { return none }
+      @requests.push(Request { courtroom, size, made: now })
+      notices.push(:requested(Request { courtroom, size, made: now }))
+    }
+    :cancel(courtroom) => {
+      notices = @withdraw(courtroom)
+      if notices.is_empty() { return none }
+    }
+    :give_back(courtroom, badges) => {
+      back = @away.filter(((at, person)) => at == courtroom and badges.any(b => b == person.badge))
+      if not @courtrooms.has(courtroom) or back.size != badges.size { return none }
+      @away.retain(each => not back.has(each))
+      for (_, person) in back { @join_line(person) }
+      notices.push(:returned(courtroom, badges))
+    }
+    :close_courtroom(courtroom) => {
+      _ = @courtrooms.remove(try @courtrooms.find(courtroom))
+      @away.retain(((at, _)) => at != courtroom)
+      notices = @withdraw(courtroom)
+      notices.push(:courtroom_done(courtroom))
+    }
+    :close_day => {
+      @has_reader = false
+      @expected.clear()
+      @courtrooms.clear()
+      @away.clear()
+    }
+  }
+
+  notices
+}
