@@ -1,4 +1,6 @@
+import concurrency_check { Call, Timing }
 import random
+import tasks
 import ./model { Model }
 
 const summoned: List<Badge> = [1, 2, 3, 4, 5, 6, 7, 8]
@@ -62,4 +64,70 @@ test "the day's time never runs backward" with Assembly = new_room(none), Journa
   submit(500, :check_in(1))
   submit(100, :check_in(2))
   expect Journal.starting_at(0).map(entry => entry.time) == [500, 500]
+}
+
+type Visit = Call<Event, List<Notice>?>
+
+fn visit(event: Event) -> Visit {
+  concurrency_check.call(event, Timing { gaps: [0s, 1ms, 5ms] }, step => outcome(60, step))
+}
+
+// The jurors that the journal shows in this courtroom, once for each panel that they're on.
+fn held_by(courtroom: Str) -> List<Badge> {
+  var held = List<Badge>()
+  for entry in Journal.starting_at(0) {
+    if entry.notice is :sent(panel) and panel.request.courtroom == courtroom {
+      held.extend(panel.jurors)
+    } else if entry.notice is :returned(from, badges) and from == courtroom {
+      for badge in badges {
+        _ = held.remove(held.find(badge) else panic("they were never sent"))
+      }
+    }
+  }
+
+  held
+}
+
+fn is_nobody_on_two_panels() -> Bool {
+  held = courtrooms.flat_map(courtroom => held_by(courtroom))
+  Set.of(held).size == held.size
+}
+
+// Asks for two panels, and seats only the first juror that it holds after each.
+fn act_as_courtroom(courtroom: Text, size: PanelSize) -> List<Visit> {
+  var visits = List<Visit>()
+  for _ in 0..2 {
+    visits.push(visit(:request(courtroom, size)))
+    held = held_by(courtroom)
+    if held.size > 1 { visits.push(visit(:give_back(courtroom, copy held[1..]))) }
+  }
+
+  visits + [visit(:close_courtroom(courtroom))]
+}
+
+test "courtrooms that ask at once never share a juror, and some order explains their panels" {
+  reserve: Size? = each(none, 1)
+  with Assembly = new_room(reserve), Journal = Entries.new() {
+    var model = new_model(reserve)
+    for second, badge in [8, 6, 4, 2] {
+      expect outcome(second, :check_in(badge)) == model.step(second, :check_in(badge))
+    }
+
+    visits = always(is_nobody_on_two_panels, () => simulate(only: [], () => {
+      concurrency_check.merge(tasks.map_index(4, caller => match caller {
+        0 => act_as_courtroom("a", 2)
+        1 => act_as_courtroom("b", 3)
+        2 => act_as_courtroom("c", 4)
+        else => [7, 1, 5, 3].map(badge => visit(:check_in(badge)))
+      }))
+    }))
+
+    expect visits.all(call => call.result is some(some(_)))
+    expect Journal.starting_at(0).any(entry => entry.notice is :sent(_))
+    violation = concurrency_check.find_violation(model, visits, (edit state, call) => {
+      call.result is some(notices) and state.step(60, call.request) == notices
+    })
+
+    expect violation is none
+  }
 }
