@@ -1,0 +1,50 @@
+// What the badge reader and the courtrooms may say, a line at a time.
+import time
+import ./desk { Event }
+import ./room { Courtroom, PanelSize }
+import ./waiting_order { Badge, Time }
+
+pub type Sender = badge_reader | courtroom(Courtroom)
+
+pub table Mistake | message: Str {
+  not_a_badge     | "expected a badge number or `done`"
+  not_a_command   | "expected `request SIZE`, `return BADGE...`, `cancel` or `done`"
+  bad_size        | "a panel's size has to be a whole number, 1 or more"
+  bad_badge       | "a badge has to be a whole number"
+  no_time         | "expected a time first, such as 08:30 or 08:30:15"
+}
+
+pub fn is_blank_or_comment(line: [u8]) -> Bool { line.trim() is [] | ['#', ..] }
+
+pub fn parse(sender: Sender, line: [u8]) -> Event {
+  text = line.utf8_lossy()
+  words = text.words().list()
+  match sender {
+    :badge_reader => match words {
+      ["done"] => :close_check_in
+      [word] => :check_in(parse_badge(word) else fail Mistake.not_a_badge)
+      else => fail Mistake.not_a_badge
+    }
+    :courtroom(courtroom) => match words {
+      ["request", size] => :request(courtroom, parse_size(size) else fail Mistake.bad_size)
+      ["return", _, ..] => {
+        :give_back(courtroom, words[1..].map(word => parse_badge(word) else fail Mistake.bad_badge))
+      }
+      ["cancel"] => :cancel(courtroom)
+      ["done"] => :close_courtroom(courtroom)
+      else => fail Mistake.not_a_command
+    }
+  }
+}
+
+// Parses a line of a recorded day, which begins with its time.
+pub fn parse_timed(sender: Sender, line: [u8]) -> (Time, Event) {
+  trimmed = line.trim()
+  first_word = trimmed.words().first() else fail Mistake.no_time
+  time_of_day = time.TimeOfDay.parse(first_word) else fail Mistake.no_time
+  (time_of_day.ms_since_midnight() / 1000, parse(sender, trimmed[first_word.size..]))
+}
+
+fn parse_badge(word: Str) -> Badge? { Badge.of(try word.parse_digits(10)) }
+
+fn parse_size(word: Str) -> PanelSize? { PanelSize.of(try word.parse_digits(10)) }

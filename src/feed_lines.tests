@@ -1,0 +1,38 @@
+fn from_courtroom(line: Str) -> Event { parse(:courtroom("a"), line) }
+
+test "the badge reader's lines" {
+  expect parse(:badge_reader, " 0042\t") == :check_in(42)
+  expect parse(:badge_reader, "done") == :close_check_in
+  line = each("-1", "4 2", "request 2", "99999999999999999999")
+  expect parse(:badge_reader, line) fails :not_a_badge
+}
+
+test "a courtroom's lines" {
+  expect from_courtroom("request  12") == :request("a", 12)
+  expect from_courtroom("return 7 3") == :give_back("a", [7, 3])
+  expect from_courtroom("cancel") == :cancel("a")
+  expect from_courtroom("done") == :close_courtroom("a")
+  expect from_courtroom("return 7 x") fails :bad_badge
+}
+
+test "a size is a whole number from 1 up" {
+  expect from_courtroom("request {each("0", "-3", "1.5", "9223372036854775808")}") fails :bad_size
+}
+
+test "a courtroom can say nothing else" {
+  expect from_courtroom(
+    each("7", "request", "request 1 2", "return", "done now")
+  ) fails :not_a_command
+}
+
+test "a recorded line begins with its time" {
+  expect parse_timed(:badge_reader, "08:30 7") == (30_600, :check_in(7))
+  expect parse_timed(:courtroom("a"), " 23:59:59\tdone") == (86_399, :close_courtroom("a"))
+  expect parse_timed(:badge_reader, "08:30") fails :not_a_badge
+  expect parse_timed(:badge_reader, each("7", "24:00 7", "")) fails :no_time
+}
+
+test "blank lines and comments" {
+  expect is_blank_or_comment(each("", " \t", "# lunch", "  #7"))
+  expect not is_blank_or_comment("7 # late")
+}
