@@ -1,0 +1,137 @@
+// Turns the journal into what the clerks read: a running log, and a summary at the end of the day.
+import unicode
+import ./desk { Entry }
+import ./room { Request }
+import ./summons { Names }
+import ./waiting_order { Badge, Time }
+
+// Where a juror is, and since when.
+type Whereabouts = in_room(Time) | in_courtroom(Text) | released(Time)
+
+data Attendance {
+  checked_in: Time,
+  whereabouts: Whereabouts,
+  seconds_in_room: Int = 0,  // leaving out a stay that hasn't ended
+  panels: Int = 0,
+}
+
+pub type Report {
+  names: Names,
+  attendance: Map<Badge, Attendance> = Map(),
+  panels_sent: Int = 0,
+  withdrawn: Int = 0,
+  turned_down: Int = 0,
+  longest_wait_for_panel: Int = 0,
+}
+
+pub fn Report.new(take names: Names) -> Report { Report { names } }
+
+// Takes the journal's next entry into account, and returns its lines for the log.
+pub fn Report.add(edit self, entry: Entry) -> Text {
+  now = entry.time
+  lines = match entry.notice {
+    :checked_in(badge) => {
+      @attendance[badge] = Attendance { checked_in: now, whereabouts: :in_room(now) }
+      "{@juror(badge)} checks in"
+    }
+    :check_in_closed => "Check-in closes"
+    :requested(request) => "{request.courtroom} asks for {jurors(request.size)}"
+    :withdrawn(request) => {
+      @withdrawn += 1
+      "{describe(request)} is withdrawn"
+    }
+    :turned_down(request) => {
+      @turned_down += 1
+      "{describe(request)} is turned down: too few jurors are left today"
+    }
+    :sent(panel) => {
+      courtroom = panel.request.courtroom
+      @panels_sent += 1
+      @longest_wait_for_panel = max(@longest_wait_for_panel, now - panel.request.made)
+      @move_jurors(panel.jurors, :in_courtroom(courtroom), now)
+      "Panel {@panels_sent} goes to {courtroom}:{@list(panel.jurors)}"
+    }
+    :returned(courtroom, badges) => {
+      @move_jurors(badges, :in_room(now), now)
+      "{courtroom} returns {jurors(badges.size)}:{@list(badges)}"
+    }
+    :courtroom_done(courtroom) => "{courtroom} is done for the day"
+    :released(badges) => {
+      @move_jurors(badges, :released(now), now)
+      "{jurors(badges.size)} may go home:{@list(badges)}"
+    }
+  }
+
+  "{clock(now)}  {lines}\n"
+}
+
+fn Report.move_jurors(edit self, badges: [Badge], to: Whereabouts, now: Time) {
+  for badge in badges {
+    edit juror = @attendance.get(badge) else panic("a juror checks in before they move")
+    if juror.whereabouts is :in_room(since) { juror.seconds_in_room += now - since }
+    if to is :in_courtroom(_) { juror.panels += 1 }
+    juror.whereabouts = to
+  }
+}
+
+fn Report.name(self, badge: Badge) -> Str { @names.get(badge) else panic("they were summoned") }
+
+fn Report.juror(self, badge: Badge) -> Text { "{badge} {@name(badge)}" }
+
+fn Report.list(self, badges: [Badge]) -> Text {
+  badges.map(badge => "\n            {@juror(badge)}").join("")
+}
+
+// Each juror's time in the room, and the day's totals. The day has to have closed.
+pub fn Report.summary(self) -> Text {
+  var rows: List<List<Text>> = [["Badge", "Name", "Checked in", "In room", "Panels", "Outcome"]]
+  for badge in @names.keys().sorted() { rows.push(@row(badge)) }
+  table_of_jurors = unicode.format_table(rows, [:right, :left, :left, :right, :right])
+  "\nTime in the room\n{table_of_jurors}\nSummary\n{unicode.format_table(@totals(), [:left, :right])}"
+}
+
+fn Report.row(self, badge: Badge) -> List<Text> {
+  juror = @attendance.get(badge) else return ["{badge}", @name(badge), "-", "-", "-", "absent"]
+  outcome = match juror.whereabouts {
+    :in_courtroom(courtroom) => "seated in {courtroom}"
+    :released(time) => "released at {clock(time)}"
+    :in_room(_) => panic("the room is empty once the day has closed")
+  }
+
+  in_room = span(juror.seconds_in_room)
+  ["{badge}", @name(badge), clock(juror.checked_in), in_room, "{juror.panels}", outcome]
+}
+
+fn Report.totals(self) -> List<List<Text>> {
+  present = @attendance.values()
+  released = present.filter(juror => juror.whereabouts is :released(_))
+  times = present.map(juror => juror.seconds_in_room)
+  [
+    ["Summoned", "{@names.size}"],
+    ["Absent", "{@names.size - present.size}"],
+    ["Checked in", "{present.size}"],
+    ["Seated", "{present.size - released.size}"],
+    ["Released after a panel", "{released.count(juror => juror.panels > 0)}"],
+    ["Released without a panel", "{released.count(juror => juror.panels == 0)}"],
+    ["Panels sent", "{@panels_sent}"],
+    ["Requests withdrawn", "{@withdrawn}"],
+    ["Requests turned down", "{@turned_down}"],
+    [
+      "Longest wait for a panel",
+      if @panels_sent > 0 { span(@longest_wait_for_panel) } else { "-" },
+    ],
+    ["Average time in the room", if times.size > 0 { span(times.sum() / times.size) } else { "-" }],
+    ["Longest time in the room", times.max().map(seconds => span(seconds)) else "-"],
+  ]
+}
+
+fn describe(request: Request) -> Text { "{request.courtroom}'s request for {jurors(request.size)}" }
+
+fn jurors(count: Int) -> Text { count.with_noun("juror", "jurors") }
+
+fn span(seconds: Int) -> Text {
+  "{seconds / 3600}:{(seconds / 60 % 60).zero_pad(2)}:{(seconds % 60).zero_pad(2)}"
+}
+
+// The hours go on past 24 if the day does.
+fn clock(time: Time) -> Text { span(time).pad_start(8, '0') }
