@@ -64,6 +64,11 @@ pub fn submit(time: Time, event: Event) {
   }
 }
 
+// Turns down what's pending, and sends home everybody who is in the room.
+pub fn close_day(time: Time) {
+  submit(time, :close_day) catch _ { panic("that's never refused") }
+}
+
 fn apply(now: Time, event: Event) {
   match event {
     :check_in(badge) => {

@@ -22,6 +22,19 @@ pub type Refusal =
   | listed_twice(Badge)
   | nothing_to_cancel
 
+pub fn Refusal.message(self) -> Text {
+  match self {
+    :check_in_closed => "check-in has closed"
+    :courtroom_done => "this courtroom is done for the day"
+    :not_summoned(badge) => "badge {badge} isn't on the summons list"
+    :already_checked_in(badge) => "badge {badge} has already checked in"
+    :not_in_this_courtroom(badge) =>
+      "badge {badge} isn't in this courtroom, so nobody is taken back"
+    :listed_twice(badge) => "badge {badge} is listed twice, so nobody is taken back"
+    :nothing_to_cancel => "this courtroom has no pending request"
+  }
+}
+
 pub type Room {
   pub readonly summoned: Set<Badge>,
   pub readonly jurors: Map<Badge, Juror> = Map(),  // those who have checked in

@@ -1,0 +1,43 @@
+// Runs a recorded day, in which every line begins with its time.
+import ./desk { Event }
+import ./feed { Feed }
+import ./feed_lines
+import ./waiting_order { Time }
+
+data Line { time: Time, feed: Size, number: Int, event: Event }
+
+// Returns whether every line was accepted.
+pub fn run(feeds: [Feed]) -> Bool {
+  var lines = List<Line>(), is_clean = true
+  for at, source in feeds {
+    var reader = source.open(), number = 0
+    while reader.read_line() is some(text) {
+      number += 1
+      if feed_lines.is_blank_or_comment(text) { continue }
+      (time, event) = feed_lines.parse_timed(source.sender, text) catch mistake {
+        source.complain(number, mistake.message)
+        is_clean = false
+        continue
+      }
+
+      lines.push(Line { time, feed: at, number, event })
+    }
+  }
+
+  lines.sort_by(line => line.turn())
+  for line in lines {
+    desk.submit(line.time, line.event) catch refusal {
+      feeds[line.feed].complain(line.number, refusal.message())
+      is_clean = false
+    }
+  }
+
+  desk.close_day(lines.last()?.time else 0)
+  is_clean
+}
+
+// Check-ins come first in their second, by badge number, so that a pending request breaks their tie
+// as a later one would. Other lines keep the order in which they were read.
+fn Line.turn(self) -> (Time, Int, Int) {
+  if @event is :check_in(badge) { (@time, 0, badge) } else { (@time, 1, 0) }
+}
