@@ -1,4 +1,5 @@
 // The clerks' desk, through which every task changes the room. It keeps a journal of what happened.
+import tasks
 import ./room { Courtroom, Panel, PanelSize, Request, Room }
 import ./waiting_order { Badge, Time }
 
@@ -21,6 +22,7 @@ pub type Notice =
   | returned(Courtroom, List<Badge>)
   | courtroom_done(Courtroom)
   | released(List<Badge>)
+  | day_closed
 
 pub data Entry { time: Time, notice: Notice }
 
@@ -37,17 +39,31 @@ pub shared port Assembly = Room {
   release_jurors,
 }
 
-pub shared port Journal = Entries { add, latest_time, starting_at }
+pub shared port Journal = Entries { add, size, latest_time, starting_at }
+
+const entry_added = tasks.Notify.new()
 
 pub type Entries { entries: List<Entry> = [] }
 
 pub fn Entries.new() -> Entries { Entries {} }
 
-fn Entries.add(edit self, time: Time, take notice: Notice) { @entries.push(Entry { time, notice }) }
+fn Entries.add(edit self, time: Time, take notice: Notice) {
+  @entries.push(Entry { time, notice })
+  entry_added.wake_all()
+}
+
+fn Entries.size(self) -> Size { @entries.size }
 
 fn Entries.latest_time(self) -> Time { @entries.last()?.time else 0 }
 
 fn Entries.starting_at(self, first: Size) -> List<Entry> { copy @entries[first..] }
+
+// Waits for entries beyond the first `seen`, and returns them, or none if the task is canceled.
+// They never stop partway through an event's.
+pub fn wait_for_entries(seen: Size) -> List<Entry>? {
+  if not entry_added.wait_until(forever, () => Journal.size() > seen) { return none }
+  Journal.starting_at(seen)
+}
 
 // Carries out an event and all that follows from it, as one step: no other task sees a panel that
 // has been taken from the room but not recorded. An event that's refused changes nothing.
@@ -95,6 +111,9 @@ fn apply(now: Time, event: Event) {
       for request in Assembly.close_courtroom(courtroom) { Journal.add(now, :withdrawn(request)) }
       Journal.add(now, :courtroom_done(courtroom))
     }
-    :close_day => Assembly.close_day()
+    :close_day => {
+      Assembly.close_day()
+      Journal.add(now, :day_closed)
+    }
   }
 }

@@ -16,7 +16,7 @@ fn new_model(reserve: Int?) -> Model {
 
 // Returns what the event led to, or none if it was refused.
 fn outcome(time: Time, event: Event) -> List<Notice>? {
-  before = Journal.starting_at(0).size
+  before = Journal.size()
   submit(time, event) catch _ {
     expect Journal.starting_at(before).is_empty()
     return none

@@ -1,9 +1,11 @@
-// panels SUMMONS COURTROOM... [--badges FILE] [--reserve N]
+// panels SUMMONS COURTROOM... [--badges FILE] [--reserve N] [--replay]
 import cli
 import io
 import printf
+import tasks
 import ./desk { Assembly, Entries, Journal }
 import ./feed { Feed }
+import ./live
 import ./replay
 import ./report { Report }
 import ./room { Courtroom, Room }
@@ -15,6 +17,7 @@ data Options {
   courtrooms: CourtroomFiles,  // each courtroom's feed, which gives it its name
   badges: cli.File?,           // the badge reader's feed, if it isn't standard input
   reserve: Size?,              // let unseated jurors go home early, so long as N jurors stay
+  replay: Bool,                // run a recorded day, whose lines begin with their times
 }
 
 type CourtroomFiles = List<cli.File> where it.size > 0
@@ -33,9 +36,13 @@ table Exit       | code: u8 {
   output_lost    | 3
 }
 
-fn stop(exit: Exit, message: Str) -> u8 {
-  io.print_error("panels: {message}")
-  exit.code
+type Stop { exit: Exit, message: Text }
+
+fn read_summons(file: cli.File) -> Names {
+  text = io.read_text(file.path()) catch e { fail Stop { exit: :bad_input, message: "{e}" } }
+  summons.parse(text) catch e {
+    fail Stop { exit: :bad_input, message: "\"{file.text()}\": {e}" }
+  }
 }
 
 fn courtroom_name(file: cli.File) -> Courtroom {
@@ -52,25 +59,52 @@ fn Options.feeds(self) -> List<Feed> {
   feeds
 }
 
-fn print_day(take names: Names) {
-  var day = Report.new(names)
-  io.write_stdout(Journal.starting_at(0).map(entry => day.add(entry)).join(""))
-  io.write_stdout(day.summary())
+// Prints the log as it grows, and the summary once the day has closed. As this is a task of its
+// own, a slow reader doesn't delay check-ins.
+fn print_day(names: Names) {
+  var day = Report.new(names), printed = 0
+  while desk.wait_for_entries(printed) is some(entries) {
+    printed += entries.size
+    io.write_stdout(entries.map(entry => day.add(entry)).join(""))
+    if entries.any(entry => entry.notice is :day_closed) { return io.write_stdout(day.summary()) }
+  }
+}
+
+fn run_day(options: Options) -> Exit {
+  feeds = options.feeds()
+  is_clean = (if options.replay { replay.run(feeds) } else { live.run(feeds) }) catch e {
+    fail Stop { exit: :bad_input, message: "{e}" }
+  }
+
+  if is_clean { :clean } else { :lines_left_out }
+}
+
+fn run(options: Options) -> Exit {
+  courtrooms = Set.of(options.courtrooms.map(file => courtroom_name(file)))
+  if courtrooms.size < options.courtrooms.size {
+    fail Stop { exit: :bad_input, message: "two courtrooms' feeds have the same name" }
+  }
+
+  names = read_summons(options.summons)
+  assembly = Room.new(Set.of(names.keys()), courtrooms, options.reserve)
+  with Assembly = assembly, Journal = Entries.new() {
+    (exit, _) = tasks.all(
+      () => run_day(options),
+      () => print_day(names) catch e {
+        fail Stop { exit: :output_lost, message: "output was lost: {e}" }
+      },
+    )
+
+    exit
+  }
 }
 
 fn main() -> u8 {
   options = cli.read<Options>("panels") catch e { return cli.report(e) }
-  courtrooms = Set.of(options.courtrooms.map(file => courtroom_name(file)))
-  if courtrooms.size < options.courtrooms.size {
-    return cli.report(cli.invalid("panels", "two courtrooms' feeds have the same name"))
+  exit = run(options) catch stop {
+    io.print_error("panels: {stop.message}")
+    stop.exit
   }
 
-  text = io.read_text(options.summons.path()) catch e { return stop(:bad_input, "{e.unquoted()}") }
-  names = summons.parse(text) catch e { return stop(:bad_input, "{options.summons.text()}: {e}") }
-  with Assembly = Room.new(Set.of(names.keys()), courtrooms, options.reserve),
-      Journal = Entries.new() {
-    is_clean = replay.run(options.feeds()) catch e { return stop(:bad_input, "{e.unquoted()}") }
-    print_day(names) catch e { return stop(:output_lost, "output was lost: {e}") }
-    if is_clean { Exit.clean.code } else { Exit.lines_left_out.code }
-  }
+  exit.code
 }

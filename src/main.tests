@@ -1,5 +1,7 @@
 // These tests run the real main on a simulated machine.
-import server/scenarios { CommandResult, run_command, write_file }
+import server/scenarios {
+  CommandResult, becomes_true, move_clock, run_command, start_command, wait, write_file,
+}
 
 const example = embed "../example/"
 const example_report: Str = embed "../test/example.out"
@@ -11,14 +13,14 @@ fn with_tool(scene: fn()) { scenarios.run(main, autostart: false, files: example
 fn log_of(badges: Str, a: Str, b: Str = "", options: Str = "") -> CommandResult {
   write_file("a", a)
   write_file("b", b)
-  result = run_command("summons.csv a b {options}", input: badges)
+  result = run_command("summons.csv a b --replay {options}", input: badges)
   log = result.stdout.cut_text("\nTime in the room").0
   CommandResult { ..result, stdout: log.words().list().join(" ") }
 }
 
 test "the example day" with scenarios {
   with_tool(() => {
-    expect run_command("summons.csv dept-4 dept-7 --badges badges")
+    expect run_command("summons.csv dept-4 dept-7 --badges badges --replay")
       == CommandResult { stdout: example_report }
   })
 }
@@ -68,11 +70,75 @@ fn refusal(message: Str) -> CommandResult {
 test "the day doesn't begin if its files are wrong" with scenarios {
   with_tool(() => {
     write_file("twice.csv", "badge,name\n1,Ada\n1,Bo\n")
-    expect run_command("twice.csv dept-4") == refusal("twice.csv: badge 1 is listed twice")
-    expect run_command("none.csv dept-4") == refusal("none.csv: no such file or folder")
-    expect run_command("summons.csv dept-4 dept-9") == refusal("dept-9: no such file or folder")
+    expect run_command("twice.csv dept-4") == refusal(`"twice.csv": badge 1 is listed twice`)
+    expect run_command("none.csv dept-4") == refusal(`"none.csv": no such file or folder`)
+    expect run_command("summons.csv dept-4 dept-9 {each("", "--replay")}")
+      == refusal(`"dept-9": no such file or folder`)
     expect run_command("summons.csv dept-4 ./dept-4").stderr.contains("the same name")
     expect run_command("summons.csv").exit_code == 2
     expect run_command("summons.csv dept-4 --reserve -1").exit_code == 2
+  })
+}
+
+test "a live day prints each panel as it's sent, and a signal closes it" with scenarios {
+  with_tool(() => {
+    write_file("a", "request 2\nrequest 2\n")
+    day = start_command("summons.csv a")
+    day.type_text("105\n")
+    wait(10m)
+    day.type_text("101\n103\n")
+    expect becomes_true(1s, () => day.stdout().contains("Panel 1 goes to a:"))
+    expect day.exit_code() is none and not day.stdout().contains("go home")
+
+    wait(20m)
+    day.signal(each(:int, :term, :hup))
+    expect day.wait_for_exit(1s) == 0
+    words = day.stdout().words().list().join(" ")
+    expect words.contains("09:10:00 Panel 1 goes to a: 105 Elif Kaya 101 Ada Okafor 09:10:00 103")
+    expect words.contains("09:30:00 a's request for 2 jurors is turned down")
+    expect words.contains("103 Carla Reyes 09:10:00 0:20:00 0 released at 09:30:00")
+  })
+}
+
+test "a live day ends when every feed has said `done` or ended" with scenarios {
+  with_tool(() => {
+    write_file("a", "# No trial today.\nrequest\ndone\nrequest 1\n")
+    day = start_command("summons.csv a")
+    wait(1s)
+    day.type_text("101\n")
+    expect becomes_true(1s, () => day.stdout().contains("1 juror may go home"))
+    if each(true, false) { day.type_text("done\n") } else { day.close_input() }
+    expect day.wait_for_exit(1s) == 1 and day.stdout().contains("Summary")
+    expect day.stderr().lines() == [
+      "panels: a, line 2: expected `request SIZE`, `return BADGE...`, `cancel` or `done`",
+      "panels: a, line 4: this courtroom is done for the day",
+    ]
+  })
+}
+
+test "setting the clock back doesn't put a newcomer first" with scenarios {
+  with_tool(() => {
+    write_file("a", "request 2\n")
+    day = start_command("summons.csv a")
+    day.type_text("108\n")
+    wait(1m)
+    move_clock(-1h)
+    day.type_text("101\ndone\n")
+    expect day.wait_for_exit(1s) == 0
+    expect day.stdout()
+      .words()
+      .list()
+      .join(" ")
+      .contains("09:01:00 Panel 1 goes to a: 108 Hugo Silva 101")
+  })
+}
+
+test "the day stops if nobody can read its panels" with scenarios {
+  with_tool(() => {
+    write_file("a", "")
+    day = start_command("summons.csv a")
+    day.close_output()
+    day.type_text("101\n")
+    expect day.wait_for_exit(1m) == 3 and day.stderr().contains("output was lost")
   })
 }

@@ -106,6 +106,7 @@ fn Model.accept(edit self, now: Size, event: Event) -> List<Notice>? {
       @expected.clear()
       @courtrooms.clear()
       @away.clear()
+      notices.push(:day_closed)
     }
   }
 

@@ -56,6 +56,7 @@ pub fn Report.add(edit self, entry: Entry) -> Text {
       "{courtroom} returns {jurors(badges.size)}:{@list(badges)}"
     }
     :courtroom_done(courtroom) => "{courtroom} is done for the day"
+    :day_closed => "The day closes"
     :released(badges) => {
       @move_jurors(badges, :released(now), now)
       "{jurors(badges.size)} may go home:{@list(badges)}"

@@ -28,6 +28,7 @@
 11:30:00  2 jurors may go home:
             107 Grace Chen
             108 Hugo Silva
+11:30:00  The day closes
 
 Time in the room
 Badge  Name           Checked in  In room  Panels  Outcome

@@ -4,5 +4,5 @@ set -eu
 
 here=$(cd "$(dirname "$0")" && pwd)
 example=$here/../example
-"$PROGRAM" "$example/summons.csv" "$example/dept-4" "$example/dept-7" < "$example/badges" > out
+"$PROGRAM" --replay "$example/summons.csv" "$example"/dept-* < "$example/badges" > out
 diff "$here/example.out" out

@@ -1,0 +1,80 @@
+// Runs the day as it happens, with a task for each feed.
+import io
+import sockets
+import tasks
+import ./day_clock { DayClock }
+import ./desk
+import ./feed { Feed }
+import ./feed_lines
+
+// The feeds that haven't yet said `done` or come to their end.
+shared port Unfinished = FeedSet { remove, is_empty }
+
+type FeedSet { positions: Set<Int> }
+
+fn FeedSet.remove(edit self, position: Int) { @positions.swap_remove(position) }
+
+fn FeedSet.is_empty(self) -> Bool { @positions.is_empty() }
+
+unique type Listener { source: Feed, reader: io.Reader, is_clean: Bool = true }
+
+// Runs until every feed has finished or a signal arrives, and then closes the day. Returns whether
+// every line was accepted.
+pub fn run(feeds: [Feed]) -> Bool {
+  clock = DayClock.start()
+  var listeners = feeds.map(source => Listener { source, reader: source.open() })
+  with Unfinished = FeedSet { positions: Set.of(List.filled_by(feeds.size, at => at)) } {
+    _ = sockets.until_signal([:int, :term, :hup], 5s, () => {
+      tasks.each(edit listeners, (position, listener) => listener.listen(position, clock))
+    })
+  }
+
+  desk.close_day(clock.now())
+  listeners.all(listener => listener.is_clean)
+}
+
+// A feed is still read after its `done`, so that a late line gets an answer and doesn't leave its
+// writer hanging. One that ends without `done` may have crashed, so nobody is sent home over it.
+fn Listener.listen(edit self, position: Int, clock: DayClock) {
+  var line_number = 0
+  while not Unfinished.is_empty() {
+    line = @next_line() else break
+    line_number += 1
+    if @handle(line, line_number, clock) is :was_done { Unfinished.remove(position) }
+  }
+
+  Unfinished.remove(position)
+  if Unfinished.is_empty() { tasks.cancel_siblings() }
+}
+
+fn Listener.next_line(edit self) -> List<u8>? {
+  @reader.read_line() catch e {
+    if e.reason is not :canceled {
+      io.print_error("panels: {e}")
+      @is_clean = false
+    }
+
+    none
+  }
+}
+
+type Handled = was_done | other
+
+fn Listener.handle(edit self, line: [u8], line_number: Int, clock: DayClock) -> Handled {
+  if feed_lines.is_blank_or_comment(line) { return :other }
+  event = feed_lines.parse(@source.sender, line) catch mistake {
+    return @leave_out(line_number, mistake.message)
+  }
+
+  desk.submit(clock.now(), event) catch refusal {
+    return @leave_out(line_number, refusal.message())
+  }
+
+  if event is :close_check_in | :close_courtroom(_) { :was_done } else { :other }
+}
+
+fn Listener.leave_out(edit self, line_number: Int, why: Str) -> Handled {
+  @source.complain(line_number, why)
+  @is_clean = false
+  :other
+}
