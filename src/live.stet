@@ -48,7 +48,7 @@ fn Listener.listen(edit self, position: Int, clock: DayClock) {
 }
 
 fn Listener.next_line(edit self) -> List<u8>? {
-  @reader.read_line() catch e {
+  @source.next_live_line(edit @reader) catch e {
     if e.reason is not :canceled {
       io.print_error("panels: {e}")
       @is_clean = false

@@ -1,0 +1,125 @@
+#!/usr/bin/env python3
+"""Runs live days through the built program, $PROGRAM, with named pipes for its feeds."""
+import os
+import queue
+import signal
+import subprocess
+import threading
+
+PROGRAM = os.environ["PROGRAM"]
+PATIENCE = 60
+JURORS = 600
+COURTROOMS = [f"dept-{number}" for number in range(1, 13)]
+ROUNDS = 15
+
+
+def say(pipe, line):
+    """Opens the pipe for just one line, as `echo` would."""
+    with open(pipe, "w") as writer:
+        writer.write(line + "\n")
+
+
+def start(arguments, **options):
+    return subprocess.Popen(
+        [PROGRAM, "summons.csv", *arguments], stdout=subprocess.PIPE, text=True, **options
+    )
+
+
+def badge_reader():
+    for badge in range(JURORS):
+        say("badges", str(badge))
+    say("badges", "done")
+
+
+def courtroom(name, size, jurors_sent):
+    """Seats the first juror of each panel, and returns the rest."""
+    for _ in range(ROUNDS):
+        say(name, f"request {size}")
+        panel = [jurors_sent.get(timeout=PATIENCE) for _ in range(size)]
+        say(name, "return " + " ".join(panel[1:]))
+    say(name, "done")
+
+
+def follow_log(log, inboxes):
+    """Hands each panel to its courtroom, and checks that its jurors were in the room."""
+    in_room, released, heading = set(), set(), []
+    for line in log:
+        words = line.split()
+        if not words:
+            break
+        if not line.startswith(" "):
+            heading = words
+            if words[-2:] == ["checks", "in"]:
+                in_room.add(words[1])
+        elif heading[1] == "Panel":
+            in_room.remove(words[0])
+            inboxes[heading[-1].rstrip(":")].put(words[0])
+        elif heading[2] == "returns":
+            in_room.add(words[0])
+        else:
+            in_room.remove(words[0])
+            released.add(words[0])
+    assert not in_room, in_room
+    return released
+
+
+def many_courtrooms_at_once():
+    inboxes = {name: queue.Queue() for name in COURTROOMS}
+    threads = [threading.Thread(target=badge_reader, daemon=True)]
+    for size, name in enumerate(COURTROOMS, start=20):
+        arguments = (name, size, inboxes[name])
+        threads.append(threading.Thread(target=courtroom, args=arguments, daemon=True))
+
+    day = start([*COURTROOMS, "--badges", "badges"])
+    try:
+        for thread in threads:
+            thread.start()
+        released = follow_log(day.stdout, inboxes)
+        summary = " ".join(day.stdout.read().split())
+        assert day.wait(PATIENCE) == 0
+    finally:
+        day.kill()
+
+    panels = len(COURTROOMS) * ROUNDS
+    assert len(released) == JURORS - panels, len(released)
+    assert f"Seated {panels} " in summary and f"Panels sent {panels} " in summary, summary
+
+
+def ctrl_c_closes_the_day():
+    day = start(["dept-1", "--badges", "badges"])
+    try:
+        say("badges", "7")
+        assert "7 Juror 7 checks in" in day.stdout.readline()
+        day.send_signal(signal.SIGINT)
+        assert "1 juror may go home" in day.stdout.read()
+        assert day.wait(PATIENCE) == 0
+    finally:
+        day.kill()
+
+
+def an_inherited_pipe_ends():
+    read_end, write_end = os.pipe()
+    os.write(write_end, b"request 1\n")
+    os.close(write_end)
+    day = start([f"/dev/fd/{read_end}"], stdin=subprocess.PIPE, pass_fds=[read_end])
+    try:
+        assert "Panel 1 goes to" in day.communicate("7\n", timeout=PATIENCE)[0]
+        assert day.returncode == 0
+    finally:
+        day.kill()
+
+
+def give_up(*_):
+    raise TimeoutError("the day never ended")
+
+
+signal.signal(signal.SIGALRM, give_up)
+signal.alarm(2 * PATIENCE)
+with open("summons.csv", "w") as summons:
+    summons.write("badge,name\n" + "".join(f"{n},Juror {n}\n" for n in range(JURORS)))
+for name in ["badges", *COURTROOMS]:
+    os.mkfifo(name)
+
+many_courtrooms_at_once()
+ctrl_c_closes_the_day()
+an_inherited_pipe_ends()
