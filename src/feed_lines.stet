@@ -12,11 +12,12 @@ pub table Mistake | message: Str {
   bad_size        | "a panel's size has to be a whole number, 1 or more"
   bad_badge       | "a badge has to be a whole number"
   no_time         | "expected a time first, such as 08:30 or 08:30:15"
+  has_time        | "a line may begin with a time only under --replay"
 }
 
 pub fn is_blank_or_comment(line: [u8]) -> Bool { line.trim() is [] | ['#', ..] }
 
-pub fn parse(sender: Sender, line: [u8]) -> Event {
+fn parse(sender: Sender, line: [u8]) -> Event {
   text = line.utf8_lossy()
   words = text.words().list()
   match sender {
@@ -35,6 +36,15 @@ pub fn parse(sender: Sender, line: [u8]) -> Event {
       else => fail Mistake.not_a_command
     }
   }
+}
+
+// Parses a line of a live day, which takes its time from the clock.
+pub fn parse_live(sender: Sender, line: [u8]) -> Event {
+  if line.words().first() is some(word) and time.TimeOfDay.parse(word) is not none {
+    fail Mistake.has_time
+  }
+
+  parse(sender, line)
 }
 
 // Parses a line of a recorded day, which begins with its time.

@@ -32,6 +32,11 @@ test "a recorded line begins with its time" {
   expect parse_timed(:badge_reader, each("7", "24:00 7", "")) fails :no_time
 }
 
+test "a live line has no time" {
+  expect parse_live(:badge_reader, "7") == :check_in(7)
+  expect parse_live(:badge_reader, "08:30 7") fails :has_time
+}
+
 test "blank lines and comments" {
   expect is_blank_or_comment(each("", " \t", "# lunch", "  #7"))
   expect not is_blank_or_comment("7 # late")

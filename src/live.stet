@@ -62,7 +62,7 @@ type Handled = was_done | other
 
 fn Listener.handle(edit self, line: [u8], line_number: Int, clock: DayClock) -> Handled {
   if feed_lines.is_blank_or_comment(line) { return :other }
-  event = feed_lines.parse(@source.sender, line) catch mistake {
+  event = feed_lines.parse_live(@source.sender, line) catch mistake {
     return @leave_out(line_number, mistake.message)
   }
 
