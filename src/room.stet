@@ -59,6 +59,25 @@ pub type Room {
     }
   }
 
+  // Whichever step sends a juror home, no request is pending, and they have either had their chance
+  // or no courtroom is left to give them one.
+  claim every method {
+    every badge, juror in @jurors {
+      if juror.place is :released and (old @jurors).get(badge)?.place != :released {
+        @pending.is_empty() and (juror.has_been_on_panel or @open_courtrooms.is_empty())
+      }
+    }
+  }
+
+  // Only going to a courtroom counts as a chance.
+  claim every method {
+    every badge, juror in @jurors {
+      if juror.has_been_on_panel and not (old self).has_been_on_panel(badge) {
+        juror.place is :in_courtroom(_)
+      }
+    }
+  }
+
 pub fn Room.new(
   take summoned: Set<Badge>,
   take courtrooms: Set<Courtroom>,
@@ -163,6 +182,9 @@ fn Room.largest_possible_panel(self) -> Int {
 
 // Drops the requests that can never be filled, so that nobody is kept waiting for them.
 pub fn Room.turn_down_requests(edit self) -> List<Request> {
+  // Each request is either kept or reported.
+  claim result.size + @pending.size == (old @pending).size
+
   if @pending.is_empty() { return [] }
   largest = @largest_possible_panel()
   turned_down = @pending.filter(request => request.size > largest)
