@@ -19,3 +19,26 @@
 4. If I come back unseated, I keep my original check-in time.
 5. I'm not sent home while I'm still owed a chance to serve.
 6. My courtroom's request isn't turned down while it could still be filled.
+
+## Other rules
+
+- Of the pending requests that the room can fill, the oldest goes first. A courtroom may have
+  several requests and panels at once.
+- A request is turned down once it's larger than the jurors in the room, in open courtrooms and yet
+  to check in, taken together. So one that counts on absentees waits until check-in closes.
+- `done` is final, and withdraws the courtroom's pending requests.
+- A feed that ends without `done` doesn't send anybody home, though the day's close doesn't wait for
+  it. A named pipe never ends: when one writer leaves, the next may open it.
+- At the day's close, pending requests are turned down, everybody in the room is released, and
+  jurors who weren't returned count as seated. SIGTERM and SIGHUP close it as Ctrl-C does.
+- Under a reserve, the returned jurors who checked in first are the first to go home.
+- Somebody who checks in after every courtroom is done is released at once.
+- A second swipe is refused, and the first time stands. Leading zeros in a badge are ignored.
+- A `return` with any wrong badge in it takes nobody back.
+- Time in the room leaves out time spent in courtrooms.
+- Times are local and in whole seconds. In a live day they never run backward, go on past 24:00, and
+  ignore a change to or from summer time. A panel leaves as soon as it's full, without waiting for
+  others who check in later in that second.
+- A recorded day runs in order of time, however its lines are listed, and closes at its last line.
+  Within a second, check-ins go first, by badge number, and then the courtrooms in the order named.
+- Blank lines in a feed, and those that begin with `#`, are ignored.
