@@ -1,7 +1,11 @@
 // These tests run the real main on a simulated machine.
+import random
 import server/scenarios {
   CommandResult, becomes_true, move_clock, run_command, start_command, wait, write_file,
 }
+import ./desk { Entry, Event }
+import ./model { Reserve, courtrooms, new_model, random_event, summoned }
+import ./model_report
 
 const example = embed "../example/"
 const example_report: Str = embed "../test/example.out"
@@ -22,6 +26,76 @@ test "the example day" with scenarios {
   with_tool(() => {
     expect run_command("summons.csv dept-4 dept-7 --badges badges --replay")
       == CommandResult { stdout: example_report }
+  })
+}
+
+// Returns the feed that an event comes from, and its line there.
+fn feed_line(event: Event) -> (Text, Text) {
+  match event {
+    :check_in(badge) => ("badges", "{badge}")
+    :close_check_in => ("badges", "done")
+    :request(courtroom, size) => (courtroom, "request {size}")
+    :cancel(courtroom) => (courtroom, "cancel")
+    :give_back(courtroom, badges) => (courtroom, "return {badges.map(one => "{one}").join(" ")}")
+    :close_courtroom(courtroom) => (courtroom, "done")
+    :close_day => panic("no line closes the day")
+  }
+}
+
+// The events of one second, in the order in which NOTES.md says that they run.
+fn in_turn(events: [Event]) -> List<Event> {
+  var ordered = List<Event>()
+  for badge in 0..10 {
+    ordered.extend(events.filter(event => event == :check_in(badge)))
+  }
+
+  for name in ["badges", "a", "b", "c"] {
+    ordered.extend(events.filter(event => event is not :check_in(_) and feed_line(event).0 == name))
+  }
+
+  ordered
+}
+
+test "a recorded day prints just what the plain version does" (seed: u32, reserve: Reserve?)
+    with scenarios {
+  var rng = random.new(seed), model = new_model(reserve), now = 8 * 3600, left_out = 0
+  var entries = List<Entry>(), feeds = Map<Text, List<Text>>()
+  for _ in 0..25 {
+    now += 1 + rng.below(400)
+    var events = List<Event>()
+    while events.is_empty() or rng.below(2) == 0 {
+      event = random_event(edit rng, model)
+      if event is not :give_back(_, []) { events.push(event) }
+    }
+
+    // Each second's lines go anywhere in their feed.
+    for name in ["badges", "a", "b", "c"] {
+      lines = events.map(event => feed_line(event)).filter(((from, _)) => from == name)
+      edit seconds = feeds.get_or_insert(name, [])
+      text = lines.map(((_, line)) => "{model_report.clock(now)} {line}\n").join("")
+      seconds.insert(rng.below(seconds.size + 1), text)
+    }
+
+    for event in in_turn(events) {
+      match model.step(now, event) {
+        some(notices) => entries.extend(notices.map(notice => Entry { time: now, notice }))
+        none => left_out += 1
+      }
+    }
+  }
+
+  closing = model.step(now, :close_day) else panic("that's never refused")
+  entries.extend(closing.map(notice => Entry { time: now, notice }))
+
+  with_tool(() => {
+    rows = summoned.reversed().map(badge => "{badge},{model_report.name(badge)}\n")
+    write_file("day.csv", "badge,name\n{rows.join("")}")
+    for name, seconds in feeds { write_file(name, seconds.join("")) }
+    option = reserve.map(size => "--reserve {size}") else ""
+    result = run_command("day.csv {courtrooms.join(" ")} --badges badges --replay {option}")
+    printed = result.stdout.lines().map(line => line.words().list().join(" "))
+    expect printed == model_report.lines(entries)
+    expect result.stderr.lines().size == left_out and result.exit_code == min(left_out, 1)
   })
 }
 

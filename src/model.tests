@@ -1,7 +1,14 @@
 // A slow, plain version of the desk, written from SPEC.md and NOTES.md. It shares only types with
 // the program.
+import random
 import ./desk { Event, Notice }
 import ./room { Panel, Request }
+import ./waiting_order { Badge }
+
+pub const summoned: List<Badge> = [1, 2, 3, 4, 5, 6, 7, 8]
+pub const courtrooms: List<Text> = ["a", "b", "c"]
+
+pub type Reserve = Int where 0 <= it <= 4
 
 pub data Person { badge: Int, since: Size, was_sent: Bool = false }
 
@@ -13,6 +20,32 @@ pub data Model {
   line: List<Person> = [],
   away: List<(Text, Person)> = [],
   requests: List<Request> = [],
+}
+
+pub fn new_model(reserve: Int?) -> Model {
+  Model { expected: summoned.map(badge => Int(badge)), courtrooms, reserve }
+}
+
+// Closing is rare, so that most days get busy first. Badges 0 and 9 aren't summoned.
+pub fn random_event(edit rng: random.Rng, model: Model) -> Event {
+  courtroom = courtrooms[rng.below(3)]
+  match rng.below(40) {
+    0 => :close_check_in
+    1..=2 => :close_courtroom(courtroom)
+    3..=5 => :cancel(courtroom)
+    6..=7 => :give_back(courtroom, [rng.below(10), rng.below(10)])
+    8..=17 => {
+      var badges = List<Badge>()
+      for (at, person) in model.away {
+        if at == courtroom and rng.below(4) > 0 { badges.push(person.badge) }
+      }
+
+      :give_back(courtroom, badges)
+    }
+    18..=24 => :request(courtroom, 1 + rng.below(3))
+    25 => :request(courtroom, 4 + rng.below(6))
+    else => :check_in(rng.below(10))
+  }
 }
 
 // Returns what the event leads to, or none if it's refused.

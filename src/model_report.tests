@@ -1,0 +1,108 @@
+// A slow, plain version of all that a day prints, with one space between words. It keeps no running
+// totals, and shares only types with the program.
+import ./desk { Entry, Notice }
+import ./model { summoned }
+
+pub fn name(badge: Int) -> Text { "Juror-{badge}" }
+
+pub fn clock(time: Int) -> Text {
+  [time / 3600, time % 3600 / 60, time % 60].map(part => part.zero_pad(2)).join(":")
+}
+
+fn span(seconds: Int) -> Text { copy clock(seconds).trim_prefix("0") }
+
+fn jurors(count: Int) -> Text {
+  if count == 1 { "1 juror" } else { "{count} jurors" }
+}
+
+pub fn lines(day: [Entry]) -> List<Text> {
+  var printed = List<Text>()
+  for at, entry in day {
+    printed.push("{clock(entry.time)} {heading(entry.notice, day[..at])}")
+    if entry.notice is not :checked_in(_) {
+      for badge in moved_by(entry.notice) { printed.push("{badge} {name(badge)}") }
+    }
+  }
+
+  printed.extend(["", "Time in the room", "Badge Name Checked in In room Panels Outcome"])
+  for badge in summoned {
+    printed.push("{badge} {name(badge)} {row(moves_of(badge, day))}")
+  }
+
+  printed.extend(["", "Summary"])
+  printed + totals(day)
+}
+
+fn heading(notice: Notice, earlier: [Entry]) -> Text {
+  match notice {
+    :checked_in(badge) => "{badge} {name(badge)} checks in"
+    :check_in_closed => "Check-in closes"
+    :requested(request) => "{request.courtroom} asks for {jurors(request.size)}"
+    :withdrawn(request) => "{request.courtroom}'s request for {jurors(request.size)} is withdrawn"
+    :turned_down(request) => "{request.courtroom}'s request for {jurors(request.size)} is turned "
+      + "down: too few jurors are left today"
+    :sent(panel) => "Panel {panel_count(earlier) + 1} goes to {panel.request.courtroom}:"
+    :returned(courtroom, badges) => "{courtroom} returns {jurors(badges.size)}:"
+    :courtroom_done(courtroom) => "{courtroom} is done for the day"
+    :released(badges) => "{jurors(badges.size)} may go home:"
+    :day_closed => "The day closes"
+  }
+}
+
+fn moved_by(notice: Notice) -> List<Int> {
+  match notice {
+    :checked_in(badge) => [badge]
+    :sent(panel) => panel.jurors.map(badge => Int(badge))
+    :returned(_, badges) | :released(badges) => badges.map(badge => Int(badge))
+    else => []
+  }
+}
+
+// A juror's moves go into the room and out of it by turns, and the last is always out.
+fn moves_of(badge: Int, day: [Entry]) -> List<Entry> {
+  day.filter(entry => moved_by(entry.notice).has(badge))
+}
+
+fn seconds_in_room(moves: [Entry]) -> Int {
+  moves.chunks(2).map(stay => stay[1].time - stay[0].time).sum()
+}
+
+fn panel_count(entries: [Entry]) -> Int { entries.count(entry => entry.notice is :sent(_)) }
+
+fn row(moves: [Entry]) -> Text {
+  last = moves.last() else return "- - - absent"
+  outcome = if last.notice is :sent(panel) {
+    "seated in {panel.request.courtroom}"
+  } else {
+    "released at {clock(last.time)}"
+  }
+
+  "{clock(moves[0].time)} {span(seconds_in_room(moves))} {panel_count(moves)} {outcome}"
+}
+
+fn longest(spans: [Int]) -> Text { spans.sorted().last().map(seconds => span(seconds)) else "-" }
+
+fn totals(day: [Entry]) -> List<Text> {
+  everybody = summoned.map(badge => moves_of(badge, day))
+  times = everybody.filter(moves => moves.size > 0).map(moves => seconds_in_room(moves))
+  waits = day.filter_map(entry => {
+    if entry.notice is :sent(panel) { entry.time - panel.request.made } else { none }
+  })
+
+  [
+    "Summoned {everybody.size}",
+    "Absent {everybody.count(moves => moves.is_empty())}",
+    "Checked in {day.count(entry => entry.notice is :checked_in(_))}",
+    "Seated {everybody.count(moves => moves.last()?.notice is some(:sent(_)))}",
+    "Released after a panel {everybody.count(moves => is_released(moves) and moves.size > 2)}",
+    "Released without a panel {everybody.count(moves => is_released(moves) and moves.size == 2)}",
+    "Panels sent {panel_count(day)}",
+    "Requests withdrawn {day.count(entry => entry.notice is :withdrawn(_))}",
+    "Requests turned down {day.count(entry => entry.notice is :turned_down(_))}",
+    "Longest wait for a panel {longest(waits)}",
+    "Average time in the room {if times.is_empty() { "-" } else { span(times.sum() / times.size) }}",
+    "Longest time in the room {longest(times)}",
+  ]
+}
+
+fn is_released(moves: [Entry]) -> Bool { moves.any(entry => entry.notice is :released(_)) }
