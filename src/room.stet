@@ -1,6 +1,8 @@
 // The assembly room: where each juror is, and which requests are pending. It uses no ports.
 import ./waiting_order { Badge, Ticket, Time, is_ahead }
 
+part proofs/room
+
 pub type Courtroom = Text
 pub type PanelSize = Int where it >= 1
 
@@ -45,6 +47,8 @@ pub type Room {
   // How many jurors to keep for later requests. If it's none, everybody is kept.
   pub readonly reserve: Size?,
 }
+  claim every badge, _ in @jurors { @summoned.has(badge) }
+
   // No step loses a juror, or changes their check-in time.
   claim every method {
     every badge, juror in old @jurors { @jurors.get(badge)?.checked_in == juror.checked_in }
@@ -75,6 +79,13 @@ pub type Room {
       if juror.has_been_on_panel and not (old self).has_been_on_panel(badge) {
         juror.place is :in_courtroom(_)
       }
+    }
+  }
+
+  // Whoever is out of reach stays so, and so a request that can't be filled now never could be.
+  claim every method {
+    every badge: Badge {
+      if @is_within_reach(badge) { (old self).is_within_reach(badge) }
     }
   }
 
@@ -169,9 +180,29 @@ pub fn Room.close_day(edit self) {
   @open_courtrooms = Set()
 }
 
+// Whether this juror is in the room, or may yet arrive or come back.
+pub spec fn Room.is_within_reach(self, badge: Badge) -> Bool {
+  match @jurors.get(badge) {
+    none => @is_check_in_open and @summoned.has(badge)
+    some(juror) => juror.place is :waiting
+      or (juror.place is :in_courtroom(courtroom) and @open_courtrooms.has(courtroom))
+  }
+}
+
+spec fn Room.could_gather(self, panel: [Badge]) -> Bool {
+  panel.all_distinct(badge => badge) and panel.all(badge => @is_within_reach(badge))
+}
+
+pub spec fn Room.could_fill(self, request: Request) -> Bool {
+  request.size <= @summoned.keys().count(badge => @is_within_reach(badge))
+}
+
 // The largest panel that could still be sent today, if everybody who may yet arrive or come back
 // did so.
 fn Room.largest_possible_panel(self) -> Int {
+  claim result == @summoned.keys().count(badge => @is_within_reach(badge))
+
+  proof reach_adds_up(self)
   not_arrived = if @is_check_in_open { @summoned.size - @jurors.size } else { 0 }
   not_arrived + @jurors.count((_, juror) => match juror.place {
     :waiting => true
@@ -184,8 +215,18 @@ fn Room.largest_possible_panel(self) -> Int {
 pub fn Room.turn_down_requests(edit self) -> List<Request> {
   // Each request is either kept or reported.
   claim result.size + @pending.size == (old @pending).size
+  claim result == (old @pending).filter(request => not (old self).could_fill(request))
+  claim @pending == (old @pending).filter(request => (old self).could_fill(request))
+
+  // Whatever panel might still be put together, it's too small for a request that's turned down.
+  claim every panel: List<Badge> {
+    if @could_gather(panel) {
+      every request in result { panel.size < request.size }
+    }
+  }
 
   if @pending.is_empty() { return [] }
+  proof largest_panel(self)
   largest = @largest_possible_panel()
   turned_down = @pending.filter(request => request.size > largest)
   @pending.retain(request => request.size <= largest)
