@@ -89,11 +89,37 @@ pub type Room {
     }
   }
 
+  // The claims above rest on the pending requests and on what's open. Only the steps named here
+  // change those, and each of them claims just how.
+  claim every method except [
+    request_panel,
+    cancel_requests,
+    close_courtroom,
+    turn_down_requests,
+    send_next_panel,
+  ] { @pending == old @pending }
+
+  claim every method except [close_courtroom, close_day] {
+    identical(@open_courtrooms, old @open_courtrooms)
+  }
+
+  claim every method except [close_check_in, close_day] {
+    @is_check_in_open == old @is_check_in_open
+  }
+
+  claim every method {
+    identical(@summoned, old @summoned) and @reserve == old @reserve
+  }
+
 pub fn Room.new(
   take summoned: Set<Badge>,
   take courtrooms: Set<Courtroom>,
   reserve: Size?,
 ) -> Room {
+  claim result.summoned == summoned and result.is_check_in_open and result.jurors.is_empty()
+  claim result.open_courtrooms == courtrooms and result.pending.is_empty()
+  claim result.reserve == reserve
+
   Room { summoned, open_courtrooms: courtrooms, reserve }
 }
 
@@ -139,6 +165,9 @@ pub fn Room.check_in(edit self, badge: Badge, now: Time) fails Refusal {
 }
 
 pub fn Room.close_check_in(edit self) fails Refusal {
+  claim succeeds == old @is_check_in_open
+  claim not @is_check_in_open
+
   if not @is_check_in_open { fail Refusal.check_in_closed }
   @is_check_in_open = false
 }
@@ -148,12 +177,21 @@ fn Room.check_open(self, courtroom: Str) {
 }
 
 pub fn Room.request_panel(edit self, take request: Request) fails Refusal {
+  claim succeeds == @open_courtrooms.has(request.courtroom)
+  claim if succeeds { @pending == old @pending + [request] } else { identical(self, old self) }
+
   @check_open(request.courtroom)
   @pending.push(request)
 }
 
 // Withdraws all of a courtroom's pending requests, and returns them.
 pub fn Room.cancel_requests(edit self, courtroom: Str) -> List<Request> fails Refusal {
+  claim succeeds
+    == (@open_courtrooms.has(courtroom)
+      and (old @pending).any(request => request.courtroom == courtroom))
+  claim if fails { identical(self, old self) }
+  claim if succeeds { has_withdrawn(old self, self, courtroom, result) }
+
   @check_open(courtroom)
   canceled = withdraw(edit @pending, courtroom)
   if canceled.is_empty() { fail Refusal.nothing_to_cancel }
@@ -163,9 +201,24 @@ pub fn Room.cancel_requests(edit self, courtroom: Str) -> List<Request> fails Re
 // The courtroom needs nobody else today, and has seated the jurors that it still has. Returns the
 // requests that this withdraws.
 pub fn Room.close_courtroom(edit self, courtroom: Str) -> List<Request> fails Refusal {
+  claim succeeds == (old @open_courtrooms).has(courtroom)
+  claim if fails { identical(self, old self) }
+  claim if succeeds { has_withdrawn(old self, self, courtroom, result) }
+
+  // This courtroom closes, and no other.
+  claim every name: Courtroom {
+    @open_courtrooms.has(name) == ((old @open_courtrooms).has(name) and name != courtroom)
+  }
+
   @check_open(courtroom)
   @open_courtrooms.swap_remove(courtroom)
   withdraw(edit @pending, courtroom)
+}
+
+// This courtroom's requests have left the list, and the others' are still on it, in the same order.
+spec fn has_withdrawn(before: Room, after: Room, courtroom: Str, withdrawn: [Request]) -> Bool {
+  withdrawn == before.pending.filter(request => request.courtroom == courtroom)
+    and after.pending == before.pending.filter(request => request.courtroom != courtroom)
 }
 
 fn withdraw(edit pending: List<Request>, courtroom: Str) -> List<Request> {
@@ -176,6 +229,8 @@ fn withdraw(edit pending: List<Request>, courtroom: Str) -> List<Request> {
 
 // Nobody else can arrive, be asked for or come back.
 pub fn Room.close_day(edit self) {
+  claim not @is_check_in_open and @open_courtrooms.is_empty()
+
   @is_check_in_open = false
   @open_courtrooms = Set()
 }
@@ -238,6 +293,13 @@ pub fn Room.send_next_panel(edit self) -> Panel? {
   // A panel is sent whenever one can be, and otherwise nobody moves.
   claim (result is none) == (old @pending).all(request => request.size > (old self).waiting_count())
   claim if result is none { identical(self, old self) }
+
+  // The oldest request that fits leaves the list, and no other.
+  claim if result is some(panel) {
+    (old @pending).find_where(request => request.size <= (old self).waiting_count()) is some(at)
+      and panel.request == (old @pending)[at]
+      and @pending == (old @pending).without(at)
+  }
 
   // It's sent whole.
   claim if result is some(panel) {
