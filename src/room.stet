@@ -63,6 +63,18 @@ pub type Room {
     }
   }
 
+  // Only the step that sends a whole panel, in waiting order, puts anybody in a courtroom.
+  claim every method except [send_next_panel] {
+    every badge, juror in @jurors {
+      if juror.place is :in_courtroom(_) { (old self).place(badge) == juror.place }
+    }
+  }
+
+  // Each step that moves jurors claims just whom it moves.
+  claim every method except [check_in, send_next_panel, take_back, release_jurors] {
+    identical(@jurors, old @jurors)
+  }
+
   // Whichever step sends a juror home, no request is pending, and they have either had their chance
   // or no courtroom is left to give them one.
   claim every method {
@@ -76,7 +88,7 @@ pub type Room {
   // Only going to a courtroom counts as a chance.
   claim every method {
     every badge, juror in @jurors {
-      if juror.has_been_on_panel and not (old self).has_been_on_panel(badge) {
+      if juror.has_been_on_panel and not (old self).has_had_chance(badge) {
         juror.place is :in_courtroom(_)
       }
     }
@@ -123,6 +135,13 @@ pub fn Room.new(
   Room { summoned, open_courtrooms: courtrooms, reserve }
 }
 
+// It's none if they haven't checked in.
+pub spec fn Room.place(self, badge: Badge) -> Place? { @jurors.get(badge)?.place }
+
+pub spec fn Room.has_had_chance(self, badge: Badge) -> Bool {
+  @jurors.get(badge)?.has_been_on_panel == true
+}
+
 pub spec fn Room.is_waiting(self, badge: Badge) -> Bool {
   @jurors.get(badge) is some(juror) and juror.place is :waiting
 }
@@ -156,6 +175,10 @@ fn Room.pool(self) -> List<Ticket> {
 pub fn Room.check_in(edit self, badge: Badge, now: Time) fails Refusal {
   claim succeeds == (@is_check_in_open and @summoned.has(badge) and not (old @jurors).has(badge))
   claim if succeeds { @jurors.get(badge) == Juror { checked_in: now } }
+  claim every other: Badge {
+    other == badge or @jurors.get(other) == (old @jurors).get(other)
+  }
+
   claim if fails { identical(self, old self) }
 
   if not @is_check_in_open { fail Refusal.check_in_closed }
@@ -330,6 +353,13 @@ pub fn Room.send_next_panel(edit self) -> Panel? {
     }
   }
 
+  // Its list is in waiting order.
+  claim if result is some(panel) {
+    every i in 1..panel.jurors.size {
+      is_ahead(@ticket(panel.jurors[i - 1]), @ticket(panel.jurors[i]))
+    }
+  }
+
   if @pending.is_empty() { return none }
   available = @waiting_count()
   at = try @pending.find_where(request => request.size <= available)
@@ -344,7 +374,7 @@ pub fn Room.take_back(edit self, courtroom: Str, badges: [Badge]) fails Refusal 
   claim succeeds
     == (@open_courtrooms.has(courtroom)
       and badges.all_distinct(badge => badge)
-      and every badge in badges { (old self).is_in(courtroom, badge) })
+      and every badge in badges { (old self).place(badge) == :in_courtroom(courtroom) })
   claim if fails { identical(self, old self) }
   claim if succeeds {
     every badge: Badge {
@@ -376,7 +406,7 @@ pub fn Room.release_jurors(edit self) -> List<Badge> {
 
   // Nobody who has yet to be on a panel leaves while any courtroom could still ask for them.
   claim every badge in result {
-    (old self).has_been_on_panel(badge) or @open_courtrooms.is_empty()
+    (old self).has_had_chance(badge) or @open_courtrooms.is_empty()
   }
 
   // Nobody is kept once no request can come.
@@ -384,7 +414,13 @@ pub fn Room.release_jurors(edit self) -> List<Badge> {
     every badge: Badge { not @is_waiting(badge) }
   }
 
+  // While a courtroom is open, jurors leave only under a reserve, and at least that many stay.
+  claim if not @open_courtrooms.is_empty() and not result.is_empty() {
+    @reserve is some(reserve) and (old self).waiting_count() - result.size >= reserve
+  }
+
   // Only those who are named leave, and they were in the room.
+  claim result.all_distinct(badge => badge)
   claim every badge: Badge {
     if result.has(badge) {
       (old self).is_waiting(badge) and @jurors.get(badge)?.place == :released
