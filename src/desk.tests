@@ -2,8 +2,10 @@ import concurrency_check { Call, Timing }
 import random
 import tasks
 import ./model { Reserve, courtrooms, new_model, random_event, summoned }
+import ./room { PanelSize }
+import ./waiting_order { Badge }
 
-fn new_room(reserve: Size?) -> Room { Room.new(Set.of(summoned), Set.of(courtrooms), reserve) }
+fn new_clerk(reserve: Size?) -> Clerk { Clerk.new(Set.of(summoned), Set.of(courtrooms), reserve) }
 
 // Returns what the event led to, or none if it was refused.
 fn outcome(time: Time, event: Event) -> List<Notice>? {
@@ -18,7 +20,7 @@ fn outcome(time: Time, event: Event) -> List<Notice>? {
 
 test "a whole day agrees with the plain version" (seed: u32, reserve: Reserve?) {
   var rng = random.new(seed), model = new_model(reserve), now = 0
-  with Assembly = new_room(reserve), Journal = Entries.new() {
+  with Assembly = new_clerk(reserve), Journal = Entries.new() {
     for _ in 0..80 {
       now += rng.below(2)
       event = random_event(edit rng, model)
@@ -29,7 +31,7 @@ test "a whole day agrees with the plain version" (seed: u32, reserve: Reserve?) 
   }
 }
 
-test "the day's time never runs backward" with Assembly = new_room(none), Journal = Entries.new() {
+test "the day's time never runs backward" with Assembly = new_clerk(none), Journal = Entries.new() {
   submit(500, :check_in(1))
   submit(100, :check_in(2))
   expect Journal.starting_at(0).map(entry => entry.time) == [500, 500]
@@ -76,7 +78,7 @@ fn act_as_courtroom(courtroom: Text, size: PanelSize) -> List<Visit> {
 
 test "courtrooms that ask at once never share a juror, and some order explains their panels" {
   reserve: Size? = each(none, 1)
-  with Assembly = new_room(reserve), Journal = Entries.new() {
+  with Assembly = new_clerk(reserve), Journal = Entries.new() {
     var model = new_model(reserve)
     for second, badge in [8, 6, 4, 2] {
       expect outcome(second, :check_in(badge)) == model.step(second, :check_in(badge))

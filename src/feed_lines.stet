@@ -1,6 +1,6 @@
 // What the badge reader and the courtrooms may say, a line at a time.
 import time
-import ./desk { Event }
+import ./clerk { Event }
 import ./room { Courtroom, PanelSize }
 import ./waiting_order { Badge, Time }
 

@@ -3,12 +3,13 @@ import cli
 import io
 import printf
 import tasks
+import ./clerk { Clerk }
 import ./desk { Assembly, Entries, Journal }
 import ./feed { Feed }
 import ./live
 import ./replay
 import ./report { Report }
-import ./room { Courtroom, Room }
+import ./room { Courtroom }
 import ./summons { Names }
 
 // Checks in jurors, sends panels to courtrooms, and says who may go home.
@@ -86,7 +87,7 @@ fn run(options: Options) -> Exit {
   }
 
   names = read_summons(options.summons)
-  assembly = Room.new(Set.of(names.keys()), courtrooms, options.reserve)
+  assembly = Clerk.new(Set.of(names.keys()), courtrooms, options.reserve)
   with Assembly = assembly, Journal = Entries.new() {
     (exit, _) = tasks.all(
       () => run_day(options),

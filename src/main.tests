@@ -3,7 +3,8 @@ import random
 import server/scenarios {
   CommandResult, becomes_true, move_clock, run_command, start_command, wait, write_file,
 }
-import ./desk { Entry, Event }
+import ./clerk { Event }
+import ./desk { Entry }
 import ./model { Reserve, courtrooms, new_model, random_event, summoned }
 import ./model_report
 

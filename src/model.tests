@@ -1,7 +1,7 @@
 // A slow, plain version of the desk, written from SPEC.md and NOTES.md. It shares only types with
 // the program.
 import random
-import ./desk { Event, Notice }
+import ./clerk { Event, Notice }
 import ./room { Panel, Request }
 import ./waiting_order { Badge }
 

@@ -1,6 +1,7 @@
 // A slow, plain version of all that a day prints, with one space between words. It keeps no running
 // totals, and shares only types with the program.
-import ./desk { Entry, Notice }
+import ./clerk { Notice }
+import ./desk { Entry }
 import ./model { summoned }
 
 pub fn name(badge: Int) -> Text { "Juror-{badge}" }

@@ -1,5 +1,6 @@
 // Runs a recorded day, in which every line begins with its time.
-import ./desk { Event }
+import ./clerk { Event }
+import ./desk
 import ./feed { Feed }
 import ./feed_lines
 import ./waiting_order { Time }

@@ -1,4 +1,4 @@
-import ./desk { Notice }
+import ./clerk { Notice }
 import ./room { Panel }
 
 fn panel_of(badge: Badge, made: Time) -> Notice {
