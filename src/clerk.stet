@@ -25,6 +25,9 @@ pub type Notice =
   | day_closed
 
 pub type Clerk { room: Room }
+  // No line leaves a request pending that the room could fill, or one that it never could.
+  claim every request in @room.pending { request.size > @room.waiting_count() }
+  claim every request in @room.pending { @room.could_fill(request) }
 
 pub fn Clerk.new(
   take summoned: Set<Badge>,
@@ -36,15 +39,60 @@ pub fn Clerk.new(
 
 // Returns what happened, in order. An event that's refused changes nothing.
 pub fn Clerk.handle(edit self, now: Time, event: Event) -> List<Notice> fails Refusal {
+  claim succeeds == is_valid(old @room, event)
+  claim if fails { identical(self, old self) }
+
+  // A courtroom closes only at its own word or the day's, and so does check-in.
+  claim if succeeds { closes_just(event, old @room, @room) }
+
   var notices = apply(edit @room, now, event)
-  while @room.send_next_panel() is some(panel) { notices.push(:sent(panel)) }
-  for request in @room.turn_down_requests() { notices.push(:turned_down(request)) }
+  notices.append(send_panels(edit @room).map(panel => :sent(panel)))
+  notices.append(@room.turn_down_requests().map(request => :turned_down(request)))
   leaving = @room.release_jurors()
   if not leaving.is_empty() { notices.push(:released(leaving)) }
   notices
 }
 
+spec fn is_valid(room: Room, event: Event) -> Bool {
+  match event {
+    :check_in(badge) =>
+      room.is_check_in_open and room.summoned.has(badge) and not room.jurors.has(badge)
+    :close_check_in => room.is_check_in_open
+    :request(courtroom, _) | :close_courtroom(courtroom) => room.open_courtrooms.has(courtroom)
+    :cancel(courtroom) => room.open_courtrooms.has(courtroom)
+      and room.pending.any(request => request.courtroom == courtroom)
+    :give_back(courtroom, badges) => room.open_courtrooms.has(courtroom)
+      and badges.all_distinct(badge => badge)
+      and badges.all(badge => room.place(badge) == :in_courtroom(courtroom))
+    :close_day => true
+  }
+}
+
+spec fn closes_just(event: Event, before: Room, after: Room) -> Bool {
+  after.is_check_in_open == (before.is_check_in_open and event is not :close_check_in | :close_day)
+    and every name: Courtroom {
+      after.open_courtrooms.has(name)
+        == (before.open_courtrooms.has(name)
+          and event != :close_courtroom(name)
+          and event != :close_day)
+    }
+}
+
+// Sends panels until the room can fill no more.
+fn send_panels(edit room: Room) -> List<Panel> {
+  claim every request in room.pending { request.size > room.waiting_count() }
+  claim identical(room.open_courtrooms, (old room).open_courtrooms)
+    and room.is_check_in_open == (old room).is_check_in_open
+
+  var panels = List<Panel>()
+  while room.send_next_panel() is some(panel) { panels.push(panel) }
+  panels
+}
+
 fn apply(edit room: Room, now: Time, event: Event) -> List<Notice> {
+  claim succeeds == is_valid(old room, event)
+  claim if fails { identical(room, old room) } else { closes_just(event, old room, room) }
+
   match event {
     :check_in(badge) => {
       room.check_in(badge, now)

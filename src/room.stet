@@ -190,6 +190,7 @@ pub fn Room.check_in(edit self, badge: Badge, now: Time) fails Refusal {
 pub fn Room.close_check_in(edit self) fails Refusal {
   claim succeeds == old @is_check_in_open
   claim not @is_check_in_open
+  claim if fails { identical(self, old self) }
 
   if not @is_check_in_open { fail Refusal.check_in_closed }
   @is_check_in_open = false
@@ -421,6 +422,7 @@ pub fn Room.release_jurors(edit self) -> List<Badge> {
 
   // Only those who are named leave, and they were in the room.
   claim result.all_distinct(badge => badge)
+  claim if result.is_empty() { identical(self, old self) }
   claim every badge: Badge {
     if result.has(badge) {
       (old self).is_waiting(badge) and @jurors.get(badge)?.place == :released
