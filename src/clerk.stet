@@ -1,7 +1,7 @@
 // The clerk carries out each line, and all that follows from it, in the room. It uses no ports, so
 // that its claims can compare the room before and after a line with the notices about it.
-import ./room { Courtroom, Panel, PanelSize, Refusal, Request, Room }
-import ./waiting_order { Badge, Time }
+import ./room { Courtroom, Panel, PanelSize, Place, Refusal, Request, Room }
+import ./waiting_order { Badge, Time, is_ahead }
 
 pub type Event =
   | check_in(Badge)
@@ -45,12 +45,118 @@ pub fn Clerk.handle(edit self, now: Time, event: Event) -> List<Notice> fails Re
   // A courtroom closes only at its own word or the day's, and so does check-in.
   claim if succeeds { closes_just(event, old @room, @room) }
 
+  // The panels in the notices are the ones that were taken: whole, and from the room.
+  claim if succeeds {
+    every panel in panels_in(result) {
+      is_whole(panel) and every badge in panel.jurors {
+        is_ready(old @room, event, badge)
+          and @room.place(badge) == :in_courtroom(panel.request.courtroom)
+      }
+    }
+  }
+
+  // Those who are said to go home were in the room, and have gone.
+  claim if succeeds {
+    every badge in released_in(result) {
+      is_ready(old @room, event, badge) and @room.place(badge) == :released
+    }
+  }
+
+  // Nobody else leaves the room, or moves at all.
+  claim if succeeds {
+    every badge: Badge {
+      is_on_any(panels_in(result), badge)
+        or released_in(result).has(badge)
+        or @room.place(badge)
+          == if is_ready(old @room, event, badge) {
+            Place.waiting
+          } else {
+            (old @room).place(badge)
+          }
+    }
+  }
+
+  // A juror's time is that of the line that checked them in, and no other line changes it.
+  claim if succeeds {
+    every badge: Badge {
+      @room.ticket(badge).checked_in
+        == if event == :check_in(badge) { now } else { (old @room).ticket(badge).checked_in }
+    }
+  }
+
+  // Each panel's jurors are ahead of a later panel's, so that no two share one.
+  claim if succeeds { are_in_order(panels_in(result), @room) }
+
+  // They're also ahead of everybody who was in the room and wasn't sent.
+  claim if succeeds {
+    every left: Badge {
+      if @room.is_waiting(left) or released_in(result).has(left) {
+        are_ahead_of(panels_in(result), left, @room)
+      }
+    }
+  }
+
+  // Nobody goes home while a request is pending, or while they're owed a chance to serve.
+  claim if succeeds {
+    every badge in released_in(result) {
+      @room.pending.is_empty()
+        and ((old @room).has_had_chance(badge) or @room.open_courtrooms.is_empty())
+    }
+  }
+
   var notices = apply(edit @room, now, event)
-  notices.append(send_panels(edit @room).map(panel => :sent(panel)))
-  notices.append(@room.turn_down_requests().map(request => :turned_down(request)))
+  panels = send_panels(edit @room)
+  turned_down = @room.turn_down_requests()
   leaving = @room.release_jurors()
+  notices.append(follow_up_notices(panels, turned_down, leaving))
+  prove panels_in(notices) == panels
+  prove released_in(notices) == leaving
+  notices
+}
+
+fn follow_up_notices(panels: [Panel], turned_down: [Request], leaving: [Badge]) -> List<Notice> {
+  claim panels_in(result) == panels
+  claim released_in(result) == leaving
+
+  var notices = panels.map(panel => Notice.sent(panel))
+  notices.append(turned_down.map(request => :turned_down(request)))
   if not leaving.is_empty() { notices.push(:released(leaving)) }
   notices
+}
+
+spec fn panels_in(notices: [Notice]) -> [Panel] {
+  notices.flat_map(notice => if notice is :sent(panel) { [panel] } else { [] })
+}
+
+spec fn released_in(notices: [Notice]) -> [Badge] {
+  notices.flat_map(notice => if notice is :released(badges) { badges } else { [] })
+}
+
+// Whether this juror is in the room once the event has been accepted, before anything follows.
+spec fn is_ready(before: Room, event: Event, badge: Badge) -> Bool {
+  before.is_waiting(badge)
+    or event == :check_in(badge)
+    or (event is :give_back(_, badges) and badges.has(badge))
+}
+
+spec fn is_whole(panel: Panel) -> Bool {
+  panel.jurors.size == panel.request.size and panel.jurors.all_distinct(badge => badge)
+}
+
+spec fn is_on_any(panels: [Panel], badge: Badge) -> Bool {
+  any panel in panels { panel.jurors.has(badge) }
+}
+
+spec fn are_ahead_of(panels: [Panel], other: Badge, room: Room) -> Bool {
+  every panel in panels {
+    every sent in panel.jurors { is_ahead(room.ticket(sent), room.ticket(other)) }
+  }
+}
+
+spec fn are_in_order(panels: [Panel], room: Room) -> Bool {
+  every at, panel in panels {
+    every later in panel.jurors { are_ahead_of(panels[..at], later, room) }
+  }
 }
 
 spec fn is_valid(room: Room, event: Event) -> Bool {
@@ -83,15 +189,57 @@ fn send_panels(edit room: Room) -> List<Panel> {
   claim every request in room.pending { request.size > room.waiting_count() }
   claim identical(room.open_courtrooms, (old room).open_courtrooms)
     and room.is_check_in_open == (old room).is_check_in_open
+  claim has_sent(result, old room, room)
+  claim are_in_order(result, old room)
+  claim every left: Badge {
+    if room.is_waiting(left) { are_ahead_of(result, left, old room) }
+  }
 
   var panels = List<Panel>()
-  while room.send_next_panel() is some(panel) { panels.push(panel) }
-  panels
+  loop {
+    invariant has_sent(panels, old room, room)
+    invariant are_in_order(panels, old room)
+    invariant every left: Badge {
+      if room.is_waiting(left) { are_ahead_of(panels, left, old room) }
+    }
+
+    panels.push(room.send_next_panel() else return panels)
+  }
+}
+
+// These panels have gone whole from the room to their courtrooms, and nobody else has moved.
+spec fn has_sent(panels: [Panel], before: Room, after: Room) -> Bool {
+  (every panel in panels {
+    is_whole(panel) and every badge in panel.jurors {
+      before.is_waiting(badge) and after.place(badge) == :in_courtroom(panel.request.courtroom)
+    }
+  })
+    and every badge: Badge {
+      after.ticket(badge) == before.ticket(badge)
+        and (is_on_any(panels, badge) or after.jurors.get(badge) == before.jurors.get(badge))
+    }
 }
 
 fn apply(edit room: Room, now: Time, event: Event) -> List<Notice> {
   claim succeeds == is_valid(old room, event)
   claim if fails { identical(room, old room) } else { closes_just(event, old room, room) }
+  claim if succeeds {
+    panels_in(result).is_empty() and released_in(result).is_empty()
+  }
+
+  claim if succeeds {
+    every badge: Badge {
+      room.place(badge)
+          == (if is_ready(old room, event, badge) {
+            Place.waiting
+          } else {
+            (old room).place(badge)
+          })
+        and room.ticket(badge).checked_in
+          == (if event == :check_in(badge) { now } else { (old room).ticket(badge).checked_in })
+        and (not room.has_had_chance(badge) or (old room).has_had_chance(badge))
+    }
+  }
 
   match event {
     :check_in(badge) => {

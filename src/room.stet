@@ -150,7 +150,7 @@ fn Room.is_in(self, courtroom: Str, badge: Badge) -> Bool {
   @jurors.get(badge) is some(juror) and juror.place is :in_courtroom(name) and name == courtroom
 }
 
-spec fn Room.ticket(self, badge: Badge) -> Ticket {
+pub spec fn Room.ticket(self, badge: Badge) -> Ticket {
   Ticket { checked_in: @jurors.get(badge)?.checked_in else 0, badge }
 }
 
