@@ -29,6 +29,12 @@ pub type Clerk { room: Room }
   claim every request in @room.pending { request.size > @room.waiting_count() }
   claim every request in @room.pending { @room.could_fill(request) }
 
+  // Nobody is kept for a courtroom that's done.
+  claim is_asked_by_open_courtrooms(@room)
+  claim if @room.open_courtrooms.is_empty() {
+    every badge: Badge { not @room.is_waiting(badge) }
+  }
+
 pub fn Clerk.new(
   take summoned: Set<Badge>,
   take courtrooms: Set<Courtroom>,
@@ -104,19 +110,53 @@ pub fn Clerk.handle(edit self, now: Time, event: Event) -> List<Notice> fails Re
     }
   }
 
+  // Each request is still pending, or has one notice that says what became of it.
+  claim if succeeds {
+    every request: Request {
+      (old @room).pending.count_of(request) + Int(asks_for(event, now, request))
+        == @room.pending.count_of(request)
+          + panels_in(result).count(panel => panel.request == request)
+          + turned_down_in(result).count_of(request)
+          + withdrawn_in(result).count_of(request)
+    }
+  }
+
+  // Only its own courtroom withdraws a request.
+  claim if succeeds { withdrawn_in(result) == withdrawn_by(event, old @room) }
+
+  // A request that's turned down couldn't be filled, even with those whom this line releases.
+  claim if succeeds {
+    every request in turned_down_in(result) {
+      request.size > @room.summoned.keys()
+        .count(badge => @room.is_within_reach(badge) or released_in(result).has(badge))
+    }
+  }
+
   var notices = apply(edit @room, now, event)
   panels = send_panels(edit @room)
   turned_down = @room.turn_down_requests()
+  prove if event is :close_day { @room.pending.is_empty() }
+  prove every request in @room.pending { @room.open_courtrooms.has(request.courtroom) }
+  prove if @room.open_courtrooms.is_empty() { @room.pending.is_empty() }
+  spec before_release = @room
   leaving = @room.release_jurors()
+  prove every badge: Badge {
+    before_release.is_within_reach(badge) == (@room.is_within_reach(badge) or leaving.has(badge))
+  }
+
+  prove every request in turned_down { not before_release.could_fill(request) }
   notices.append(follow_up_notices(panels, turned_down, leaving))
   prove panels_in(notices) == panels
   prove released_in(notices) == leaving
+  prove turned_down_in(notices) == turned_down
   notices
 }
 
 fn follow_up_notices(panels: [Panel], turned_down: [Request], leaving: [Badge]) -> List<Notice> {
   claim panels_in(result) == panels
   claim released_in(result) == leaving
+  claim turned_down_in(result) == turned_down
+  claim withdrawn_in(result).is_empty()
 
   var notices = panels.map(panel => Notice.sent(panel))
   notices.append(turned_down.map(request => :turned_down(request)))
@@ -130,6 +170,30 @@ spec fn panels_in(notices: [Notice]) -> [Panel] {
 
 spec fn released_in(notices: [Notice]) -> [Badge] {
   notices.flat_map(notice => if notice is :released(badges) { badges } else { [] })
+}
+
+spec fn turned_down_in(notices: [Notice]) -> [Request] {
+  notices.flat_map(notice => if notice is :turned_down(request) { [request] } else { [] })
+}
+
+spec fn withdrawn_in(notices: [Notice]) -> [Request] {
+  notices.flat_map(notice => if notice is :withdrawn(request) { [request] } else { [] })
+}
+
+spec fn is_asked_by_open_courtrooms(room: Room) -> Bool {
+  every request in room.pending { room.open_courtrooms.has(request.courtroom) }
+}
+
+spec fn asks_for(event: Event, now: Time, request: Request) -> Bool {
+  event == :request(request.courtroom, request.size) and request.made == now
+}
+
+spec fn withdrawn_by(event: Event, before: Room) -> [Request] {
+  match event {
+    :cancel(courtroom) | :close_courtroom(courtroom) =>
+      before.pending.filter(request => request.courtroom == courtroom)
+    else => []
+  }
 }
 
 // Whether this juror is in the room once the event has been accepted, before anything follows.
@@ -190,6 +254,8 @@ fn send_panels(edit room: Room) -> List<Panel> {
   claim identical(room.open_courtrooms, (old room).open_courtrooms)
     and room.is_check_in_open == (old room).is_check_in_open
   claim has_sent(result, old room, room)
+  claim has_filled(result, old room, room)
+  claim every request in room.pending { (old room).pending.has(request) }
   claim are_in_order(result, old room)
   claim every left: Badge {
     if room.is_waiting(left) { are_ahead_of(result, left, old room) }
@@ -198,12 +264,22 @@ fn send_panels(edit room: Room) -> List<Panel> {
   var panels = List<Panel>()
   loop {
     invariant has_sent(panels, old room, room)
+    invariant has_filled(panels, old room, room)
+    invariant every request in room.pending { (old room).pending.has(request) }
     invariant are_in_order(panels, old room)
     invariant every left: Badge {
       if room.is_waiting(left) { are_ahead_of(panels, left, old room) }
     }
 
     panels.push(room.send_next_panel() else return panels)
+  }
+}
+
+// These panels' requests have left the list, and no others have.
+spec fn has_filled(panels: [Panel], before: Room, after: Room) -> Bool {
+  every request: Request {
+    before.pending.count_of(request)
+      == after.pending.count_of(request) + panels.count(panel => panel.request == request)
   }
 }
 
@@ -239,6 +315,21 @@ fn apply(edit room: Room, now: Time, event: Event) -> List<Notice> {
           == (if event == :check_in(badge) { now } else { (old room).ticket(badge).checked_in })
         and (not room.has_had_chance(badge) or (old room).has_had_chance(badge))
     }
+  }
+
+  claim if succeeds {
+    turned_down_in(result).is_empty() and withdrawn_in(result) == withdrawn_by(event, old room)
+  }
+
+  claim if succeeds {
+    every request: Request {
+      (old room).pending.count_of(request) + Int(asks_for(event, now, request))
+        == room.pending.count_of(request) + withdrawn_by(event, old room).count_of(request)
+    }
+  }
+
+  claim if succeeds and event is not :close_day and is_asked_by_open_courtrooms(old room) {
+    is_asked_by_open_courtrooms(room)
   }
 
   match event {

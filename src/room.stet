@@ -304,6 +304,11 @@ pub fn Room.turn_down_requests(edit self) -> List<Request> {
     }
   }
 
+  // Once the day has closed, only those who are in the room count.
+  claim if not @is_check_in_open and @open_courtrooms.is_empty() {
+    every request in @pending { request.size <= @waiting_count() }
+  }
+
   if @pending.is_empty() { return [] }
   proof largest_panel(self)
   largest = @largest_possible_panel()
