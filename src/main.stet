@@ -12,6 +12,10 @@ import ./report { Report }
 import ./room { Courtroom }
 import ./summons { Names }
 
+// The room and the journal change only together, so that submit's claims cover the whole day.
+claim never uses Assembly.handle except [desk.submit]
+claim never uses Journal.add except [desk.submit]
+
 // Checks in jurors, sends panels to courtrooms, and says who may go home.
 data Options {
   summons: cli.File,           // a CSV file with the columns badge and name
