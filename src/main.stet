@@ -67,10 +67,24 @@ fn Options.feeds(self) -> List<Feed> {
 // Prints the log as it grows, and the summary once the day has closed. As this is a task of its
 // own, a slow reader doesn't delay check-ins.
 fn print_day(names: Names) {
+  // Each read of the journal begins where the last one ended.
+  claim before Journal.starting_at(first) {
+    first == Journal.starting_at.calls.sum(call => call.result?.size else 0)
+  }
+
+  // All that's read goes to the report, once, and all that the report makes of it is written.
+  claim before Report.add_all(_, added) {
+    last Journal.starting_at returned entries and added == entries
+  }
+
+  claim if succeeds { Report.add_all.calls.size == Journal.starting_at.calls.size }
+  claim after Report.add_all(_, _) returned lines { io.write_stdout(lines.join("")) called }
+  claim if succeeds { io.write_stdout never failed }
+
   var day = Report.new(names), printed = 0
   while desk.wait_for_entries(printed) is some(entries) {
     printed += entries.size
-    io.write_stdout(entries.map(entry => day.add(entry)).join(""))
+    io.write_stdout(day.add_all(entries).join(""))
     if entries.any(entry => entry.notice is :day_closed) { return io.write_stdout(day.summary()) }
   }
 }

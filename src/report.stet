@@ -26,8 +26,38 @@ pub type Report {
 
 pub fn Report.new(take names: Names) -> Report { Report { names } }
 
-// Takes the journal's next entry into account, and returns its lines for the log.
-pub fn Report.add(edit self, entry: Entry) -> Text {
+// Takes the journal's next entries into account, and returns each one's lines for the log.
+pub fn Report.add_all(edit self, entries: [Entry]) -> List<Text> {
+  claim result.size == entries.size
+  claim every at, entry in entries { ends_with_its_jurors(result[at], entry, @names) }
+
+  entries.map(entry => @add(entry))
+}
+
+// A panel's lines end with its courtroom and just its jurors, in order, and so do a release's.
+spec fn ends_with_its_jurors(lines: [u8], entry: Entry, names: Names) -> Bool {
+  match entry.notice {
+    :sent(panel) => lines.ends_with(
+      " goes to ".bytes
+        + panel.request.courtroom.bytes
+        + ":".bytes
+        + listing(panel.jurors, names)
+        + "\n".bytes
+    )
+    :released(badges) =>
+      lines.ends_with(" may go home:".bytes + listing(badges, names) + "\n".bytes)
+    else => true
+  }
+}
+
+spec fn listing(badges: [Badge], names: Names) -> [u8] {
+  badges.flat_map(badge => "\n            {badge} {names.get(badge) else ""}".bytes)
+}
+
+fn Report.add(edit self, entry: Entry) -> Text {
+  claim ends_with_its_jurors(result, entry, @names)
+  claim identical(@names, old @names)
+
   now = entry.time
   lines = match entry.notice {
     :checked_in(badge) => {
@@ -67,6 +97,8 @@ pub fn Report.add(edit self, entry: Entry) -> Text {
 }
 
 fn Report.move_jurors(edit self, badges: [Badge], to: Whereabouts, now: Time) {
+  claim identical(@names, old @names)
+
   for badge in badges {
     edit juror = @attendance.get(badge) else panic("a juror checks in before they move")
     if juror.whereabouts is :in_room(since) { juror.seconds_in_room += now - since }
@@ -80,6 +112,8 @@ fn Report.name(self, badge: Badge) -> Str { @names.get(badge) else panic("they w
 fn Report.juror(self, badge: Badge) -> Text { "{badge} {@name(badge)}" }
 
 fn Report.list(self, badges: [Badge]) -> Text {
+  claim result.bytes == listing(badges, @names)
+
   badges.map(badge => "\n            {@juror(badge)}").join("")
 }
 
