@@ -138,6 +138,17 @@ test "a bad line is reported and left out, and the day goes on" with scenarios {
   })
 }
 
+test "a late swipe, and a return that lists a juror twice, are refused" with scenarios {
+  with_tool(() => {
+    result = log_of("08:00 101\n08:30 done\n08:31 102\n", "09:00 request 1\n09:30 return 101 101\n")
+    expect result.exit_code == 1 and not result.stdout.contains("returns")
+    expect result.stderr.lines() == [
+      "panels: badge reader, line 3: check-in has closed",
+      "panels: a, line 2: badge 101 is listed twice, so nobody is taken back",
+    ]
+  })
+}
+
 fn refusal(message: Str) -> CommandResult {
   CommandResult { exit_code: 2, stderr: "panels: {message}\n" }
 }
@@ -205,6 +216,22 @@ test "setting the clock back doesn't put a newcomer first" with scenarios {
       .list()
       .join(" ")
       .contains("09:01:00 Panel 1 goes to a: 108 Hugo Silva 101")
+  })
+}
+
+test "a live day counts the hours that the machine slept, and goes on past midnight"
+    with scenarios {
+  with_tool(() => {
+    write_file("a", "")
+    day = start_command("summons.csv a")
+    day.type_text("108\n")
+    wait(1m)
+    move_clock(16h)
+    day.type_text("101\ndone\n")
+    expect day.wait_for_exit(1s) == 0
+    words = day.stdout().words().list().join(" ")
+    expect words.contains("25:01:00 101 Ada Okafor checks in")
+    expect words.contains("108 Hugo Silva 09:00:00 16:01:00 0 released at 25:01:00")
   })
 }
 

@@ -5,6 +5,7 @@ import queue
 import signal
 import subprocess
 import threading
+import time
 
 PROGRAM = os.environ["PROGRAM"]
 PATIENCE = 60
@@ -109,6 +110,33 @@ def an_inherited_pipe_ends():
         day.kill()
 
 
+def a_silent_writer_does_not_end_a_pipe():
+    day = start(["dept-1", "--badges", "badges"])
+    try:
+        open("badges", "w").close()
+        time.sleep(0.3)  # so that the program finds the pipe empty before the next writer comes
+        say("badges", "7")
+        assert "7 Juror 7 checks in" in day.stdout.readline()
+        say("badges", "done")
+        say("dept-1", "done")
+        assert "1 juror may go home" in day.stdout.read()
+        assert day.wait(PATIENCE) == 0
+    finally:
+        day.kill()
+
+
+def a_feed_that_fails_sends_nobody_home():
+    os.mkdir("unreadable")
+    day = start(["unreadable"], stdin=subprocess.PIPE, stderr=subprocess.PIPE)
+    try:
+        log, errors = day.communicate("7\n", timeout=PATIENCE)
+        assert log.index("The day closes") < log.index("1 juror may go home"), log
+        assert errors == "panels: \"unreadable\": it's a folder\n", errors
+        assert day.returncode == 1
+    finally:
+        day.kill()
+
+
 def give_up(*_):
     raise TimeoutError("the day never ended")
 
@@ -123,3 +151,5 @@ for name in ["badges", *COURTROOMS]:
 many_courtrooms_at_once()
 ctrl_c_closes_the_day()
 an_inherited_pipe_ends()
+a_silent_writer_does_not_end_a_pipe()
+a_feed_that_fails_sends_nobody_home()
