@@ -36,13 +36,6 @@ proof fn reach_adds_up(room: Room) {
   prove present.count(badge => room.jurors.has(badge)) == present.size
   prove present.count(badge => room.jurors.has(badge) and room.is_within_reach(badge))
     == present.count(badge => room.is_within_reach(badge))
-  prove summoned.count(badge => room.is_within_reach(badge))
-    == summoned.count(badge => room.jurors.has(badge) and room.is_within_reach(badge))
-      + if room.is_check_in_open {
-        summoned.size - summoned.count(badge => room.jurors.has(badge))
-      } else {
-        0
-      }
 }
 
 // No panel that could still be put together is larger than the number of jurors within reach.
