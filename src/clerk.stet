@@ -40,6 +40,8 @@ pub fn Clerk.new(
   take courtrooms: Set<Courtroom>,
   reserve: Size?,
 ) -> Clerk {
+  claim result.room == Room.new(summoned, courtrooms, reserve)
+
   Clerk { room: Room.new(summoned, courtrooms, reserve) }
 }
 

@@ -13,7 +13,7 @@ import ./room { Courtroom }
 import ./summons { Names }
 
 // The room and the journal change only together, so that submit's claims cover the whole day.
-claim never uses Assembly.handle except [desk.submit]
+claim never uses Assembly except [desk.submit]
 claim never uses Journal.add except [desk.submit]
 
 // Checks in jurors, sends panels to courtrooms, and says who may go home.
