@@ -46,23 +46,46 @@ killed can't be resumed.
 
 ## What's proved
 
-These hold for each step that the room can take (src/room.stet, src/waiting_order.stet):
+For each line, with all that follows from it (src/clerk.stet, src/room.stet, src/waiting_order.stet):
 
-- The waiting order picks just the number asked for, with the earliest times, and breaks ties by
-  badge number. Nobody left in the room is ahead of a juror who was sent.
-- A panel is sent whole or not at all, and the step that sends one does so if any request fits.
-- A panel's jurors are all different and all come from the room. The only way out of a courtroom is
-  back to the room, so nobody is on two panels at once.
-- A juror's check-in time never changes.
-- Nobody is released while a request is pending. A juror who has never been sent isn't released
-  while any courtroom is still open. Once none is, and nothing is pending, the step that releases
-  jurors empties the room.
+- A line is accepted just when it's valid. One that's refused changes nothing.
+- A panel is sent whole or not at all, and only a panel takes a juror to a courtroom. Its jurors are
+  all different and all come from the room. The only way out of a courtroom is to be returned by it,
+  so nobody is on two panels at once.
+- Panels take the earliest check-ins, and break ties by badge number. Nobody left in the room is
+  ahead of a juror who was sent. A juror's check-in time never changes.
+- No request is left pending that the room could fill. Of those that fit, the oldest goes first.
+- A request is turned down just when it's larger than the jurors in the room, in open courtrooms and
+  still able to check in, taken together. Nothing later adds to those, so it could never be filled.
+- A request leaves the list only by being filled, turned down or withdrawn by its own courtroom, and
+  that's recorded once. A courtroom, or check-in, closes only at its own `done` or the day's close.
+- Nobody is released while a request is pending. While any courtroom is open, only jurors who have
+  been on a panel are released, only under a reserve, and never so many that it isn't kept. Once no
+  courtroom is open, nothing is pending and the room is empty.
+- The panels and releases that the clerk reports name just the jurors who were sent or released.
+
+From there to the output (src/desk.stet, src/main.stet, src/report.stet):
+
+- Only `submit` reaches the clerk or adds to the journal. It records just what the clerk reported,
+  once, at a time no earlier than the last entry's. Nothing in the journal is changed or lost.
+- The printer reads the journal without skipping or repeating an entry, and writes each one's lines
+  or fails. A panel's lines end with its courtroom and just its jurors, in order, and a release's
+  with just the jurors who may go home.
+
+The proofs begin once a line has been parsed and given its time, and take the summons list, the
+courtrooms and the reserve as given. They're about calls that return, so they don't rule out a
+panic or a hang. The clerk, the journal and the printer are proved one by one: that the shared ports
+between them pass values on unchanged, and that `atomic` keeps other tasks out, rests on Stet.
 
 ## What's only tested
 
-- That the steps run in the right order after each line, which request is filled first, which are
-  turned down, and the reserve. Generated days are compared with a plain version.
+- The order of a line's log entries, the entries for check-ins, requests, returns and closings, and
+  which jurors go home under a reserve, and when. Generated days are compared with a plain version.
+- The rest of what's printed: times, panel numbers, each juror's row and the summary's totals, and
+  that the printer gets to the day's end and writes nothing else. Generated recorded days run
+  through the command, and their whole output is compared with a plain version's.
 - Feeds that act at the same time. A simulation checks at each step that nobody is on two panels,
   and that some sequential order explains the panels. A script does a live day over named pipes.
-- Reading the feeds and the summons list, the clock, signals, and everything that's printed.
+- Reading the options, the feeds and the summons list, the order of a recorded day's lines, the
+  clock, signals, and when a live day closes.
 - Size. A day of 10,000 jurors takes under a second, and 50,000 about ten.
