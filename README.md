@@ -69,8 +69,8 @@ From there to the output (src/desk.stet, src/main.stet, src/report.stet):
 - Only `submit` reaches the clerk or adds to the journal. It records just what the clerk reported,
   once, at a time no earlier than the last entry's. Nothing in the journal is changed or lost.
 - The printer reads the journal without skipping or repeating an entry, and writes each one's lines
-  or fails. A panel's lines end with its courtroom and just its jurors, in order, and a release's
-  with just the jurors who may go home.
+  until the day closes, a write fails or its wait for more is cut short. A panel's lines end with its
+  courtroom and just its jurors, in order, and a release's with just the jurors who may go home.
 
 The proofs begin once a line has been parsed and given its time, and take the summons list, the
 courtrooms and the reserve as given. They're about calls that return, so they don't rule out a
@@ -82,7 +82,7 @@ between them pass values on unchanged, and that `atomic` keeps other tasks out, 
 - The order of a line's log entries, the entries for check-ins, requests, returns and closings, and
   which jurors go home under a reserve, and when. Generated days are compared with a plain version.
 - The rest of what's printed: times, panel numbers, each juror's row and the summary's totals, and
-  that the printer gets to the day's end and writes nothing else. Generated recorded days run
+  that the printer wakes for each entry and writes nothing else. Generated recorded days run
   through the command, and their whole output is compared with a plain version's.
 - Feeds that act at the same time. A simulation checks at each step that nobody is on two panels,
   and that some sequential order explains the panels. A script does a live day over named pipes.

@@ -81,6 +81,14 @@ fn print_day(names: Names) {
   claim after Report.add_all(_, _) returned lines { io.write_stdout(lines.join("")) called }
   claim if succeeds { io.write_stdout never failed }
 
+  // It goes on until it has read the day's close, or its wait is canceled.
+  claim if succeeds {
+    desk.wait_for_entries returned none
+      or any Journal.starting_at(_) returned entries {
+        entries.any(entry => entry.notice is :day_closed)
+      }
+  }
+
   var day = Report.new(names), printed = 0
   while desk.wait_for_entries(printed) is some(entries) {
     printed += entries.size
