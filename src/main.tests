@@ -219,6 +219,25 @@ test "setting the clock back doesn't put a newcomer first" with scenarios {
   })
 }
 
+test "correcting a clock that ran fast doesn't put a newcomer first" with scenarios {
+  with_tool(() => {
+    write_file("a", "request 3\n")
+    day = start_command("summons.csv a")
+    wait(1m)
+    move_clock(1h)
+    day.type_text("105\n")
+    wait(1m)
+    move_clock(-1h)
+    day.type_text("108\n")
+    wait(20m)
+    day.type_text("101\ndone\n")
+    expect day.wait_for_exit(1s) == 0
+    words = day.stdout().words().list().join(" ")
+    expect words.contains("Panel 1 goes to a: 105 Elif Kaya 108 Hugo Silva 101 Ada Okafor")
+    expect words.contains("108 Hugo Silva 10:02:00 0:20:00 1 seated in a")
+  })
+}
+
 test "a live day counts the hours that the machine slept, and goes on past midnight"
     with scenarios {
   with_tool(() => {
