@@ -238,6 +238,41 @@ test "correcting a clock that ran fast doesn't put a newcomer first" with scenar
   })
 }
 
+// Returns the time of each line in the log that ends with these words, in seconds.
+fn times_of(log: Str, ending: Str) -> List<Int> {
+  log.lines().filter(line => line.ends_with(ending)).map(line => {
+    fields = line.cut(' ').0.split(':').map(field => field.to_int() else panic("it's a time"))
+    fields[0] * 3600 + fields[1] * 60 + fields[2]
+  })
+}
+
+test "whatever is done to the clock, jurors go in the order they swiped, and no wait is cut short" (
+  seed: u32,
+) with scenarios {
+  var rng = random.new(seed), badges = List.filled_by(8, at => 101 + at)
+  rng.shuffle(edit badges)
+  pauses = badges.map(_ => 1 + rng.below(120))
+  clock_moves = badges.map(_ => rng.below(3) * (rng.below(7201) - 3600))
+  with_tool(() => {
+    write_file("a", "request 8\n")
+    day = start_command("summons.csv a")
+    for at, badge in badges {
+      wait(Duration.from_seconds(pauses[at]))
+      move_clock(Duration.from_seconds(clock_moves[at]))
+      day.type_text("{badge}\n")
+      expect becomes_true(1s, () => times_of(day.stdout(), "checks in").size == at + 1)
+    }
+
+    day.type_text("done\n")
+    expect day.wait_for_exit(1s) == 0
+    log = day.stdout()
+    panel = log.lines().filter(line => line.starts_with("            "))
+    expect panel.filter_map(line => line.words().first()?.to_int()) == badges
+    times = times_of(log, "checks in")
+    for at in 1..8 { expect times[at] - times[at - 1] >= pauses[at] }
+  })
+}
+
 test "a live day counts the hours that the machine slept, and goes on past midnight"
     with scenarios {
   with_tool(() => {
