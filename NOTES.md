@@ -36,9 +36,10 @@
 - A second swipe is refused, and the first time stands. Leading zeros in a badge are ignored.
 - A `return` with any wrong badge in it takes nobody back.
 - Time in the room leaves out time spent in courtrooms.
-- Times are local and in whole seconds. In a live day they never run backward, go on past 24:00, and
-  ignore a change to or from summer time. A panel leaves as soon as it's full, without waiting for
-  others who check in later in that second.
+- Times are local and in whole seconds. In a live day they never run backward or stand still, go on
+  past 24:00, and ignore a change to or from summer time. They follow the machine's clock when it's
+  set forward, and stay that far ahead if it's then set back.
+- A panel leaves as soon as it's full, without waiting for others who check in later in that second.
 - A recorded day runs in order of time, however its lines are listed, and closes at its last line.
   Within a second, check-ins go first, by badge number, and then the courtrooms in the order named.
 - Blank lines in a feed, and those that begin with `#`, are ignored.

@@ -3,7 +3,14 @@ import system
 import zone
 import ./waiting_order { Time }
 
-pub type DayClock { started: Moment, started_steady: MonotonicTime, started_ms_of_day: Int }
+pub shared port Today = DayClock { now }
+
+pub type DayClock {
+  started: Moment,
+  started_steady: MonotonicTime,
+  started_ms_of_day: Int,
+  lead: Duration = 0s,  // the most that the system's clock has been ahead of the monotonic one
+}
 
 pub fn DayClock.start() -> DayClock {
   local_zone = zone.local(system.time_zone())
@@ -16,8 +23,10 @@ pub fn DayClock.start() -> DayClock {
 }
 
 // The system's clock can be set back, which would let a newcomer jump the line, and the monotonic
-// one stops while the machine sleeps. So this goes by whichever has counted more.
-pub fn DayClock.now(self) -> Time {
-  elapsed = max(Clock.now() - @started, Clock.monotonic() - @started_steady)
-  (@started_ms_of_day + elapsed.ms()) / 1000
+// one stops while the machine sleeps. So this runs with the monotonic one, and skips ahead to the
+// system's whenever it's behind that.
+fn DayClock.now(edit self) -> Time {
+  steady = Clock.monotonic() - @started_steady
+  @lead = max(@lead, Clock.now() - @started - steady)
+  (@started_ms_of_day + (steady + @lead).ms()) / 1000
 }

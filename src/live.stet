@@ -2,7 +2,7 @@
 import io
 import sockets
 import tasks
-import ./day_clock { DayClock }
+import ./day_clock { DayClock, Today }
 import ./desk
 import ./feed { Feed }
 import ./feed_lines
@@ -21,26 +21,27 @@ unique type Listener { source: Feed, reader: io.Reader, is_clean: Bool = true }
 // Runs until every feed has finished or a signal arrives, and then closes the day. Returns whether
 // every line was accepted.
 pub fn run(feeds: [Feed]) -> Bool {
-  clock = DayClock.start()
   var listeners = feeds.map(source => Listener { source, reader: source.open() })
-  with Unfinished = FeedSet { positions: Set.of(List.filled_by(feeds.size, at => at)) } {
+  positions = Set.of(List.filled_by(feeds.size, at => at))
+  with Today = DayClock.start(), Unfinished = FeedSet { positions } {
     _ = sockets.until_signal([:int, :term, :hup], 5s, () => {
-      tasks.each(edit listeners, (position, listener) => listener.listen(position, clock))
+      tasks.each(edit listeners, (position, listener) => listener.listen(position))
     })
+
+    desk.close_day(Today.now())
   }
 
-  desk.close_day(clock.now())
   listeners.all(listener => listener.is_clean)
 }
 
 // A feed is still read after its `done`, so that a late line gets an answer and doesn't leave its
 // writer hanging. One that ends without `done` may have crashed, so nobody is sent home over it.
-fn Listener.listen(edit self, position: Int, clock: DayClock) {
+fn Listener.listen(edit self, position: Int) {
   var line_number = 0
   while not Unfinished.is_empty() {
     line = @next_line() else break
     line_number += 1
-    if @handle(line, line_number, clock) is :was_done { Unfinished.remove(position) }
+    if @handle(line, line_number) is :was_done { Unfinished.remove(position) }
   }
 
   Unfinished.remove(position)
@@ -60,13 +61,13 @@ fn Listener.next_line(edit self) -> List<u8>? {
 
 type Handled = was_done | other
 
-fn Listener.handle(edit self, line: [u8], line_number: Int, clock: DayClock) -> Handled {
+fn Listener.handle(edit self, line: [u8], line_number: Int) -> Handled {
   if feed_lines.is_blank_or_comment(line) { return :other }
   event = feed_lines.parse_live(@source.sender, line) catch mistake {
     return @leave_out(line_number, mistake.message)
   }
 
-  desk.submit(clock.now(), event) catch refusal {
+  desk.submit(Today.now(), event) catch refusal {
     return @leave_out(line_number, refusal.message())
   }
 
