@@ -202,6 +202,22 @@ test "a live day ends when every feed has said `done` or ended" with scenarios {
   })
 }
 
+test "the clerk is told that a plain file has ended, so later lines aren't lost unseen"
+    with scenarios {
+  with_tool(() => {
+    write_file("a", "")
+    day = start_command("summons.csv a")
+    day.type_text("101\n")
+    wait(1m)
+    expect day.stderr() == "panels: a has ended without `done`, so nothing more is read from it\n"
+
+    write_file("a", "request 1\n")
+    wait(1m)
+    day.type_text("done\n")
+    expect day.wait_for_exit(1s) == 0 and not day.stdout().contains("asks for")
+  })
+}
+
 test "setting the clock back doesn't put a newcomer first" with scenarios {
   with_tool(() => {
     write_file("a", "request 2\n")
