@@ -1,7 +1,9 @@
 #!/usr/bin/env python3
 """Runs live days through the built program, $PROGRAM, with named pipes for its feeds."""
+import itertools
 import os
 import queue
+import select
 import signal
 import subprocess
 import threading
@@ -137,6 +139,53 @@ def a_feed_that_fails_sends_nobody_home():
         day.kill()
 
 
+def end_a_feed(kind, is_courtroom, text):
+    """Starts a day in which one feed says `text` and ends, while dept-1 keeps the day open."""
+    read_end, write_end = os.pipe()
+    os.write(write_end, text.encode())
+    os.close(write_end)
+    path = {"inherited": f"/dev/fd/{read_end}", "stdin": "/dev/stdin"}.get(kind, kind)
+    if kind == "file":
+        with open(path, "w") as file:
+            file.write(text)
+    elif kind == "removed":
+        os.mkfifo(path)
+
+    if is_courtroom:
+        name, arguments = os.path.basename(path), [path, "--badges", "badges"]
+    else:
+        name, arguments = "badge reader", [] if kind == "stdin" else ["--badges", path]
+    day = start(["dept-1", *arguments], stdin=read_end, stderr=subprocess.PIPE, pass_fds=[read_end])
+    os.close(read_end)
+    if kind == "removed":
+        with open(path, "w") as writer:
+            os.remove(path)
+            writer.write(text)
+    return name, day
+
+
+def the_clerk_is_told_of_any_feed_that_ends_without_done():
+    kinds = ["file", "inherited", "stdin", "removed"]
+    texts = ["", "# a comment\n", "done\n"]
+    for kind, is_courtroom, text in itertools.product(kinds, [True, False], texts):
+        name, day = end_a_feed(kind, is_courtroom, text)
+        try:
+            if text == "done\n":
+                assert day.stdout.readline().endswith(("closes\n", "is done for the day\n"))
+            else:
+                is_told = select.select([day.stderr], [], [], PATIENCE)[0]
+                assert is_told, f"nothing was said when {name} ended ({kind}, {text!r})"
+                assert day.stderr.readline() == (
+                    f"panels: {name} has ended without `done`, so nothing more is read from it\n"
+                )
+
+            # The feeds that are still open when the day is stopped haven't ended.
+            day.send_signal(signal.SIGTERM)
+            assert day.wait(PATIENCE) == 0 and day.stderr.read() == ""
+        finally:
+            day.kill()
+
+
 def give_up(*_):
     raise TimeoutError("the day never ended")
 
@@ -153,3 +202,4 @@ ctrl_c_closes_the_day()
 an_inherited_pipe_ends()
 a_silent_writer_does_not_end_a_pipe()
 a_feed_that_fails_sends_nobody_home()
+the_clerk_is_told_of_any_feed_that_ends_without_done()
