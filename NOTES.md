@@ -27,8 +27,10 @@
 - A request is turned down once it's larger than the jurors in the room, in open courtrooms and yet
   to check in, taken together. So one that counts on absentees waits until check-in closes.
 - `done` is final, and withdraws the courtroom's pending requests.
-- A feed that ends without `done` doesn't send anybody home, though the day's close doesn't wait for
-  it. A named pipe never ends: when one writer leaves, the next may open it.
+- A feed that ends without `done` isn't taken to have said it, and its warning doesn't change the
+  exit code. The day's close doesn't wait for it, so if it was the last feed, everybody goes home.
+- A named pipe doesn't end while it keeps its name: when one writer leaves, the next may open it.
+  One that's given as standard input ends with its first writer.
 - At the day's close, pending requests are turned down, everybody in the room is released, and
   jurors who weren't returned count as seated. SIGTERM and SIGHUP close it as Ctrl-C does.
 - Under a reserve, the returned jurors who checked in first are the first to go home.

@@ -19,8 +19,11 @@ or a file, whose name is the courtroom's. The badge reader's feed is `--badges`,
 | | `done` | We need nobody else today, and have seated the jurors that we still have. |
 
 Jurors go home once every courtroom is done. With `--reserve N`, those who came back unseated go
-sooner, if no request is pending and N jurors stay. The day closes when every feed is done, or at
-Ctrl-C.
+sooner, if no request is pending and N jurors stay. The day closes when every feed is done or has
+ended, or at Ctrl-C.
+
+In a live day, use named pipes. A plain file is read once, at the start, and lines that are added
+later aren't seen. If a feed ends without `done`, a warning says so on standard error.
 
 ## Try it
 

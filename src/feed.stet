@@ -32,12 +32,14 @@ fn is_named_pipe(path: Path) -> Bool {
   not is_inherited and io.stat(path)?.kind == :pipe
 }
 
-// Says why a line was left out.
-pub fn Feed.complain(self, line_number: Int, message: Str) {
-  name = match @sender {
+pub fn Feed.name(self) -> Str {
+  match @sender {
     :badge_reader => "badge reader"
     :courtroom(courtroom) => courtroom
   }
+}
 
-  io.print_error("panels: {name}, line {line_number}: {message}")
+// Says why a line was left out.
+pub fn Feed.complain(self, line_number: Int, message: Str) {
+  io.print_error("panels: {@name()}, line {line_number}: {message}")
 }

@@ -8,9 +8,11 @@ import ./feed { Feed }
 import ./feed_lines
 
 // The feeds that haven't yet said `done` or come to their end.
-shared port Unfinished = FeedSet { remove, is_empty }
+shared port Unfinished = FeedSet { has, remove, is_empty }
 
 type FeedSet { positions: Set<Int> }
+
+fn FeedSet.has(self, position: Int) -> Bool { @positions.has(position) }
 
 fn FeedSet.remove(edit self, position: Int) { @positions.swap_remove(position) }
 
@@ -39,7 +41,7 @@ pub fn run(feeds: [Feed]) -> Bool {
 fn Listener.listen(edit self, position: Int) {
   var line_number = 0
   while not Unfinished.is_empty() {
-    line = @next_line() else break
+    line = @next_line(position) else break
     line_number += 1
     if @handle(line, line_number) is :was_done { Unfinished.remove(position) }
   }
@@ -48,15 +50,23 @@ fn Listener.listen(edit self, position: Int) {
   if Unfinished.is_empty() { tasks.cancel_siblings() }
 }
 
-fn Listener.next_line(edit self) -> List<u8>? {
-  @source.next_live_line(edit @reader) catch e {
+fn Listener.next_line(edit self, position: Int) -> List<u8>? {
+  line = @source.next_live_line(edit @reader) catch e {
     if e.reason is not :canceled {
       io.print_error("panels: {e}")
       @is_clean = false
     }
 
-    none
+    return none
   }
+
+  if line is none and Unfinished.has(position) and not tasks.is_canceled() {
+    io.print_error(
+      "panels: {@source.name()} has ended without `done`, so nothing more is read from it"
+    )
+  }
+
+  line
 }
 
 type Handled = was_done | other

@@ -193,12 +193,21 @@ test "a live day ends when every feed has said `done` or ended" with scenarios {
     wait(1s)
     day.type_text("101\n")
     expect becomes_true(1s, () => day.stdout().contains("1 juror may go home"))
-    if each(true, false) { day.type_text("done\n") } else { day.close_input() }
+    says_done = each(true, false)
+    if says_done { day.type_text("done\n") } else { day.close_input() }
     expect day.wait_for_exit(1s) == 1 and day.stdout().contains("Summary")
-    expect day.stderr().lines() == [
+    var messages: List<Str> = [
       "panels: a, line 2: expected `request SIZE`, `return BADGE...`, `cancel` or `done`",
       "panels: a, line 4: this courtroom is done for the day",
     ]
+
+    if not says_done {
+      messages.push(
+        "panels: badge reader has ended without `done`, so nothing more is read from it"
+      )
+    }
+
+    expect day.stderr().lines() == messages
   })
 }
 

@@ -133,7 +133,10 @@ def a_feed_that_fails_sends_nobody_home():
     try:
         log, errors = day.communicate("7\n", timeout=PATIENCE)
         assert log.index("The day closes") < log.index("1 juror may go home"), log
-        assert errors == "panels: \"unreadable\": it's a folder\n", errors
+        assert sorted(errors.splitlines()) == [
+            "panels: \"unreadable\": it's a folder",
+            "panels: badge reader has ended without `done`, so nothing more is read from it",
+        ], errors
         assert day.returncode == 1
     finally:
         day.kill()
