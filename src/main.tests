@@ -149,6 +149,14 @@ test "a late swipe, and a return that lists a juror twice, are refused" with sce
   })
 }
 
+test "a stray swipe at night doesn't keep the jurors in the room until then" with scenarios {
+  with_tool(() => {
+    result = log_of("08:00 101\n08:01 102\n23:00 {each("999", "101", "x")}\n", "09:00 request 1\n")
+    expect result.exit_code == 1
+    expect result.stdout.ends_with("09:00:00 1 juror may go home: 102 Ben Lindqvist")
+  })
+}
+
 fn refusal(message: Str) -> CommandResult {
   CommandResult { exit_code: 2, stderr: "panels: {message}\n" }
 }
