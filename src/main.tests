@@ -85,8 +85,10 @@ test "a recorded day prints just what the plain version does" (seed: u32, reserv
     }
   }
 
-  closing = model.step(now, :close_day) else panic("that's never refused")
-  entries.extend(closing.map(notice => Entry { time: now, notice }))
+  // All that's expected comes from the lines that were accepted, so the others can have no effect.
+  end = entries.last()?.time else 0
+  closing = model.step(end, :close_day) else panic("that's never refused")
+  entries.extend(closing.map(notice => Entry { time: end, notice }))
 
   with_tool(() => {
     rows = summoned.reversed().map(badge => "{badge},{model_report.name(badge)}\n")
