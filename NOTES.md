@@ -42,6 +42,7 @@
   past 24:00, and ignore a change to or from summer time. They follow the machine's clock when it's
   set forward, and stay that far ahead if it's then set back.
 - A panel leaves as soon as it's full, without waiting for others who check in later in that second.
-- A recorded day runs in order of time, however its lines are listed, and closes at its last line.
-  Within a second, check-ins go first, by badge number, and then the courtrooms in the order named.
+- A recorded day runs in order of time, however its lines are listed, and closes at the last one
+  that's accepted. Within a second, check-ins go first, by badge number, and then the courtrooms in
+  the order named.
 - Blank lines in a feed, and those that begin with `#`, are ignored.

@@ -26,14 +26,18 @@ pub fn run(feeds: [Feed]) -> Bool {
   }
 
   lines.sort_by(line => line.turn())
+  var last_accepted: Time = 0
   for line in lines {
     desk.submit(line.time, line.event) catch refusal {
       feeds[line.feed].complain(line.number, refusal.message())
       is_clean = false
+      continue
     }
+
+    last_accepted = line.time
   }
 
-  desk.close_day(lines.last()?.time else 0)
+  desk.close_day(last_accepted)
   is_clean
 }
 
