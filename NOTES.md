@@ -8,7 +8,21 @@
   came back unseated leave earlier only if the clerk sets a reserve.
 - **May a small request pass a larger, older one?** Here it may, when the room can't fill the older
   one yet, so that one courtroom can't hold up the rest. The cost is that a large request can be
-  passed again and again on a busy day.
+  passed again and again on a busy day, and even turned down once those that passed it have seated
+  the jurors that it needed.
+- **Should a day survive a kill or a power cut?** Nothing is saved. After a restart everybody swipes
+  again and loses their place, and one who is already on a panel could be sent to a second. Ctrl-C
+  or a closed terminal ends the day for good too, and sends everybody home. The alternative is a
+  journal on disk to resume from.
+- **Should a live day wait for a feed that has gone?** A plain file is read once, and a feed that
+  ends without `done` gets a warning and isn't waited for. A named pipe that's replaced while it's
+  idle is never read again, with no warning, and its writers hang. The alternative is to follow each
+  feed by its name until `done`, and then a day with a dead feed would need Ctrl-C.
+- **Should a feed that's already in use be refused?** Nothing checks that. Two runs on the same
+  pipes each get some of the swipes, with no warning, so neither sends the longest-waiting jurors. A
+  pipe that's named twice, as through a link, has its lines split between the two names.
+- **Does the badge reader give its own times?** Here a live line's time is when it's read. So swipes
+  that pile up before the command starts, or while it's suspended, tie and go by badge number.
 
 ## Rules that must always hold
 
@@ -33,7 +47,8 @@
   One that's given as standard input ends with its first writer.
 - At the day's close, pending requests are turned down, everybody in the room is released, and
   jurors who weren't returned count as seated. SIGTERM and SIGHUP close it as Ctrl-C does.
-- Under a reserve, the returned jurors who checked in first are the first to go home.
+- Under a reserve, the returned jurors who checked in first are the first to go home. A later
+  request for more than the reserve may then be turned down.
 - Somebody who checks in after every courtroom is done is released at once.
 - A second swipe is refused, and the first time stands. Leading zeros in a badge are ignored.
 - A `return` with any wrong badge in it takes nobody back.
@@ -45,4 +60,6 @@
 - A recorded day runs in order of time, however its lines are listed, and closes at the last one
   that's accepted. Within a second, check-ins go first, by badge number, and then the courtrooms in
   the order named.
+- Once a live day has closed, nothing more is read, so a line after the last `done` gets no answer.
+- A line ends at LF or CR LF, but not at CR alone. One that a writer leaves unfinished counts too.
 - Blank lines in a feed, and those that begin with `#`, are ignored.

@@ -89,6 +89,8 @@ between them pass values on unchanged, and that `atomic` keeps other tasks out, 
   through the command, and their whole output is compared with a plain version's.
 - Feeds that act at the same time. A simulation checks at each step that nobody is on two panels,
   and that some sequential order explains the panels. A script does a live day over named pipes.
-- Reading the options, the feeds and the summons list, the order of a recorded day's lines, the
-  clock, signals, and when a live day closes.
+- The time that each swipe is given, which the waiting order rests on. Generated live days check
+  that jurors go in the order they swiped, however the machine's clock is changed.
+- Reading the options, the feeds and the summons list, the order of a recorded day's lines, signals,
+  the warning that a feed has ended, and when the day closes.
 - Size. A day of 10,000 jurors takes under a second, and 50,000 about ten.
