@@ -2,18 +2,6 @@
 
 ## Open questions about the spec
 
-- **When may a juror go home?** The spec says only when they may not. Taken alone, that would let
-  everybody go before the first request of the morning. So a juror who has never been sent stays
-  until every courtroom is done, and nobody at all leaves while a request is pending. Jurors who
-  came back unseated leave earlier only if the clerk sets a reserve.
-- **May a small request pass a larger, older one?** Here it may, when the room can't fill the older
-  one yet, so that one courtroom can't hold up the rest. The cost is that a large request can be
-  passed again and again on a busy day, and even turned down once those that passed it have seated
-  the jurors that it needed.
-- **Should a day survive a kill or a power cut?** Nothing is saved. After a restart everybody swipes
-  again and loses their place, and one who is already on a panel could be sent to a second. Ctrl-C
-  or a closed terminal ends the day for good too, and sends everybody home. The alternative is a
-  journal on disk to resume from.
 - **Should a live day wait for a feed that has gone?** A plain file is read once, and a feed that
   ends without `done` gets a warning and isn't waited for. A named pipe that's replaced while it's
   idle is never read again, with no warning, and its writers hang. The alternative is to follow each
@@ -21,8 +9,6 @@
 - **Should a feed that's already in use be refused?** Nothing checks that. Two runs on the same
   pipes each get some of the swipes, with no warning, so neither sends the longest-waiting jurors. A
   pipe that's named twice, as through a link, has its lines split between the two names.
-- **Does the badge reader give its own times?** Here a live line's time is when it's read. So swipes
-  that pile up before the command starts, or while it's suspended, tie and go by badge number.
 
 ## Rules that must always hold
 
@@ -36,8 +22,15 @@
 
 ## Other rules
 
+- A juror who has never been sent stays until every courtroom is done. Only a reserve frees returned
+  jurors sooner, and nobody at all leaves while a request is pending.
 - Of the pending requests that the room can fill, the oldest goes first. A courtroom may have
   several requests and panels at once.
+- A small request may pass an older one that the room can't fill yet, whatever that costs the older
+  one. It can be passed again and again, and even end up turned down.
+- Nothing is saved for a restart. Everybody swipes again, and the new day knows of no earlier panel.
+- A live line's time is when it's read. So swipes that pile up before the command starts, or while
+  it's suspended, tie and go by badge number.
 - A request is turned down once it's larger than the jurors in the room, in open courtrooms and yet
   to check in, taken together. So one that counts on absentees waits until check-in closes.
 - `done` is final, and withdraws the courtroom's pending requests.
