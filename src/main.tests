@@ -176,6 +176,31 @@ test "the day doesn't begin if its files are wrong" with scenarios {
   })
 }
 
+test "a file can't be the badge reader's feed and a courtroom's too" with scenarios {
+  with_tool(() => {
+    write_file("dept-1", "08:00 101\n09:00 request 1\n10:00 done\n")
+    expect run_command("--replay summons.csv dept-1 --badges dept-1")
+      == refusal(`badge reader ("dept-1") and dept-1 ("dept-1") are the same file or pipe`)
+
+    write_file("feeds/dept-1", "done\n")
+    write_file("feeds/dept-2", "done\n")
+    badges = "./feeds/../feeds/dept-2"
+    expect run_command("summons.csv feeds/dept-1 feeds/dept-2 --badges {badges}") == refusal(
+      "badge reader (\"{badges}\") and dept-2 (\"feeds/dept-2\") are the same file or pipe"
+    )
+  })
+}
+
+test "separate files with equal text are separate feeds" with scenarios {
+  with_tool(() => {
+    feed = "09:00 request 1\n10:00 done\n"
+    result = log_of("08:00 101\n08:01 102\n08:02 103\n08:45 done\n", feed, feed)
+    expect result.exit_code == 0 and result.stderr == ""
+    expect result.stdout.contains("Panel 1 goes to a: 101 ")
+    expect result.stdout.contains("Panel 2 goes to b: 102 ")
+  })
+}
+
 test "a live day prints each panel as it's sent, and a signal closes it" with scenarios {
   with_tool(() => {
     write_file("a", "request 2\nrequest 2\n")

@@ -1,0 +1,113 @@
+"""Helpers for the scripts that run live days through the built program, $PROGRAM."""
+import contextlib
+import os
+import subprocess
+import tempfile
+import threading
+import time
+
+COMMAND = [os.path.abspath(os.environ["PROGRAM"]), "summons.csv"]
+PATIENCE = 30
+
+
+def wait_until(is_true, seconds=PATIENCE):
+    """Returns whether it came true in time."""
+    deadline = time.monotonic() + seconds
+    while not is_true():
+        if time.monotonic() > deadline:
+            return False
+        time.sleep(0.005)
+    return True
+
+
+@contextlib.contextmanager
+def courthouse(*pipes):
+    """Works in a new folder, which has these pipes and a summons list for badges 0 to 999."""
+    before = os.getcwd()
+    with tempfile.TemporaryDirectory(dir=before) as folder:
+        os.chdir(folder)
+        with open("summons.csv", "w") as summons:
+            summons.write("badge,name\n" + "".join(f"{n},Juror\n" for n in range(1000)))
+        for pipe in pipes:
+            os.mkfifo(pipe)
+        try:
+            yield
+        finally:
+            os.chdir(before)
+
+
+def start_saying(pipe, line):
+    """Writes a line in the background as `echo` would, waiting first for the pipe to be read."""
+
+    def write():
+        with open(pipe, "w") as writer:
+            writer.write(line + "\n")
+
+    writer = threading.Thread(target=write, daemon=True)
+    writer.start()
+    return writer
+
+
+def say(pipe, line, seconds=PATIENCE):
+    writer = start_saying(pipe, line)
+    writer.join(seconds)
+    assert not writer.is_alive(), f"nobody is reading {pipe}"
+
+
+def refusal(*arguments, stdin=subprocess.DEVNULL):
+    """Returns the one line that a run prints if it's refused."""
+    run = subprocess.run(
+        [*COMMAND, *arguments], stdin=stdin, capture_output=True, text=True, timeout=PATIENCE
+    )
+    assert run.returncode == 2 and run.stdout == "", run
+    [line] = run.stderr.splitlines()
+    return line
+
+
+class Day:
+    """A run in the background, with the lines that it has printed so far."""
+
+    def __init__(self, *arguments, stdin=subprocess.DEVNULL):
+        self.process = subprocess.Popen(
+            [*COMMAND, *arguments],
+            stdin=stdin,
+            stdout=subprocess.PIPE,
+            stderr=subprocess.PIPE,
+            text=True,
+        )
+        self.log, self.errors = [], []
+        self.readers = [
+            threading.Thread(target=collect, args=(self.process.stdout, self.log)),
+            threading.Thread(target=collect, args=(self.process.stderr, self.errors)),
+        ]
+        for reader in self.readers:
+            reader.start()
+
+    def __enter__(self):
+        return self
+
+    def __exit__(self, *_):
+        self.process.kill()
+        self.exit_code()
+
+    def count(self, text):
+        return sum(text in line for line in self.log)
+
+    def expect(self, text, seconds=PATIENCE):
+        assert wait_until(lambda: self.count(text), seconds), (text, self.log, self.errors)
+
+    def exit_code(self):
+        """Waits for the run to end."""
+        self.process.wait(PATIENCE)
+        for reader in self.readers:
+            reader.join()
+        return self.process.returncode
+
+    def stop(self):
+        self.process.terminate()
+        return self.exit_code()
+
+
+def collect(stream, lines):
+    for line in stream:
+        lines.append(line.rstrip("\n"))
