@@ -36,6 +36,27 @@ def courthouse(*pipes):
             os.chdir(before)
 
 
+def link(make, target, name):
+    os.makedirs(os.path.dirname(name) or ".", exist_ok=True)
+    make(target, name)
+    return name
+
+
+# Each of these gives a file in the working folder another path, and returns that.
+OTHER_NAMES = {
+    "as it is": lambda name: name,
+    "absolute": os.path.abspath,
+    "by way of ..": lambda name: f"../{os.path.basename(os.getcwd())}/./{name}",
+    "link": lambda name: link(os.symlink, name, "alias"),
+    "absolute link": lambda name: link(os.symlink, os.path.abspath(name), "far/alias"),
+    "link to a link": lambda name: link(
+        os.symlink, "../" + link(os.symlink, name, "step"), "far/alias"
+    ),
+    "linked folder": lambda name: link(os.symlink, ".", "here") + "/" + name,
+    "hard link": lambda name: link(os.link, name, "far/alias"),
+}
+
+
 def start_saying(pipe, line):
     """Writes a line in the background as `echo` would, waiting first for the pipe to be read."""
 
