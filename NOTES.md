@@ -7,8 +7,7 @@
   idle is never read again, with no warning, and its writers hang. The alternative is to follow each
   feed by its name until `done`, and then a day with a dead feed would need Ctrl-C.
 - **Should a feed that's already in use be refused?** Nothing checks that. Two runs on the same
-  pipes each get some of the swipes, with no warning, so neither sends the longest-waiting jurors. A
-  pipe that's named twice, as through a link, has its lines split between the two names.
+  pipes each get some of the swipes, with no warning, so neither sends the longest-waiting jurors.
 
 ## Rules that must always hold
 

@@ -25,6 +25,9 @@ ended, or at Ctrl-C.
 In a live day, use named pipes. A plain file is read once, at the start, and lines that are added
 later aren't seen. If a feed ends without `done`, a warning says so on standard error.
 
+Each feed needs a file or a pipe of its own. If two are the same one, by any path or link, or as
+standard input, the command names both and reads nothing.
+
 ## Try it
 
     stet build && cp tmp/main tmp/panels

@@ -56,9 +56,9 @@ fn courtroom_name(file: cli.File) -> Courtroom {
 }
 
 fn Options.feeds(self) -> List<Feed> {
-  var feeds: List<Feed> = [Feed { sender: :badge_reader, path: @badges?.path() }]
+  var feeds: List<Feed> = [Feed { sender: :badge_reader, file: @badges }]
   for file in @courtrooms {
-    feeds.push(Feed { sender: :courtroom(courtroom_name(file)), path: file.path() })
+    feeds.push(Feed { sender: :courtroom(courtroom_name(file)), file })
   }
 
   feeds
@@ -97,9 +97,8 @@ fn print_day(names: Names) {
   }
 }
 
-fn run_day(options: Options) -> Exit {
-  feeds = options.feeds()
-  is_clean = (if options.replay { replay.run(feeds) } else { live.run(feeds) }) catch e {
+fn run_day(feeds: [Feed], is_replay: Bool) -> Exit {
+  is_clean = (if is_replay { replay.run(feeds) } else { live.run(feeds) }) catch e {
     fail Stop { exit: :bad_input, message: "{e}" }
   }
 
@@ -107,6 +106,12 @@ fn run_day(options: Options) -> Exit {
 }
 
 fn run(options: Options) -> Exit {
+  feeds = options.feeds()
+  if feed.find_same(feeds) is some((first, second)) {
+    both = "{first.name_and_path()} and {second.name_and_path()}"
+    fail Stop { exit: :bad_input, message: "{both} are the same file or pipe" }
+  }
+
   courtrooms = Set.of(options.courtrooms.map(file => courtroom_name(file)))
   if courtrooms.size < options.courtrooms.size {
     fail Stop { exit: :bad_input, message: "two courtrooms' feeds have the same name" }
@@ -116,7 +121,7 @@ fn run(options: Options) -> Exit {
   assembly = Clerk.new(Set.of(names.keys()), courtrooms, options.reserve)
   with Assembly = assembly, Journal = Entries.new() {
     (exit, _) = tasks.all(
-      () => run_day(options),
+      () => run_day(feeds, options.replay),
       () => print_day(names) catch e {
         fail Stop { exit: :output_lost, message: "output was lost: {e}" }
       },

@@ -170,7 +170,10 @@ test "the day doesn't begin if its files are wrong" with scenarios {
     expect run_command("none.csv dept-4") == refusal(`"none.csv": no such file or folder`)
     expect run_command("summons.csv dept-4 dept-9 {each("", "--replay")}")
       == refusal(`"dept-9": no such file or folder`)
-    expect run_command("summons.csv dept-4 ./dept-4").stderr.contains("the same name")
+    expect run_command("summons.csv dept-4 ./dept-4")
+      == refusal(`dept-4 ("dept-4") and dept-4 ("./dept-4") are the same file or pipe`)
+    write_file("annex/dept-4", "")
+    expect run_command("summons.csv dept-4 annex/dept-4").stderr.contains("the same name")
     expect run_command("summons.csv").exit_code == 2
     expect run_command("summons.csv dept-4 --reserve -1").exit_code == 2
   })
