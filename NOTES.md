@@ -6,8 +6,6 @@
   ends without `done` gets a warning and isn't waited for. A named pipe that's replaced while it's
   idle is never read again, with no warning, and its writers hang. The alternative is to follow each
   feed by its name until `done`, and then a day with a dead feed would need Ctrl-C.
-- **Should a feed that's already in use be refused?** Nothing checks that. Two runs on the same
-  pipes each get some of the swipes, with no warning, so neither sends the longest-waiting jurors.
 
 ## Rules that must always hold
 
@@ -18,6 +16,9 @@
 4. If I come back unseated, I keep my original check-in time.
 5. I'm not sent home while I'm still owed a chance to serve.
 6. My courtroom's request isn't turned down while it could still be filled.
+7. A line that I write to my pipe counts once, and as mine.
+8. A run that's refused doesn't disturb the day that's running.
+9. A replay of separate feeds prints what it did before.
 
 ## Other rules
 
@@ -37,6 +38,8 @@
   exit code. The day's close doesn't wait for it, so if it was the last feed, everybody goes home.
 - A named pipe doesn't end while it keeps its name: when one writer leaves, the next may open it.
   One that's given as standard input ends with its first writer.
+- A replay keeps other runs off its named pipes as a live day does, and is refused one that's in
+  use, since it would take that day's lines. Only the first feed that's found in use is named.
 - At the day's close, pending requests are turned down, everybody in the room is released, and
   jurors who weren't returned count as seated. SIGTERM and SIGHUP close it as Ctrl-C does.
 - Under a reserve, the returned jurors who checked in first are the first to go home. A later

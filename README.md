@@ -28,6 +28,16 @@ later aren't seen. If a feed ends without `done`, a warning says so on standard 
 Each feed needs a file or a pipe of its own. If two are the same one, by any path or link, or as
 standard input, the command names both and reads nothing.
 
+A named pipe belongs to one run at a time. A second run says that it's `in use`, and reads nothing.
+To tell, the command locks each pipe, and an empty file beside each of its names, `.NAME.panels-lock`.
+Those files stay, and never block a later run. Where it can't tell, the day runs:
+
+- It can't tell if either run gets the pipe as standard input, or of readers that aren't `panels`.
+- Without a lock file, as in a folder that it can't write, it knows the pipe but not its name. So a
+  pipe that has just been replaced can go to a second run. And it has to open the pipes to find one
+  in use, which can lose a line that was waiting on another of the refused run's pipes.
+- A replay goes only by names, so it misses a hard link.
+
 ## Try it
 
     stet build && cp tmp/main tmp/panels
@@ -96,4 +106,5 @@ between them pass values on unchanged, and that `atomic` keeps other tasks out, 
   that jurors go in the order they swiped, however the machine's clock is changed.
 - Reading the options, the feeds and the summons list, the order of a recorded day's lines, signals,
   the warning that a feed has ended, and when the day closes.
+- That no file or pipe is read as two feeds, and no pipe by two runs. Scripts try many paths to one.
 - Size. A day of 10,000 jurors takes under a second, and 50,000 about ten.

@@ -2,4 +2,7 @@ stet 55 sha384:26ddffcae810c9e652173bd82c143449b901fbec22662ef3d37be99e9c436ea6b
 
 // All that this program may access. If its code needs more, stet check says what to add.
 limits src/main.stet
-  may read args, /dev/stdin, /etc/localtime, /usr/share/zoneinfo
+  // A pipe's lock file goes beside it, in whatever folder its links lead to.
+  may edit anything
+  only src/pipe_lock may use files except files.read
+  only src/pipe_lock may use system.any_path

@@ -18,12 +18,13 @@ fn FeedSet.remove(edit self, position: Int) { @positions.swap_remove(position) }
 
 fn FeedSet.is_empty(self) -> Bool { @positions.is_empty() }
 
-unique type Listener { source: Feed, reader: io.Reader, is_clean: Bool = true }
+unique type Listener { source: Feed, reader: io.Reader, lock: io.File?, is_clean: Bool = true }
 
 // Runs until every feed has finished or a signal arrives, and then closes the day. Returns whether
 // every line was accepted.
 pub fn run(feeds: [Feed]) -> Bool {
-  var listeners = feeds.map(source => Listener { source, reader: source.open() })
+  var listeners = feed.in_opening_order(feeds)
+    .map(source => Listener { source, reader: source.open(), lock: source.lock_pipe() })
   positions = Set.of(List.filled_by(feeds.size, at => at))
   with Today = DayClock.start(), Unfinished = FeedSet { positions } {
     _ = sockets.until_signal([:int, :term, :hup], 5s, () => {

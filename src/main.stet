@@ -16,6 +16,9 @@ import ./summons { Names }
 claim never uses Assembly except [desk.submit]
 claim never uses Journal.add except [desk.submit]
 
+// The limits let it edit anywhere, but it only makes empty files and takes locks.
+claim never uses files except [files.read, io.open_to_write, io.File.lock, Disk.lock]
+
 // Checks in jurors, sends panels to courtrooms, and says who may go home.
 data Options {
   summons: cli.File,           // a CSV file with the columns badge and name
@@ -117,6 +120,7 @@ fn run(options: Options) -> Exit {
     fail Stop { exit: :bad_input, message: "two courtrooms' feeds have the same name" }
   }
 
+  _locks = feed.lock_names(feeds) catch e { fail Stop { exit: :bad_input, message: "{e}" } }
   names = read_summons(options.summons)
   assembly = Clerk.new(Set.of(names.keys()), courtrooms, options.reserve)
   with Assembly = assembly, Journal = Entries.new() {
