@@ -2,10 +2,7 @@
 
 ## Open questions about the spec
 
-- **Should a live day wait for a feed that has gone?** A plain file is read once, and a feed that
-  ends without `done` gets a warning and isn't waited for. A named pipe that's replaced while it's
-  idle is never read again, with no warning, and its writers hang. The alternative is to follow each
-  feed by its name until `done`, and then a day with a dead feed would need Ctrl-C.
+None.
 
 ## Rules that must always hold
 
@@ -36,8 +33,12 @@
 - `done` is final, and withdraws the courtroom's pending requests.
 - A feed that ends without `done` isn't taken to have said it, and its warning doesn't change the
   exit code. The day's close doesn't wait for it, so if it was the last feed, everybody goes home.
-- A named pipe doesn't end while it keeps its name: when one writer leaves, the next may open it.
-  One that's given as standard input ends with its first writer.
+- A named pipe never ends: when one writer leaves, the next may open it. One that's given as
+  standard input, or under /dev/fd or /proc, ends with its first writer and isn't followed.
+- A feed is followed by its name after its `done` too. It gets one warning each time that the name
+  has gone a second without a pipe that can be read, whatever is there instead.
+- A new pipe that another feed or run is using isn't read until that one lets go of it. A pipe that's
+  moved to another feed's name changes feeds once the writers who have used it have left.
 - A replay keeps other runs off its named pipes as a live day does, and is refused one that's in
   use, since it would take that day's lines. Only the first feed that's found in use is named.
 - At the day's close, pending requests are turned down, everybody in the room is released, and

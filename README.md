@@ -25,6 +25,11 @@ ended, or at Ctrl-C.
 In a live day, use named pipes. A plain file is read once, at the start, and lines that are added
 later aren't seen. If a feed ends without `done`, a warning says so on standard error.
 
+A named pipe is followed by its name. If it's replaced, the new one is read within two seconds as
+the same feed, and so is any writer that still has the old one open. If the name stays missing, or
+isn't a pipe, a warning says so within two seconds, and the day waits for its `done` or Ctrl-C. If
+you move one feed's pipe to another's name, close its writers first, and allow those two seconds.
+
 Each feed needs a file or a pipe of its own. If two are the same one, by any path or link, or as
 standard input, the command names both and reads nothing.
 
@@ -32,7 +37,8 @@ A named pipe belongs to one run at a time. A second run says that it's `in use`,
 To tell, the command locks each pipe, and an empty file beside each of its names, `.NAME.panels-lock`.
 Those files stay, and never block a later run. Where it can't tell, the day runs:
 
-- It can't tell if either run gets the pipe as standard input, or of readers that aren't `panels`.
+- It can't tell if either run gets the pipe as standard input or under /dev/fd, and it knows nothing
+  of readers that aren't `panels`.
 - Without a lock file, as in a folder that it can't write, it knows the pipe but not its name. So a
   pipe that has just been replaced can go to a second run. And it has to open the pipes to find one
   in use, which can lose a line that was waiting on another of the refused run's pipes.
@@ -107,4 +113,6 @@ between them pass values on unchanged, and that `atomic` keeps other tasks out, 
 - Reading the options, the feeds and the summons list, the order of a recorded day's lines, signals,
   the warning that a feed has ended, and when the day closes.
 - That no file or pipe is read as two feeds, and no pipe by two runs. Scripts try many paths to one.
+- Following a pipe by its name. A script replaces pipes in many ways while they're being written,
+  and checks that each line counts once, for its own feed.
 - Size. A day of 10,000 jurors takes under a second, and 50,000 about ten.

@@ -2,14 +2,17 @@
 import cli
 import file_details
 import io
-import tasks
 import ./feed_lines { Sender }
+import ./named_pipe { NamedPipe }
 import ./pipe_lock { NameLocks }
 
 // With no file, it's standard input.
 pub data Feed { sender: Sender, file: cli.File? }
 
 pub fn Feed.path(self) -> Path? { @file?.path() }
+
+// A path that leads to the feed, even if it's standard input.
+pub fn Feed.location(self) -> Path { @path() else "/dev/stdin" }
 
 // Returns the first two feeds that are one file or pipe, whatever their paths. It opens none of
 // them.
@@ -26,7 +29,7 @@ pub fn find_same(feeds: [Feed]) -> (Feed, Feed)? {
 
 // It's none if the feed can't be examined. Opening it will say why.
 fn Feed.stat(self) -> io.Stat? {
-  io.stat(@path() else "/dev/stdin") catch _ { none }
+  io.stat(@location()) catch _ { none }
 }
 
 pub data InUse { source: Text }
@@ -61,9 +64,9 @@ fn Feed.real_path(self) -> Text? {
 
 // Opening a pipe lets a waiting writer go ahead, and its line is lost if the run then stops. So the
 // feeds that might stop it go first: any that isn't a pipe, and then pipes that have other names.
-pub fn in_opening_order(feeds: [Feed]) -> List<Feed> {
-  turns = feeds.map(source => (source.turn_to_open(), source))
-  turns.sorted_by(((turn, _)) => turn).map(((_, source)) => source)
+pub fn opening_order(feeds: [Feed]) -> List<Int> {
+  turns = feeds.map(source => source.turn_to_open())
+  List.filled_by(feeds.size, at => at).sorted_by(at => turns[at])
 }
 
 fn Feed.turn_to_open(self) -> Int {
@@ -72,37 +75,31 @@ fn Feed.turn_to_open(self) -> Int {
   if details?.kind != :pipe { 0 } else if details?.links != 1 { 1 } else { 2 }
 }
 
-// If the feed is a named pipe, returns a handle that keeps other runs from reading it.
-pub fn Feed.lock_pipe(self) -> io.File? {
-  path = try @path()
-  if not is_named_pipe(path) { return none }
-  pipe = io.open(path)
-  if not pipe_lock.try_lock_pipe(pipe) { fail InUse { source: @name_and_path() } }
-  pipe
-}
-
 pub fn Feed.open(self) -> io.Reader { io.reader_or_stdin(@path()) }
 
-// Reads the next line, or returns none at the feed's end. A named pipe has no end: once its writer
-// has left, this waits for another, so that each line can come from its own `echo`.
-pub fn Feed.next_live_line(self, edit reader: io.Reader) -> List<u8>? {
-  loop {
-    if reader.read_line() is some(line) { return line }
-    path = try @path()
-    if not is_named_pipe(path) { return none }
-    was_silent = reader.position() == 0
+// Where a live feed's lines come from. Only a named pipe has no end.
+pub type Input = named(NamedPipe) | once(io.Reader)
 
-    // The new reader opens before the old one closes, so the pipe keeps what's written in between.
-    reader = io.reader(path)
-
-    // This keeps a pipe that always ends at once from taking the whole core.
-    if was_silent and tasks.sleep(50ms) is not :woke { return none }
+// A named pipe takes over the feed's locks, since they have to follow its name.
+pub fn Feed.open_live(self, edit locks: NameLocks, all_feeds: Frozen<List<Path>>) -> Input {
+  if @path() is some(path) and named_pipe.is_named_pipe(path) {
+    pipe = NamedPipe.open(path, replace(edit locks, NameLocks.new()), all_feeds)
+    return :named(take pipe else fail InUse { source: @name_and_path() })
   }
+
+  :once(@open())
 }
 
-// A pipe that's inherited, as from a shell's `<(…)`, can never get another writer.
-fn is_named_pipe(path: Path) -> Bool {
-  not pipe_lock.is_inherited(path) and io.stat(path)?.kind == :pipe
+// Reads the next line, or returns none at the feed's end.
+pub fn Feed.next_live_line(self, edit input: Input) -> List<u8>? {
+  match edit input {
+    :once(reader) => reader.read_line()
+    :named(pipe) => pipe.read_line(
+      trouble => io.print_error(
+        "panels: {@name_and_path()} {trouble.message}, so it can't be read for now"
+      )
+    )
+  }
 }
 
 pub fn Feed.name(self) -> Str {

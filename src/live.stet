@@ -4,8 +4,9 @@ import sockets
 import tasks
 import ./day_clock { DayClock, Today }
 import ./desk
-import ./feed { Feed }
+import ./feed { Feed, Input }
 import ./feed_lines
+import ./pipe_lock { NameLocks }
 
 // The feeds that haven't yet said `done` or come to their end.
 shared port Unfinished = FeedSet { has, remove, is_empty }
@@ -18,13 +19,17 @@ fn FeedSet.remove(edit self, position: Int) { @positions.swap_remove(position) }
 
 fn FeedSet.is_empty(self) -> Bool { @positions.is_empty() }
 
-unique type Listener { source: Feed, reader: io.Reader, lock: io.File?, is_clean: Bool = true }
+unique type Listener { source: Feed, input: Input, is_clean: Bool = true }
 
 // Runs until every feed has finished or a signal arrives, and then closes the day. Returns whether
 // every line was accepted.
-pub fn run(feeds: [Feed]) -> Bool {
-  var listeners = feed.in_opening_order(feeds)
-    .map(source => Listener { source, reader: source.open(), lock: source.lock_pipe() })
+pub fn run(feeds: [Feed], edit locks: [NameLocks]) -> Bool {
+  locations = Frozen.of(feeds.map(source => source.location()))
+  var listeners = feed.opening_order(feeds).map(at => Listener {
+    source: feeds[at],
+    input: feeds[at].open_live(edit locks[at], locations),
+  })
+
   positions = Set.of(List.filled_by(feeds.size, at => at))
   with Today = DayClock.start(), Unfinished = FeedSet { positions } {
     _ = sockets.until_signal([:int, :term, :hup], 5s, () => {
@@ -52,7 +57,7 @@ fn Listener.listen(edit self, position: Int) {
 }
 
 fn Listener.next_line(edit self, position: Int) -> List<u8>? {
-  line = @source.next_live_line(edit @reader) catch e {
+  line = @source.next_live_line(edit @input) catch e {
     if e.reason is not :canceled {
       io.print_error("panels: {e}")
       @is_clean = false

@@ -7,6 +7,7 @@ import ./clerk { Clerk }
 import ./desk { Assembly, Entries, Journal }
 import ./feed { Feed }
 import ./live
+import ./pipe_lock { NameLocks }
 import ./replay
 import ./report { Report }
 import ./room { Courtroom }
@@ -100,8 +101,8 @@ fn print_day(names: Names) {
   }
 }
 
-fn run_day(feeds: [Feed], is_replay: Bool) -> Exit {
-  is_clean = (if is_replay { replay.run(feeds) } else { live.run(feeds) }) catch e {
+fn run_day(feeds: [Feed], edit locks: [NameLocks], is_replay: Bool) -> Exit {
+  is_clean = (if is_replay { replay.run(feeds) } else { live.run(feeds, edit locks) }) catch e {
     fail Stop { exit: :bad_input, message: "{e}" }
   }
 
@@ -120,12 +121,12 @@ fn run(options: Options) -> Exit {
     fail Stop { exit: :bad_input, message: "two courtrooms' feeds have the same name" }
   }
 
-  _locks = feed.lock_names(feeds) catch e { fail Stop { exit: :bad_input, message: "{e}" } }
+  var locks = feed.lock_names(feeds) catch e { fail Stop { exit: :bad_input, message: "{e}" } }
   names = read_summons(options.summons)
   assembly = Clerk.new(Set.of(names.keys()), courtrooms, options.reserve)
   with Assembly = assembly, Journal = Entries.new() {
     (exit, _) = tasks.all(
-      () => run_day(feeds, options.replay),
+      () => run_day(feeds, edit locks, options.replay),
       () => print_day(names) catch e {
         fail Stop { exit: :output_lost, message: "output was lost: {e}" }
       },

@@ -7,31 +7,42 @@ import system
 // Locks on the names that lead to a pipe. Each is on a hidden file beside the name, so it outlasts
 // the pipe, and can be tried without opening the pipe, which would let a waiting writer go ahead.
 // The files are never removed, because two runs could then lock different ones.
-pub type NameLocks { files: List<io.File> = [] }
+pub type NameLocks { held: List<LockFile> = [] }
 
 pub fn NameLocks.new() -> NameLocks { NameLocks {} }
 
-// Locks the names on this path. Returns false if somebody else holds one for all of `wait`.
+// Locks the names that are on this path now, and unlocks any others. Returns false if somebody else
+// holds one for all of `wait`.
 pub fn NameLocks.try_lock(edit self, path: Path, wait: Duration) -> Bool {
-  for file in take lock_files(path) {
-    file.lock(wait) catch e {
+  wanted = lock_files(path)
+  @held.retain(lock => wanted.any(other => other.is_same(lock)))
+  for lock in take wanted {
+    if @held.any(other => other.is_same(lock)) { continue }
+    lock.file.lock(wait) catch e {
       if e.reason is :busy | :canceled { return false }
       continue
     }
 
-    @files.push(file)
+    @held.push(lock)
   }
 
   true
 }
 
+type LockFile { file: io.File, stat: io.Stat }
+
+fn LockFile.open(name: Name) -> LockFile {
+  folder = system.any_path(name.folder)
+  file = io.open_to_write("{folder}/.{name.last}.panels-lock", durable: false)
+  LockFile { stat: file.stat(), file }
+}
+
+fn LockFile.is_same(self, other: LockFile) -> Bool { @stat.is_same_file(other.stat) }
+
 // The pipe's own name comes first, so that runs that reach it by different links meet there.
-fn lock_files(path: Path) -> List<io.File> {
+fn lock_files(path: Path) -> List<LockFile> {
   names = names_on(path) catch _ { return [] }
-  names.reversed().filter(name => not is_inherited(name.path())).filter_map(name => {
-    folder = system.any_path(name.folder)
-    io.open_to_write("{folder}/.{name.last}.panels-lock", durable: false) catch _ { none }
-  })
+  names.reversed().filter_map(name => LockFile.open(name) catch _ { none })
 }
 
 // The folder is absolute, and has no links in it.
@@ -59,11 +70,6 @@ fn names_on(path: Path) -> List<Name> {
   }
 
   names
-}
-
-// Whether this path stands for something that's already open, as from a shell's `<(…)`.
-pub fn is_inherited(path: Path) -> Bool {
-  ["/dev/fd/", "/dev/stdin", "/proc/"].any(start => path.display().starts_with(start))
 }
 
 // Locks the pipe itself until this handle is closed, which covers hard links and renames. Returns

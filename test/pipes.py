@@ -151,8 +151,6 @@ def end_a_feed(kind, is_courtroom, text):
     if kind == "file":
         with open(path, "w") as file:
             file.write(text)
-    elif kind == "removed":
-        os.mkfifo(path)
 
     if is_courtroom:
         name, arguments = os.path.basename(path), [path, "--badges", "badges"]
@@ -160,15 +158,11 @@ def end_a_feed(kind, is_courtroom, text):
         name, arguments = "badge reader", [] if kind == "stdin" else ["--badges", path]
     day = start(["dept-1", *arguments], stdin=read_end, stderr=subprocess.PIPE, pass_fds=[read_end])
     os.close(read_end)
-    if kind == "removed":
-        with open(path, "w") as writer:
-            os.remove(path)
-            writer.write(text)
     return name, day
 
 
 def the_clerk_is_told_of_any_feed_that_ends_without_done():
-    kinds = ["file", "inherited", "stdin", "removed"]
+    kinds = ["file", "inherited", "stdin"]
     texts = ["", "# a comment\n", "done\n"]
     for kind, is_courtroom, text in itertools.product(kinds, [True, False], texts):
         name, day = end_a_feed(kind, is_courtroom, text)

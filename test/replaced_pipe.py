@@ -4,10 +4,11 @@ import itertools
 import os
 import random
 import shutil
+import subprocess
 import threading
 import time
 
-from live_day import Day, courthouse, refusal, say, start_saying, wait_until
+from live_day import Day, courthouse, refusal, say, wait_until
 
 FEEDS = ["d1", "d2", "--badges", "badges"]
 LIMIT = 2  # seconds, to read a new pipe or to warn that there's none
@@ -142,7 +143,7 @@ def every_line_counts_once_for_its_own_feed_whatever_is_replaced(seed):
                 entries = [line.split("  ")[1] for line in day.log if line[:1].isdigit()]
                 return sorted(entry for entry in entries if "asks" in entry or "checks" in entry)
 
-            assert wait_until(lambda: heard() == sorted(expected)), set(expected) ^ set(heard())
+            assert wait_until(lambda: heard() == sorted(expected)), (day.errors, heard())
             for pipe in feeds:
                 assert "in use" in refusal(pipe)
                 say(pipe, "oops")
@@ -203,13 +204,14 @@ def a_name_with_no_pipe_to_read_gets_one_warning_and_the_day_waits():
 
 
 def pipes_that_change_places_go_by_their_new_names():
-    for is_by_link in [False, True]:
+    for is_by_link, is_used in itertools.product([False, True], repeat=2):
         with courthouse("badges", "d1", "d2"):
             if is_by_link:
                 link_to_new("d1")
                 link_to_new("d2")
             with Day(*FEEDS) as day:
-                say("badges", "# ready")
+                for pipe in ["badges", "d1", "d2"] if is_used else ["badges"]:
+                    say(pipe, "# ready")
                 time.sleep(0.3)
                 for old, new in [("d1", "aside"), ("d2", "d1"), ("aside", "d2")]:
                     os.rename(old, new)
@@ -224,12 +226,14 @@ def pipes_that_change_places_go_by_their_new_names():
 def a_busy_writer_on_the_old_pipe_does_not_hide_the_new_one():
     with courthouse("badges", "d1", "d2"), Day(*FEEDS) as day:
         say("d1", "# ready")
-        old = open_writer("d1")
-        remake("d1")
-        new = start_saying("d1", "request 2")
-        assert wait_until(lambda: os.write(old, b"# busy\n") and not new.is_alive(), LIMIT)
-        day.expect("d1 asks for 2")
-        os.close(old)
+        with open("d1", "w") as old:
+            flood = subprocess.Popen(["yes", "# busy"], stdout=old)
+        try:
+            remake("d1")
+            say("d1", "request 2", LIMIT)
+            day.expect("d1 asks for 2", LIMIT)
+        finally:
+            flood.kill()
 
 
 def an_old_pipe_is_in_use_until_its_last_writer_leaves():
@@ -247,9 +251,47 @@ def an_old_pipe_is_in_use_until_its_last_writer_leaves():
             assert other.exit_code() == 0 and day.count("is done") == 0
 
 
+def a_removed_pipe_holds_the_day_open_until_its_done():
+    for pipe, text in itertools.product(["badges", "d1"], ["# a comment\n", "done\n"]):
+        with courthouse("badges", "d1"), Day("d1", "--badges", "badges") as day:
+            say("d1" if pipe == "badges" else "badges", "done")
+            writer = open_writer(pipe)
+            os.remove(pipe)
+            os.write(writer, text.encode())
+            os.close(writer)
+            if text == "done\n":
+                assert day.exit_code() == 0 and day.errors == []
+            else:
+                assert wait_until(lambda: day.errors, LIMIT) and day.process.poll() is None
+                assert day.stop() == 0 and day.count("The day closes") == 1
+                [warning] = day.errors
+                assert warning.endswith(f"(\"{pipe}\") is missing, so it can't be read for now")
+
+
+def a_link_to_the_pipe_on_standard_input_is_not_followed():
+    with courthouse("badges", "d1"), open("badges", "r+b", buffering=0) as badges:
+        with Day("d1", stdin=badges) as day:
+            say("d1", "# ready")
+            os.remove("d1")
+            os.symlink("badges", "d1")
+            assert wait_until(lambda: day.errors, LIMIT) and "in use" in day.errors[0]
+            for badge in range(20):
+                say("badges", str(badge))
+                day.expect(f" {badge} Juror checks in")
+
+
+def a_writer_may_begin_with_a_byte_order_mark():
+    with courthouse("badges", "d1", "d2"), Day(*FEEDS) as day:
+        say("badges", "\ufeff101")
+        day.expect("101 Juror checks in")
+
+
 a_new_pipe_is_the_same_courtroom()
 every_line_counts_once_for_its_own_feed_whatever_is_replaced(int(os.environ.get("SEED", 0)))
 a_name_with_no_pipe_to_read_gets_one_warning_and_the_day_waits()
 pipes_that_change_places_go_by_their_new_names()
 a_busy_writer_on_the_old_pipe_does_not_hide_the_new_one()
 an_old_pipe_is_in_use_until_its_last_writer_leaves()
+a_removed_pipe_holds_the_day_open_until_its_done()
+a_link_to_the_pipe_on_standard_input_is_not_followed()
+a_writer_may_begin_with_a_byte_order_mark()
