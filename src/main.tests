@@ -121,6 +121,26 @@ test "a juror who is returned goes home at once if the reserve is met" with scen
   })
 }
 
+// Summons the jurors from 101 to `last`, and returns a badge feed in which they check in a minute
+// apart.
+fn summon_up_to(last: Int) -> Text {
+  badges = List.filled_by(last - 100, at => 101 + at)
+  write_file("summons.csv", "badge,name\n{badges.map(badge => "{badge},Juror\n").join("")}")
+  "{badges.map(badge => "08:{(badge - 101).zero_pad(2)} {badge}\n").join("")}08:45 done\n"
+}
+
+test "a reserve of 21 is kept" with scenarios {
+  with_tool(() => {
+    a = "09:00 request 4\n10:00 return 101 102 103 104\n11:00 done\n"
+    result = log_of(summon_up_to(124), a, "08:00 done\n", "--reserve 21")
+    expect result.exit_code == 0
+    expect result.stdout.contains(
+      "10:00:00 3 jurors may go home: 101 Juror 102 Juror 103 Juror 11:00"
+    )
+    expect result.stdout.contains("11:00:00 21 jurors may go home: 104 Juror ")
+  })
+}
+
 test "a bad line is reported and left out, and the day goes on" with scenarios {
   with_tool(() => {
     result = log_of(
