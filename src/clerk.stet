@@ -29,6 +29,9 @@ pub type Clerk { room: Room }
   claim every request in @room.pending { request.size > @room.waiting_count() }
   claim every request in @room.pending { @room.could_fill(request) }
 
+  // The reserve is the one that the day began with.
+  claim every method { @room.reserve == (old @room).reserve }
+
   // Nobody is kept for a courtroom that's done.
   claim is_asked_by_open_courtrooms(@room)
   claim if @room.open_courtrooms.is_empty() {
@@ -110,6 +113,13 @@ pub fn Clerk.handle(edit self, now: Time, event: Event) -> List<Notice> fails Re
       @room.pending.is_empty()
         and ((old @room).has_had_chance(badge) or @room.open_courtrooms.is_empty())
     }
+  }
+
+  // While a courtroom is open, jurors go home only under a reserve, and at least that many stay.
+  claim if succeeds
+      and not @room.open_courtrooms.is_empty()
+      and not released_in(result).is_empty() {
+    (old @room).reserve is some(reserve) and @room.waiting_count() >= reserve
   }
 
   // Each request is still pending, or has one notice that says what became of it.

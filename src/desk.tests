@@ -1,7 +1,9 @@
 import concurrency_check { Call, Timing }
 import random
 import tasks
-import ./model { Reserve, courtrooms, new_model, random_event, summoned }
+import ./model {
+  Reserve, courtrooms, new_busy_model, new_model, random_busy_events, random_event, summoned,
+}
 import ./room { PanelSize }
 import ./waiting_order { Badge }
 
@@ -28,6 +30,21 @@ test "a whole day agrees with the plain version" (seed: u32, reserve: Reserve?) 
     }
 
     expect outcome(now, :close_day) == model.step(now, :close_day)
+  }
+}
+
+test "a day at a real court's sizes agrees with the plain version" (seed: u32) {
+  var rng = random.new(seed), model = new_busy_model(edit rng)
+  badges = Set.of<Badge>(model.expected.map(badge => badge))
+  clerk = Clerk.new(badges, Set.of(courtrooms), model.reserve.map(size => size))
+  with Assembly = clerk, Journal = Entries.new() {
+    for now in 0..60 {
+      for event in random_busy_events(edit rng, model) {
+        expect outcome(now, event) == model.step(now, event)
+      }
+    }
+
+    expect outcome(60, :close_day) == model.step(60, :close_day)
   }
 }
 

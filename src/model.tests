@@ -48,6 +48,29 @@ pub fn random_event(edit rng: random.Rng, model: Model) -> Event {
   }
 }
 
+// A day at a real court's sizes: up to 250 jurors, panels of up to 90, and any reserve or none.
+pub fn new_busy_model(edit rng: random.Rng) -> Model {
+  jurors = 20 + rng.below(231)
+  reserve = if rng.below(4) == 0 { none } else { rng.below(jurors) }
+  Model { expected: List.filled_by(jurors, at => at), courtrooms, reserve }
+}
+
+// Most of these are valid. Jurors arrive in crowds, and requests outrun the room, so they queue.
+pub fn random_busy_events(edit rng: random.Rng, model: Model) -> List<Event> {
+  courtroom = courtrooms[rng.below(3)]
+  match rng.below(20) {
+    0..=3 => model.expected.first_items(rng.below(60)).map(badge => :check_in(badge))
+    4..=6 => [:request(courtroom, 1 + rng.below(90))]
+    7..=9 => [:request(courtroom, 1 + rng.below(14))]
+    10..=15 => {
+      theirs = model.away.filter(((at, _)) => at == courtroom and rng.below(10) > 0)
+      [:give_back(courtroom, theirs.map(((_, person)) => person.badge))]
+    }
+    16..=18 => [:cancel(courtroom)]
+    else => [random_event(edit rng, model)]
+  }
+}
+
 // Returns what the event leads to, or none if it's refused.
 pub fn Model.step(edit self, now: Size, event: Event) -> List<Notice>? {
   var notices = try @accept(now, event)

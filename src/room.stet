@@ -426,6 +426,7 @@ pub fn Room.release_jurors(edit self) -> List<Badge> {
   }
 
   // Only those who are named leave, and they were in the room.
+  claim @waiting_count() == (old self).waiting_count() - result.size
   claim result.all_distinct(badge => badge)
   claim if result.is_empty() { identical(self, old self) }
   claim every badge: Badge {
@@ -458,6 +459,15 @@ spec fn moved(juror: Juror, to: Place) -> Juror {
   Juror { ..juror, place: to, has_been_on_panel: juror.has_been_on_panel or to is :in_courtroom(_) }
 }
 
+spec fn count_waiting(jurors: Map<Badge, Juror>) -> Int {
+  jurors.count((_, juror) => juror.place is :waiting)
+}
+
+spec fn are_all_waiting(badges: [Badge], jurors: Map<Badge, Juror>) -> Bool {
+  badges.all_distinct(badge => badge)
+    and every badge in badges { jurors.get(badge)?.place == :waiting }
+}
+
 fn move_jurors(edit jurors: Map<Badge, Juror>, badges: [Badge], to: Place) {
   proved require every badge in badges { jurors.has(badge) }
 
@@ -466,7 +476,16 @@ fn move_jurors(edit jurors: Map<Badge, Juror>, badges: [Badge], to: Place) {
       .map(juror => if badges.has(badge) { moved(juror, to) } else { juror })
   }
 
+  // Jurors who leave the room are no longer counted in it.
+  claim if to is not :waiting and are_all_waiting(badges, old jurors) {
+    count_waiting(jurors) == count_waiting(old jurors) - badges.size
+  }
+
   for at, moving in badges {
+    invariant if to is not :waiting and are_all_waiting(badges, old jurors) {
+      count_waiting(jurors) == count_waiting(old jurors) - at
+    }
+
     invariant every badge: Badge {
       jurors.get(badge) == (old jurors).get(badge)
         .map(juror => if badges[..at].has(badge) { moved(juror, to) } else { juror })
