@@ -141,6 +141,45 @@ test "a reserve of 21 is kept" with scenarios {
   })
 }
 
+// Replays a day with the courtrooms a, b and c, and returns its running log.
+fn log_of_three(badges: Str, a: Str, b: Str, c: Str) -> Text {
+  write_file("c", c)
+  result = log_of(badges, a, b, "c")
+  expect result.exit_code == 0
+  result.stdout
+}
+
+fn return_line(first: Int, last: Int) -> Text {
+  "return {List.filled_by(last + 1 - first, at => "{first + at}").join(" ")}"
+}
+
+test "a request for 21 goes before a newer one for 2, if the room can fill either" with scenarios {
+  with_tool(() => {
+    log = log_of_three(
+      summon_up_to(123),
+      "09:00 request 22\n10:00 {return_line(102, 122)}\n12:30 done\n",
+      "09:10 request 21\n11:00 {return_line(103, 122)}\n12:00 done\n",
+      "09:20 request 2\n12:10 done\n",
+    )
+    expect log.contains("10:00:00 Panel 2 goes to b: 102 Juror ")
+    expect log.contains("11:00:00 Panel 3 goes to c: 103 Juror 104 Juror 12:00:00")
+  })
+}
+
+test "a small request passes one that doesn't fit yet, even if that's then turned down"
+    with scenarios {
+  with_tool(() => {
+    log = log_of_three(
+      summon_up_to(105),
+      "09:00 request 3\n10:00 return 102 103\n10:05 done\n",
+      "09:10 request 4\n12:00 done\n",
+      "09:20 request 2\n11:00 return 105\n11:05 done\n",
+    )
+    expect log.contains("09:20:00 Panel 2 goes to c: 104 Juror 105 Juror 10:00:00")
+    expect log.contains("11:05:00 b's request for 4 jurors is turned down")
+  })
+}
+
 test "a bad line is reported and left out, and the day goes on" with scenarios {
   with_tool(() => {
     result = log_of(
