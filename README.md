@@ -68,7 +68,7 @@ killed can't be resumed.
 
 ## What's proved
 
-For each line, with all that follows from it (src/clerk.stet, src/room.stet, src/waiting_order.stet):
+For each line, with all that follows from it (src/clerk.stet, and the modules that it uses):
 
 - A line is accepted just when it's valid. One that's refused changes nothing.
 - A panel is sent whole or not at all, and only a panel takes a juror to a courtroom. Its jurors are
@@ -76,14 +76,15 @@ For each line, with all that follows from it (src/clerk.stet, src/room.stet, src
   so nobody is on two panels at once.
 - Panels take the earliest check-ins, and break ties by badge number. Nobody left in the room is
   ahead of a juror who was sent. A juror's check-in time never changes.
-- No request is left pending that the room could fill. Of those that fit, the oldest goes first.
+- No request is left pending that the room could fill. Of those that fit, the oldest goes first,
+  and the rest keep their order.
 - A request is turned down just when it's larger than the jurors in the room, in open courtrooms and
   still able to check in, taken together. Nothing later adds to those, so it could never be filled.
 - A request leaves the list only by being filled, turned down or withdrawn by its own courtroom, and
   that's recorded once. A courtroom, or check-in, closes only at its own `done` or the day's close.
 - Nobody is released while a request is pending. While any courtroom is open, only jurors who have
-  been on a panel are released, only under a reserve, and never so many that it isn't kept. Once no
-  courtroom is open, nothing is pending and the room is empty.
+  been on a panel are released, only under a reserve, and never so many that it isn't kept. The
+  reserve never changes. Once no courtroom is open, nothing is pending and the room is empty.
 - The panels and releases that the clerk reports name just the jurors who were sent or released.
 
 From there to the output (src/desk.stet, src/main.stet, src/report.stet):
@@ -102,7 +103,8 @@ between them pass values on unchanged, and that `atomic` keeps other tasks out, 
 ## What's only tested
 
 - The order of a line's log entries, the entries for check-ins, requests, returns and closings, and
-  which jurors go home under a reserve, and when. Generated days are compared with a plain version.
+  which jurors go home under a reserve, and when. Generated days are compared with a plain version,
+  both small ones and those with up to 250 jurors and panels of 90.
 - The rest of what's printed: times, panel numbers, each juror's row and the summary's totals, and
   that the printer wakes for each entry and writes nothing else. Generated recorded days run
   through the command, and their whole output is compared with a plain version's.

@@ -1,6 +1,7 @@
 // The clerk carries out each line, and all that follows from it, in the room. It uses no ports, so
 // that its claims can compare the room before and after a line with the notices about it.
-import ./room { Courtroom, Panel, PanelSize, Place, Refusal, Request, Room }
+import ./request_order { filled, passed_over }
+import ./room { Courtroom, Panel, PanelSize, Place, Refusal, Request, Room, all_but }
 import ./waiting_order { Badge, Time, is_ahead }
 
 pub type Event =
@@ -133,6 +134,20 @@ pub fn Clerk.handle(edit self, now: Time, event: Event) -> List<Notice> fails Re
     }
   }
 
+  // Of the requests that fit, the oldest goes first.
+  claim if succeeds {
+    requests_of(panels_in(result))
+      == filled(requests_after(event, now, old @room), ready_count(old @room, event))
+  }
+
+  // The others keep their order, so that holds for later lines too.
+  claim if succeeds {
+    @room.pending == all_but(
+      passed_over(requests_after(event, now, old @room), ready_count(old @room, event)),
+      turned_down_in(result),
+    )
+  }
+
   // Only its own courtroom withdraws a request.
   claim if succeeds { withdrawn_in(result) == withdrawn_by(event, old @room) }
 
@@ -208,6 +223,28 @@ spec fn withdrawn_by(event: Event, before: Room) -> [Request] {
   }
 }
 
+// The pending requests once the event has been accepted, before anything follows. A new one is
+// last.
+spec fn requests_after(event: Event, now: Time, before: Room) -> [Request] {
+  match event {
+    :request(courtroom, size) => before.pending + [Request { courtroom, size, made: now }]
+    :cancel(courtroom) | :close_courtroom(courtroom) =>
+      before.pending.filter(request => request.courtroom != courtroom)
+    else => before.pending
+  }
+}
+
+spec fn requests_of(panels: [Panel]) -> [Request] { panels.map(panel => panel.request) }
+
+// How many jurors are in the room once the event has been accepted, before anything follows.
+spec fn ready_count(before: Room, event: Event) -> Int {
+  before.waiting_count() + match event {
+    :check_in(_) => 1
+    :give_back(_, badges) => badges.size
+    else => 0
+  }
+}
+
 // Whether this juror is in the room once the event has been accepted, before anything follows.
 spec fn is_ready(before: Room, event: Event, badge: Badge) -> Bool {
   before.is_waiting(badge)
@@ -268,6 +305,8 @@ fn send_panels(edit room: Room) -> List<Panel> {
   claim has_sent(result, old room, room)
   claim has_filled(result, old room, room)
   claim every request in room.pending { (old room).pending.has(request) }
+  claim requests_of(result) == filled((old room).pending, (old room).waiting_count())
+  claim room.pending == passed_over((old room).pending, (old room).waiting_count())
   claim are_in_order(result, old room)
   claim every left: Badge {
     if room.is_waiting(left) { are_ahead_of(result, left, old room) }
@@ -278,11 +317,16 @@ fn send_panels(edit room: Room) -> List<Panel> {
     invariant has_sent(panels, old room, room)
     invariant has_filled(panels, old room, room)
     invariant every request in room.pending { (old room).pending.has(request) }
+    invariant requests_of(panels) + filled(room.pending, room.waiting_count())
+      == filled((old room).pending, (old room).waiting_count())
+    invariant passed_over(room.pending, room.waiting_count())
+      == passed_over((old room).pending, (old room).waiting_count())
     invariant are_in_order(panels, old room)
     invariant every left: Badge {
       if room.is_waiting(left) { are_ahead_of(panels, left, old room) }
     }
 
+    proof request_order.one_at_a_time(room.pending, room.waiting_count())
     panels.push(room.send_next_panel() else return panels)
   }
 }
@@ -338,6 +382,11 @@ fn apply(edit room: Room, now: Time, event: Event) -> List<Notice> {
       (old room).pending.count_of(request) + Int(asks_for(event, now, request))
         == room.pending.count_of(request) + withdrawn_by(event, old room).count_of(request)
     }
+  }
+
+  claim if succeeds {
+    room.pending == requests_after(event, now, old room)
+      and room.waiting_count() == ready_count(old room, event)
   }
 
   claim if succeeds and event is not :close_day and is_asked_by_open_courtrooms(old room) {

@@ -175,6 +175,7 @@ fn Room.pool(self) -> List<Ticket> {
 pub fn Room.check_in(edit self, badge: Badge, now: Time) fails Refusal {
   claim succeeds == (@is_check_in_open and @summoned.has(badge) and not (old @jurors).has(badge))
   claim if succeeds { @jurors.get(badge) == Juror { checked_in: now } }
+  claim if succeeds { @waiting_count() == (old self).waiting_count() + 1 }
   claim every other: Badge {
     other == badge or @jurors.get(other) == (old @jurors).get(other)
   }
@@ -290,12 +291,17 @@ fn Room.largest_possible_panel(self) -> Int {
   })
 }
 
+pub spec fn all_but(requests: [Request], dropped: [Request]) -> [Request] {
+  requests.filter(request => not dropped.has(request))
+}
+
 // Drops the requests that can never be filled, so that nobody is kept waiting for them.
 pub fn Room.turn_down_requests(edit self) -> List<Request> {
   // Each request is either kept or reported.
   claim result.size + @pending.size == (old @pending).size
   claim result == (old @pending).filter(request => not (old self).could_fill(request))
   claim @pending == (old @pending).filter(request => (old self).could_fill(request))
+  claim @pending == all_but(old @pending, result)
 
   // Whatever panel might still be put together, it's too small for a request that's turned down.
   claim every panel: List<Badge> {
@@ -334,6 +340,7 @@ pub fn Room.send_next_panel(edit self) -> Panel? {
   claim if result is some(panel) {
     (old @pending).has(panel.request)
       and @pending.size == (old @pending).size - 1
+      and @waiting_count() == (old self).waiting_count() - panel.request.size
       and panel.jurors.size == panel.request.size
       and panel.jurors.all_distinct(badge => badge)
   }
@@ -382,6 +389,7 @@ pub fn Room.take_back(edit self, courtroom: Str, badges: [Badge]) fails Refusal 
       and badges.all_distinct(badge => badge)
       and every badge in badges { (old self).place(badge) == :in_courtroom(courtroom) })
   claim if fails { identical(self, old self) }
+  claim if succeeds { @waiting_count() == (old self).waiting_count() + badges.size }
   claim if succeeds {
     every badge: Badge {
       if badges.has(badge) {
@@ -463,9 +471,10 @@ spec fn count_waiting(jurors: Map<Badge, Juror>) -> Int {
   jurors.count((_, juror) => juror.place is :waiting)
 }
 
-spec fn are_all_waiting(badges: [Badge], jurors: Map<Badge, Juror>) -> Bool {
+// Whether these jurors are all different, and each of them goes into the room or out of it.
+spec fn all_pass_the_door(badges: [Badge], jurors: Map<Badge, Juror>, to: Place) -> Bool {
   badges.all_distinct(badge => badge)
-    and every badge in badges { jurors.get(badge)?.place == :waiting }
+    and every badge in badges { (jurors.get(badge)?.place == :waiting) != (to is :waiting) }
 }
 
 fn move_jurors(edit jurors: Map<Badge, Juror>, badges: [Badge], to: Place) {
@@ -476,14 +485,14 @@ fn move_jurors(edit jurors: Map<Badge, Juror>, badges: [Badge], to: Place) {
       .map(juror => if badges.has(badge) { moved(juror, to) } else { juror })
   }
 
-  // Jurors who leave the room are no longer counted in it.
-  claim if to is not :waiting and are_all_waiting(badges, old jurors) {
-    count_waiting(jurors) == count_waiting(old jurors) - badges.size
+  claim if all_pass_the_door(badges, old jurors, to) {
+    count_waiting(jurors)
+      == count_waiting(old jurors) + if to is :waiting { badges.size } else { -badges.size }
   }
 
   for at, moving in badges {
-    invariant if to is not :waiting and are_all_waiting(badges, old jurors) {
-      count_waiting(jurors) == count_waiting(old jurors) - at
+    invariant if all_pass_the_door(badges, old jurors, to) {
+      count_waiting(jurors) == count_waiting(old jurors) + if to is :waiting { at } else { -at }
     }
 
     invariant every badge: Badge {
