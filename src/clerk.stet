@@ -30,8 +30,9 @@ pub type Clerk { room: Room }
   claim every request in @room.pending { request.size > @room.waiting_count() }
   claim every request in @room.pending { @room.could_fill(request) }
 
-  // The reserve is the one that the day began with.
+  // The reserve and the summons list are the ones that the day began with.
   claim every method { @room.reserve == (old @room).reserve }
+  claim every method { identical(@room.summoned, (old @room).summoned) }
 
   // Nobody is kept for a courtroom that's done.
   claim is_asked_by_open_courtrooms(@room)
@@ -113,6 +114,15 @@ pub fn Clerk.handle(edit self, now: Time, event: Event) -> List<Notice> fails Re
     every badge in released_in(result) {
       @room.pending.is_empty()
         and ((old @room).has_had_chance(badge) or @room.open_courtrooms.is_empty())
+    }
+  }
+
+  // Only a panel counts as that chance.
+  claim if succeeds {
+    every badge: Badge {
+      if @room.has_had_chance(badge) {
+        (old @room).has_had_chance(badge) or is_on_any(panels_in(result), badge)
+      }
     }
   }
 
