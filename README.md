@@ -34,14 +34,15 @@ Each feed needs a file or a pipe of its own. If two are the same one, by any pat
 standard input, the command names both and reads nothing.
 
 A named pipe belongs to one run at a time. A second run says that it's `in use`, and reads nothing.
-To tell, the command locks each pipe, and an empty file beside each of its names, `.NAME.panels-lock`.
-Those files stay, and never block a later run. Where it can't tell, the day runs:
+To tell, the command locks each pipe, and an empty file `.NAME.panels-lock` beside each of its
+names. Those files stay, and never block a later run. Where it can't tell, the day runs. The limits:
 
 - It can't tell if either run gets the pipe as standard input or under /dev/fd, and it knows nothing
   of readers that aren't `panels`.
 - Without a lock file, as in a folder that it can't write, it knows the pipe but not its name. So a
-  pipe that has just been replaced can go to a second run. And it has to open the pipes to find one
-  in use, which can lose a line that was waiting on another of the refused run's pipes.
+  pipe that has just been replaced can go to a second run.
+- To find such a pipe in use, or one that has been moved or hard-linked, it has to open the pipes.
+  That can lose a line that was waiting on another of the refused run's pipes.
 - A replay goes only by names, so it misses a hard link.
 
 ## Try it
