@@ -8,19 +8,25 @@ None.
 
 1. I'm never on two panels at once.
 2. My courtroom gets the whole panel that it asked for, or nobody.
-3. Nobody who checked in after me is sent while I wait. If we checked in at the same time, the lower
-   badge number goes first.
+3. Nobody who checked in after me is sent while I wait, except on a `more` for a trial that has seen
+   me. If we checked in at the same time, the lower badge number goes first.
 4. If I come back unseated, I keep my original check-in time.
 5. I'm not sent home while I'm still owed a chance to serve.
 6. My courtroom's request isn't turned down while it could still be filled.
 7. A line that I write to my pipe counts once, and as mine.
 8. A run that's refused doesn't disturb the day that's running.
-9. A replay of separate feeds prints what it did before.
+9. A replay of separate feeds that has no `more`, `excuse` or `next` prints the log and the summary
+   that it did before.
+10. `more` never brings me a juror whom my trial has seen.
+11. Once I'm excused or seated, I'm on no other panel that day.
 
 ## Other rules
 
 - A juror who has never been sent stays until every courtroom is done. Only a reserve frees returned
-  jurors sooner, and nobody at all leaves while a request is pending.
+  jurors sooner, and nobody at all is released while a request is pending. Those who are excused
+  go home at once, whatever is pending, and no longer count toward any request.
+- A `more` is a request like any other, in the same list and totals, but for jurors whom its trial
+  hasn't seen by the time that the panel is sent. Whoever it passes over keeps their place.
 - Of the pending requests that the room can fill, the oldest goes first. A courtroom may have
   several requests and panels at once.
 - A small request may pass an older one that the room can't fill yet, whatever that costs the older
@@ -29,8 +35,14 @@ None.
 - A live line's time is when it's read. So swipes that pile up before the command starts, or while
   it's suspended, tie and go by badge number.
 - A request is turned down once it's larger than the jurors in the room, in open courtrooms and yet
-  to check in, taken together. So one that counts on absentees waits until check-in closes.
+  to check in, taken together. So one that counts on absentees waits until check-in closes. Seated
+  jurors don't count, and for a `more`, nor do those whom its trial has seen. So a courtroom's own
+  `request` can take the jurors that its pending `more` needed.
 - `done` is final, and withdraws the courtroom's pending requests.
+- `next` is refused if the trial has had no panel. Otherwise it withdraws the courtroom's pending
+  requests, and then seats the jurors that it still has, if any, listed in waiting order.
+- Once a courtroom has had a `next` accepted, all its seated jurors' outcomes name their trials.
+- Excused jurors count as neither seated nor released. The summary has their row only if there are any.
 - A feed that ends without `done` isn't taken to have said it, and its warning doesn't change the
   exit code. The day's close doesn't wait for it, so if it was the last feed, everybody goes home.
 - A named pipe never ends: when one writer leaves, the next may open it. One that's given as
@@ -47,7 +59,8 @@ None.
   request for more than the reserve may then be turned down.
 - Somebody who checks in after every courtroom is done is released at once.
 - A second swipe is refused, and the first time stands. Leading zeros in a badge are ignored.
-- A `return` with any wrong badge in it takes nobody back.
+- A `return` or an `excuse` with any wrong badge in it moves nobody. A seated juror's badge is wrong,
+  and is reported as not being in the courtroom.
 - Time in the room leaves out time spent in courtrooms.
 - Times are local and in whole seconds. In a live day they never run backward or stand still, go on
   past 24:00, and ignore a change to or from summer time. They follow the machine's clock when it's
