@@ -10,6 +10,7 @@ pub type Event =
   | request(Courtroom, PanelSize)
   | cancel(Courtroom)
   | give_back(Courtroom, List<Badge>)
+  | excuse(Courtroom, List<Badge>)
   | close_courtroom(Courtroom)
   | close_day
 
@@ -21,6 +22,7 @@ pub type Notice =
   | turned_down(Request)
   | sent(Panel)
   | returned(Courtroom, List<Badge>)
+  | excused(Courtroom, List<Badge>)
   | courtroom_done(Courtroom)
   | released(List<Badge>)
   | day_closed
@@ -75,17 +77,12 @@ pub fn Clerk.handle(edit self, now: Time, event: Event) -> List<Notice> fails Re
     }
   }
 
-  // Nobody else leaves the room, or moves at all.
+  // Nobody else leaves the room, or moves at all, unless the line itself moves them.
   claim if succeeds {
     every badge: Badge {
       is_on_any(panels_in(result), badge)
         or released_in(result).has(badge)
-        or @room.place(badge)
-          == if is_ready(old @room, event, badge) {
-            Place.waiting
-          } else {
-            (old @room).place(badge)
-          }
+        or @room.place(badge) == place_after(old @room, event, badge)
     }
   }
 
@@ -109,7 +106,7 @@ pub fn Clerk.handle(edit self, now: Time, event: Event) -> List<Notice> fails Re
     }
   }
 
-  // Nobody goes home while a request is pending, or while they're owed a chance to serve.
+  // Nobody is released while a request is pending, or while they're owed a chance to serve.
   claim if succeeds {
     every badge in released_in(result) {
       @room.pending.is_empty()
@@ -262,6 +259,13 @@ spec fn is_ready(before: Room, event: Event, badge: Badge) -> Bool {
     or (event is :give_back(_, badges) and badges.has(badge))
 }
 
+// Where this juror is once the event has been accepted, before anything follows.
+spec fn place_after(before: Room, event: Event, badge: Badge) -> Place? {
+  if is_ready(before, event, badge) { return :waiting }
+  if event is :excuse(_, badges) and badges.has(badge) { return :excused }
+  before.place(badge)
+}
+
 spec fn is_whole(panel: Panel) -> Bool {
   panel.jurors.size == panel.request.size and panel.jurors.all_distinct(badge => badge)
 }
@@ -290,7 +294,9 @@ spec fn is_valid(room: Room, event: Event) -> Bool {
     :request(courtroom, _) | :close_courtroom(courtroom) => room.open_courtrooms.has(courtroom)
     :cancel(courtroom) => room.open_courtrooms.has(courtroom)
       and room.pending.any(request => request.courtroom == courtroom)
-    :give_back(courtroom, badges) => room.open_courtrooms.has(courtroom)
+    :give_back(courtroom, badges) | :excuse(courtroom, badges) => room.open_courtrooms.has(
+      courtroom
+    )
       and badges.all_distinct(badge => badge)
       and badges.all(badge => room.place(badge) == :in_courtroom(courtroom))
     :close_day => true
@@ -371,12 +377,7 @@ fn apply(edit room: Room, now: Time, event: Event) -> List<Notice> {
 
   claim if succeeds {
     every badge: Badge {
-      room.place(badge)
-          == (if is_ready(old room, event, badge) {
-            Place.waiting
-          } else {
-            (old room).place(badge)
-          })
+      room.place(badge) == place_after(old room, event, badge)
         and room.ticket(badge).checked_in
           == (if event == :check_in(badge) { now } else { (old room).ticket(badge).checked_in })
         and (not room.has_had_chance(badge) or (old room).has_had_chance(badge))
@@ -421,6 +422,10 @@ fn apply(edit room: Room, now: Time, event: Event) -> List<Notice> {
     :give_back(courtroom, badges) => {
       room.take_back(courtroom, badges)
       [:returned(courtroom, badges)]
+    }
+    :excuse(courtroom, badges) => {
+      room.excuse(courtroom, badges)
+      [:excused(courtroom, badges)]
     }
     :close_courtroom(courtroom) => {
       withdrawals(room.close_courtroom(courtroom)) + [:courtroom_done(courtroom)]

@@ -10,9 +10,10 @@ test "the badge reader's lines" {
 test "a courtroom's lines" {
   expect from_courtroom("request  12") == :request("a", 12)
   expect from_courtroom("return 7 3") == :give_back("a", [7, 3])
+  expect from_courtroom("excuse 7 03") == :excuse("a", [7, 3])
   expect from_courtroom("cancel") == :cancel("a")
   expect from_courtroom("done") == :close_courtroom("a")
-  expect from_courtroom("return 7 x") fails :bad_badge
+  expect from_courtroom("{each("return", "excuse")} 7 x") fails :bad_badge
 }
 
 test "a size is a whole number from 1 up" {
@@ -21,7 +22,7 @@ test "a size is a whole number from 1 up" {
 
 test "a courtroom can say nothing else" {
   expect from_courtroom(
-    each("7", "request", "request 1 2", "return", "done now")
+    each("7", "request", "request 1 2", "return", "excuse", "done now")
   ) fails :not_a_command
 }
 

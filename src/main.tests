@@ -38,6 +38,7 @@ fn feed_line(event: Event) -> (Text, Text) {
     :request(courtroom, size) => (courtroom, "request {size}")
     :cancel(courtroom) => (courtroom, "cancel")
     :give_back(courtroom, badges) => (courtroom, "return {badges.map(one => "{one}").join(" ")}")
+    :excuse(courtroom, badges) => (courtroom, "excuse {badges.map(one => "{one}").join(" ")}")
     :close_courtroom(courtroom) => (courtroom, "done")
     :close_day => panic("no line closes the day")
   }
@@ -66,7 +67,7 @@ test "a recorded day prints just what the plain version does" (seed: u32, reserv
     var events = List<Event>()
     while events.is_empty() or rng.below(2) == 0 {
       event = random_event(edit rng, model)
-      if event is not :give_back(_, []) { events.push(event) }
+      if event is not :give_back(_, []) | :excuse(_, []) { events.push(event) }
     }
 
     // Each second's lines go anywhere in their feed.
@@ -294,7 +295,7 @@ test "a live day ends when every feed has said `done` or ended" with scenarios {
     if says_done { day.type_text("done\n") } else { day.close_input() }
     expect day.wait_for_exit(1s) == 1 and day.stdout().contains("Summary")
     var messages: List<Str> = [
-      "panels: a, line 2: expected `request SIZE`, `return BADGE...`, `cancel` or `done`",
+      "panels: a, line 2: expected `request SIZE`, `return BADGE...`, `excuse BADGE...`, `cancel` or `done`",
       "panels: a, line 4: this courtroom is done for the day",
     ]
 
@@ -418,5 +419,69 @@ test "the day stops if nobody can read its panels" with scenarios {
     day.close_output()
     day.type_text("101\n")
     expect day.wait_for_exit(1m) == 3 and day.stderr().contains("output was lost")
+  })
+}
+
+const trial_reports = embed "../test/trials/"
+const first_names = ["Ada", "Ben", "Carla", "Dev", "Elif", "Frank", "Grace", "Hugo"]
+
+// Runs a test's commands beside a summons list for this many jurors, from badge 101 up.
+fn with_jurors(count: Size, scene: fn()) {
+  with_tool(() => {
+    rows = List.filled_by(count, at => "{101 + at},{first_names[at]}\n")
+    write_file("summons.csv", "badge,name\n{rows.join("")}")
+    scene()
+  })
+}
+
+fn replay_day(arguments: Str) -> CommandResult {
+  run_command("--replay summons.csv {arguments} --badges badges")
+}
+
+fn trial_report(name: Str) -> Text {
+  (_, report) =
+    trial_reports.first_where(((file, _)) => file == "{name}.out") else panic("it's there")
+  report.utf8_lossy()
+}
+
+test "excused jurors go home for good, and one wrong badge excuses nobody" with scenarios {
+  with_jurors(6, () => {
+    write_file(
+      "badges",
+      """
+        08:00 101
+        08:01 102
+        08:02 103
+        08:03 104
+        08:04 105
+        10:30 103
+        10:45 done
+        """,
+    )
+    write_file(
+      "dept-1",
+      """
+        09:00 request 4
+        09:50 excuse 101 105
+        09:51 excuse 102 102
+        10:00 excuse 104 103
+        10:05 return 103
+        10:10 return 102
+        11:00 done
+        11:10 excuse 101
+        """,
+    )
+    write_file("dept-2", "09:10 request 5\n09:20 request 2\n11:30 done\n")
+
+    day = replay_day("dept-1 dept-2")
+    expect day.stdout == trial_report("excuse")
+    expect day.exit_code == 1
+    expect day.stderr.lines() == [
+      "panels: dept-1, line 2: badge 105 isn't in this courtroom, so nobody is excused",
+      "panels: dept-1, line 3: badge 102 is listed twice, so nobody is excused",
+      "panels: dept-1, line 5: badge 103 isn't in this courtroom, so nobody is taken back",
+      "panels: badge reader, line 6: badge 103 has already checked in",
+      "panels: dept-1, line 8: this courtroom is done for the day",
+    ]
   })
 }

@@ -29,7 +29,7 @@ pub fn new_model(reserve: Int?) -> Model {
 // Closing is rare, so that most days get busy first. Badges 0 and 9 aren't summoned.
 pub fn random_event(edit rng: random.Rng, model: Model) -> Event {
   courtroom = courtrooms[rng.below(3)]
-  match rng.below(40) {
+  match rng.below(43) {
     0 => :close_check_in
     1..=2 => :close_courtroom(courtroom)
     3..=5 => :cancel(courtroom)
@@ -44,8 +44,16 @@ pub fn random_event(edit rng: random.Rng, model: Model) -> Event {
     }
     18..=24 => :request(courtroom, 1 + rng.below(3))
     25 => :request(courtroom, 4 + rng.below(6))
+    26 => :excuse(courtroom, [rng.below(10), rng.below(10)])
+    27..=28 => :excuse(courtroom, model.some_held_by(courtroom, 3, edit rng))
     else => :check_in(rng.below(10))
   }
+}
+
+// About one in `odds` of the jurors that this courtroom has.
+fn Model.some_held_by(self, courtroom: Str, odds: Int, edit rng: random.Rng) -> List<Badge> {
+  theirs = @away.filter(((at, _)) => at == courtroom and rng.below(odds) == 0)
+  theirs.map(((_, person)) => person.badge)
 }
 
 // A day at a real court's sizes: up to 250 jurors, panels of up to 90, and any reserve or none.
@@ -58,7 +66,7 @@ pub fn new_busy_model(edit rng: random.Rng) -> Model {
 // Most of these are valid. Jurors arrive in crowds, and requests outrun the room, so they queue.
 pub fn random_busy_events(edit rng: random.Rng, model: Model) -> List<Event> {
   courtroom = courtrooms[rng.below(3)]
-  match rng.below(20) {
+  match rng.below(21) {
     0..=3 => model.expected.first_items(rng.below(60)).map(badge => :check_in(badge))
     4..=6 => [:request(courtroom, 1 + rng.below(90))]
     7..=9 => [:request(courtroom, 1 + rng.below(14))]
@@ -67,6 +75,7 @@ pub fn random_busy_events(edit rng: random.Rng, model: Model) -> List<Event> {
       [:give_back(courtroom, theirs.map(((_, person)) => person.badge))]
     }
     16..=18 => [:cancel(courtroom)]
+    19 => [:excuse(courtroom, model.some_held_by(courtroom, 3, edit rng))]
     else => [random_event(edit rng, model)]
   }
 }
@@ -150,6 +159,12 @@ fn Model.accept(edit self, now: Size, event: Event) -> List<Notice>? {
       @away.retain(each => not back.has(each))
       for (_, person) in back { @join_line(person) }
       notices.push(:returned(courtroom, badges))
+    }
+    :excuse(courtroom, badges) => {
+      gone = @away.filter(((at, person)) => at == courtroom and badges.any(b => b == person.badge))
+      if not @courtrooms.has(courtroom) or gone.size != badges.size { return none }
+      @away.retain(each => not gone.has(each))
+      notices.push(:excused(courtroom, badges))
     }
     :close_courtroom(courtroom) => {
       _ = @courtrooms.remove(try @courtrooms.find(courtroom))

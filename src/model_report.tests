@@ -20,15 +20,11 @@ pub fn lines(day: [Entry]) -> List<Text> {
   var printed = List<Text>()
   for at, entry in day {
     printed.push("{clock(entry.time)} {heading(entry.notice, day[..at])}")
-    if entry.notice is not :checked_in(_) {
-      for badge in moved_by(entry.notice) { printed.push("{badge} {name(badge)}") }
-    }
+    for badge in listed_by(entry.notice) { printed.push("{badge} {name(badge)}") }
   }
 
   printed.extend(["", "Time in the room", "Badge Name Checked in In room Panels Outcome"])
-  for badge in summoned {
-    printed.push("{badge} {name(badge)} {row(moves_of(badge, day))}")
-  }
+  for badge in summoned { printed.push("{badge} {name(badge)} {row(badge, day)}") }
 
   printed.extend(["", "Summary"])
   printed + totals(day)
@@ -44,12 +40,22 @@ fn heading(notice: Notice, earlier: [Entry]) -> Text {
       + "down: too few jurors are left today"
     :sent(panel) => "Panel {panel_count(earlier) + 1} goes to {panel.request.courtroom}:"
     :returned(courtroom, badges) => "{courtroom} returns {jurors(badges.size)}:"
+    :excused(courtroom, badges) => "{courtroom} excuses {jurors(badges.size)}:"
     :courtroom_done(courtroom) => "{courtroom} is done for the day"
     :released(badges) => "{jurors(badges.size)} may go home:"
     :day_closed => "The day closes"
   }
 }
 
+fn listed_by(notice: Notice) -> List<Int> {
+  match notice {
+    :checked_in(_) => []
+    :excused(_, badges) => badges.map(badge => Int(badge))
+    else => moved_by(notice)
+  }
+}
+
+// Those who go into the room or out of it.
 fn moved_by(notice: Notice) -> List<Int> {
   match notice {
     :checked_in(badge) => [badge]
@@ -70,9 +76,18 @@ fn seconds_in_room(moves: [Entry]) -> Int {
 
 fn panel_count(entries: [Entry]) -> Int { entries.count(entry => entry.notice is :sent(_)) }
 
-fn row(moves: [Entry]) -> Text {
+fn excused_at(badge: Int, day: [Entry]) -> Int? {
+  day.first_where(
+    entry => entry.notice is :excused(_, _) and listed_by(entry.notice).has(badge)
+  )?.time
+}
+
+fn row(badge: Int, day: [Entry]) -> Text {
+  moves = moves_of(badge, day)
   last = moves.last() else return "- - - absent"
-  outcome = if last.notice is :sent(panel) {
+  outcome = if excused_at(badge, day) is some(time) {
+    "excused at {clock(time)}"
+  } else if last.notice is :sent(panel) {
     "seated in {panel.request.courtroom}"
   } else {
     "released at {clock(last.time)}"
@@ -90,11 +105,17 @@ fn totals(day: [Entry]) -> List<Text> {
     if entry.notice is :sent(panel) { entry.time - panel.request.made } else { none }
   })
 
+  excused = summoned.filter(badge => excused_at(badge, day) is not none)
+  seated = summoned.filter(badge => {
+    moves_of(badge, day).last()?.notice is some(:sent(_)) and not excused.has(badge)
+  })
+
   [
     "Summoned {everybody.size}",
     "Absent {everybody.count(moves => moves.is_empty())}",
     "Checked in {day.count(entry => entry.notice is :checked_in(_))}",
-    "Seated {everybody.count(moves => moves.last()?.notice is some(:sent(_)))}",
+    "Seated {seated.size}",
+    "Excused {excused.size}",
     "Released after a panel {everybody.count(moves => is_released(moves) and moves.size > 2)}",
     "Released without a panel {everybody.count(moves => is_released(moves) and moves.size == 2)}",
     "Panels sent {panel_count(day)}",
@@ -103,7 +124,7 @@ fn totals(day: [Entry]) -> List<Text> {
     "Longest wait for a panel {longest(waits)}",
     "Average time in the room {if times.is_empty() { "-" } else { span(times.sum() / times.size) }}",
     "Longest time in the room {longest(times)}",
-  ]
+  ].filter(line => line != "Excused 0")
 }
 
 fn is_released(moves: [Entry]) -> Bool { moves.any(entry => entry.notice is :released(_)) }

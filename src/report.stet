@@ -6,7 +6,7 @@ import ./summons { Names }
 import ./waiting_order { Badge, Time }
 
 // Where a juror is, and since when.
-type Whereabouts = in_room(Time) | in_courtroom(Text) | released(Time)
+type Whereabouts = in_room(Time) | in_courtroom(Text) | released(Time) | excused(Time)
 
 data Attendance {
   checked_in: Time,
@@ -85,6 +85,10 @@ fn Report.add(edit self, entry: Entry) -> Text {
       @move_jurors(badges, :in_room(now), now)
       "{courtroom} returns {jurors(badges.size)}:{@list(badges)}"
     }
+    :excused(courtroom, badges) => {
+      @move_jurors(badges, :excused(now), now)
+      "{courtroom} excuses {jurors(badges.size)}:{@list(badges)}"
+    }
     :courtroom_done(courtroom) => "{courtroom} is done for the day"
     :day_closed => "The day closes"
     :released(badges) => {
@@ -130,6 +134,7 @@ fn Report.row(self, badge: Badge) -> List<Text> {
   outcome = match juror.whereabouts {
     :in_courtroom(courtroom) => "seated in {courtroom}"
     :released(time) => "released at {clock(time)}"
+    :excused(time) => "excused at {clock(time)}"
     :in_room(_) => panic("the room is empty once the day has closed")
   }
 
@@ -140,12 +145,17 @@ fn Report.row(self, badge: Badge) -> List<Text> {
 fn Report.totals(self) -> List<List<Text>> {
   present = @attendance.values()
   released = present.filter(juror => juror.whereabouts is :released(_))
+  excused = present.count(juror => juror.whereabouts is :excused(_))
   times = present.map(juror => juror.seconds_in_room)
-  [
+  var rows: List<List<Text>> = [
     ["Summoned", "{@names.size}"],
     ["Absent", "{@names.size - present.size}"],
     ["Checked in", "{present.size}"],
-    ["Seated", "{present.size - released.size}"],
+    ["Seated", "{present.size - released.size - excused}"],
+  ]
+
+  if excused > 0 { rows.push(["Excused", "{excused}"]) }
+  rows + [
     ["Released after a panel", "{released.count(juror => juror.panels > 0)}"],
     ["Released without a panel", "{released.count(juror => juror.panels == 0)}"],
     ["Panels sent", "{@panels_sent}"],

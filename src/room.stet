@@ -6,8 +6,8 @@ part proofs/room
 pub type Courtroom = Text
 pub type PanelSize = Int where it >= 1
 
-// A juror is in one place at a time, and stays in a courtroom until it returns them.
-pub type Place = waiting | in_courtroom(Courtroom) | released
+// A juror is in one place at a time, and stays in a courtroom until it returns or excuses them.
+pub type Place = waiting | in_courtroom(Courtroom) | released | excused
 
 pub data Juror { checked_in: Time, place: Place = :waiting, has_been_on_panel: Bool = false }
 pub data Request { courtroom: Courtroom, size: PanelSize, made: Time }
@@ -15,13 +15,19 @@ pub data Request { courtroom: Courtroom, size: PanelSize, made: Time }
 // The jurors are in the order in which they were picked.
 pub data Panel { request: Request, jurors: List<Badge> }
 
+// The ways in which a courtroom lets go of the jurors that it names.
+pub table Dismissal | words: Str {
+  give_back         | "taken back"
+  excuse            | "excused"
+}
+
 pub type Refusal =
   | check_in_closed
   | courtroom_done
   | not_summoned(Badge)
   | already_checked_in(Badge)
-  | not_in_this_courtroom(Badge)
-  | listed_twice(Badge)
+  | not_in_this_courtroom(Badge, Dismissal)
+  | listed_twice(Badge, Dismissal)
   | nothing_to_cancel
 
 pub fn Refusal.message(self) -> Text {
@@ -30,9 +36,10 @@ pub fn Refusal.message(self) -> Text {
     :courtroom_done => "this courtroom is done for the day"
     :not_summoned(badge) => "badge {badge} isn't on the summons list"
     :already_checked_in(badge) => "badge {badge} has already checked in"
-    :not_in_this_courtroom(badge) =>
-      "badge {badge} isn't in this courtroom, so nobody is taken back"
-    :listed_twice(badge) => "badge {badge} is listed twice, so nobody is taken back"
+    :not_in_this_courtroom(badge, dismissal) =>
+      "badge {badge} isn't in this courtroom, so nobody is {dismissal.words}"
+    :listed_twice(badge, dismissal) =>
+      "badge {badge} is listed twice, so nobody is {dismissal.words}"
     :nothing_to_cancel => "this courtroom has no pending request"
   }
 }
@@ -54,12 +61,13 @@ pub type Room {
     every badge, juror in old @jurors { @jurors.get(badge)?.checked_in == juror.checked_in }
   }
 
-  // The only way out of a courtroom is back to the room, and nobody is called back from home.
+  // A juror leaves a courtroom only for the room or by being excused, and nobody is called back
+  // from home.
   claim every method {
     every badge, juror in old @jurors {
       juror.place is :waiting
         or @jurors.get(badge)?.place == juror.place
-        or (juror.place is :in_courtroom(_) and @is_waiting(badge))
+        or (juror.place is :in_courtroom(_) and @place(badge) is some(:waiting | :excused))
     }
   }
 
@@ -71,11 +79,11 @@ pub type Room {
   }
 
   // Each step that moves jurors claims just whom it moves.
-  claim every method except [check_in, send_next_panel, take_back, release_jurors] {
+  claim every method except [check_in, send_next_panel, take_back, excuse, release_jurors] {
     identical(@jurors, old @jurors)
   }
 
-  // Whichever step sends a juror home, no request is pending, and they have either had their chance
+  // Whichever step releases a juror, no request is pending, and they have either had their chance
   // or no courtroom is left to give them one.
   claim every method {
     every badge, juror in @jurors {
@@ -287,7 +295,7 @@ fn Room.largest_possible_panel(self) -> Int {
   not_arrived + @jurors.count((_, juror) => match juror.place {
     :waiting => true
     :in_courtroom(courtroom) => @open_courtrooms.has(courtroom)
-    :released => false
+    :released | :excused => false
   })
 }
 
@@ -384,10 +392,7 @@ pub fn Room.send_next_panel(edit self) -> Panel? {
 
 // Takes back jurors that a courtroom didn't seat: all of them, or none if the list has a mistake.
 pub fn Room.take_back(edit self, courtroom: Str, badges: [Badge]) fails Refusal {
-  claim succeeds
-    == (@open_courtrooms.has(courtroom)
-      and badges.all_distinct(badge => badge)
-      and every badge in badges { (old self).place(badge) == :in_courtroom(courtroom) })
+  claim succeeds == (old self).may_dismiss(courtroom, badges)
   claim if fails { identical(self, old self) }
   claim if succeeds { @waiting_count() == (old self).waiting_count() + badges.size }
   claim if succeeds {
@@ -400,13 +405,42 @@ pub fn Room.take_back(edit self, courtroom: Str, badges: [Badge]) fails Refusal 
     }
   }
 
-  @check_open(courtroom)
-  for at, badge in badges {
-    if not @is_in(courtroom, badge) { fail Refusal.not_in_this_courtroom(badge) }
-    if badges[..at].has(badge) { fail Refusal.listed_twice(badge) }
+  @check_dismissal(courtroom, badges, :give_back)
+  move_jurors(edit @jurors, badges, :waiting)
+}
+
+// Sends jurors home from a courtroom for good: all of them, or none if the list has a mistake.
+pub fn Room.excuse(edit self, courtroom: Str, badges: [Badge]) fails Refusal {
+  claim succeeds == (old self).may_dismiss(courtroom, badges)
+  claim if fails { identical(self, old self) }
+  claim if succeeds {
+    every badge: Badge {
+      if badges.has(badge) {
+        @place(badge) == :excused
+      } else {
+        @jurors.get(badge) == (old @jurors).get(badge)
+      }
+    }
   }
 
-  move_jurors(edit @jurors, badges, :waiting)
+  @check_dismissal(courtroom, badges, :excuse)
+  move_jurors(edit @jurors, badges, :excused)
+}
+
+spec fn Room.may_dismiss(self, courtroom: Str, badges: [Badge]) -> Bool {
+  @open_courtrooms.has(courtroom)
+    and badges.all_distinct(badge => badge)
+    and every badge in badges { @place(badge) == :in_courtroom(courtroom) }
+}
+
+fn Room.check_dismissal(self, courtroom: Str, badges: [Badge], dismissal: Dismissal) {
+  claim succeeds == @may_dismiss(courtroom, badges)
+
+  @check_open(courtroom)
+  for at, badge in badges {
+    if not @is_in(courtroom, badge) { fail Refusal.not_in_this_courtroom(badge, dismissal) }
+    if badges[..at].has(badge) { fail Refusal.listed_twice(badge, dismissal) }
+  }
 }
 
 fn Room.has_been_on_panel(self, badge: Badge) -> Bool {

@@ -59,10 +59,10 @@ test "a return with a mistake in it takes nobody back" {
   var room = room_with([1, 2, 3])
   room.ask("a", 2)
   expect room.next_panel() == "a [1, 2]"
-  expect room.take_back("b", [1]) fails :not_in_this_courtroom(1)
-  expect room.take_back("a", [1, 3]) fails :not_in_this_courtroom(3)
-  expect room.take_back("a", [1, 9]) fails :not_in_this_courtroom(9)
-  expect room.take_back("a", [1, 2, 1]) fails :listed_twice(1)
+  expect room.take_back("b", [1]) fails :not_in_this_courtroom(1, :give_back)
+  expect room.take_back("a", [1, 3]) fails :not_in_this_courtroom(3, :give_back)
+  expect room.take_back("a", [1, 9]) fails :not_in_this_courtroom(9, :give_back)
+  expect room.take_back("a", [1, 2, 1]) fails :listed_twice(1, :give_back)
   expect room.waiting_count() == 1
 }
 
