@@ -8,6 +8,7 @@ pub type Event =
   | check_in(Badge)
   | close_check_in
   | request(Courtroom, PanelSize)
+  | more(Courtroom, PanelSize)
   | cancel(Courtroom)
   | give_back(Courtroom, List<Badge>)
   | excuse(Courtroom, List<Badge>)
@@ -29,7 +30,7 @@ pub type Notice =
 
 pub type Clerk { room: Room }
   // No line leaves a request pending that the room could fill, or one that it never could.
-  claim every request in @room.pending { request.size > @room.waiting_count() }
+  claim every request in @room.pending { not @room.can_fill_now(request) }
   claim every request in @room.pending { @room.could_fill(request) }
 
   // The reserve and the summons list are the ones that the day began with.
@@ -219,7 +220,13 @@ spec fn is_asked_by_open_courtrooms(room: Room) -> Bool {
 }
 
 spec fn asks_for(event: Event, now: Time, request: Request) -> Bool {
-  event == :request(request.courtroom, request.size) and request.made == now
+  request.made == now
+    and event
+      == if request.is_more {
+        Event.more(request.courtroom, request.size)
+      } else {
+        Event.request(request.courtroom, request.size)
+      }
 }
 
 spec fn withdrawn_by(event: Event, before: Room) -> [Request] {
@@ -235,6 +242,8 @@ spec fn withdrawn_by(event: Event, before: Room) -> [Request] {
 spec fn requests_after(event: Event, now: Time, before: Room) -> [Request] {
   match event {
     :request(courtroom, size) => before.pending + [Request { courtroom, size, made: now }]
+    :more(courtroom, size) =>
+      before.pending + [Request { courtroom, size, made: now, is_more: true }]
     :cancel(courtroom) | :close_courtroom(courtroom) =>
       before.pending.filter(request => request.courtroom != courtroom)
     else => before.pending
@@ -291,7 +300,8 @@ spec fn is_valid(room: Room, event: Event) -> Bool {
     :check_in(badge) =>
       room.is_check_in_open and room.summoned.has(badge) and not room.jurors.has(badge)
     :close_check_in => room.is_check_in_open
-    :request(courtroom, _) | :close_courtroom(courtroom) => room.open_courtrooms.has(courtroom)
+    :request(courtroom, _) | :more(courtroom, _) | :close_courtroom(courtroom) =>
+      room.open_courtrooms.has(courtroom)
     :cancel(courtroom) => room.open_courtrooms.has(courtroom)
       and room.pending.any(request => request.courtroom == courtroom)
     :give_back(courtroom, badges) | :excuse(courtroom, badges) => room.open_courtrooms.has(
@@ -315,7 +325,7 @@ spec fn closes_just(event: Event, before: Room, after: Room) -> Bool {
 
 // Sends panels until the room can fill no more.
 fn send_panels(edit room: Room) -> List<Panel> {
-  claim every request in room.pending { request.size > room.waiting_count() }
+  claim every request in room.pending { not room.can_fill_now(request) }
   claim identical(room.open_courtrooms, (old room).open_courtrooms)
     and room.is_check_in_open == (old room).is_check_in_open
   claim has_sent(result, old room, room)
@@ -413,8 +423,8 @@ fn apply(edit room: Room, now: Time, event: Event) -> List<Notice> {
       room.close_check_in()
       [:check_in_closed]
     }
-    :request(courtroom, size) => {
-      request = Request { courtroom, size, made: now }
+    :request(courtroom, size) | :more(courtroom, size) => {
+      request = Request { courtroom, size, made: now, is_more: event is :more(_, _) }
       room.request_panel(request)
       [:requested(request)]
     }

@@ -9,6 +9,7 @@ test "the badge reader's lines" {
 
 test "a courtroom's lines" {
   expect from_courtroom("request  12") == :request("a", 12)
+  expect from_courtroom("more 03") == :more("a", 3)
   expect from_courtroom("return 7 3") == :give_back("a", [7, 3])
   expect from_courtroom("excuse 7 03") == :excuse("a", [7, 3])
   expect from_courtroom("cancel") == :cancel("a")
@@ -17,12 +18,13 @@ test "a courtroom's lines" {
 }
 
 test "a size is a whole number from 1 up" {
-  expect from_courtroom("request {each("0", "-3", "1.5", "9223372036854775808")}") fails :bad_size
+  size = each("0", "-3", "1.5", "9223372036854775808")
+  expect from_courtroom("{each("request", "more")} {size}") fails :bad_size
 }
 
 test "a courtroom can say nothing else" {
   expect from_courtroom(
-    each("7", "request", "request 1 2", "return", "excuse", "done now")
+    each("7", "request", "request 1 2", "more", "more 1 2", "return", "excuse", "done now")
   ) fails :not_a_command
 }
 

@@ -36,6 +36,7 @@ fn feed_line(event: Event) -> (Text, Text) {
     :check_in(badge) => ("badges", "{badge}")
     :close_check_in => ("badges", "done")
     :request(courtroom, size) => (courtroom, "request {size}")
+    :more(courtroom, size) => (courtroom, "more {size}")
     :cancel(courtroom) => (courtroom, "cancel")
     :give_back(courtroom, badges) => (courtroom, "return {badges.map(one => "{one}").join(" ")}")
     :excuse(courtroom, badges) => (courtroom, "excuse {badges.map(one => "{one}").join(" ")}")
@@ -295,7 +296,7 @@ test "a live day ends when every feed has said `done` or ended" with scenarios {
     if says_done { day.type_text("done\n") } else { day.close_input() }
     expect day.wait_for_exit(1s) == 1 and day.stdout().contains("Summary")
     var messages: List<Str> = [
-      "panels: a, line 2: expected `request SIZE`, `return BADGE...`, `excuse BADGE...`, `cancel` or `done`",
+      "panels: a, line 2: expected `request SIZE`, `more SIZE`, `return BADGE...`, `excuse BADGE...`, `cancel` or `done`",
       "panels: a, line 4: this courtroom is done for the day",
     ]
 
@@ -483,5 +484,85 @@ test "excused jurors go home for good, and one wrong badge excuses nobody" with 
       "panels: badge reader, line 6: badge 103 has already checked in",
       "panels: dept-1, line 8: this courtroom is done for the day",
     ]
+  })
+}
+
+test "`more` passes over those whom its trial has seen, and they keep their place" with scenarios {
+  with_jurors(8, () => {
+    write_file(
+      "badges",
+      """
+        08:00 101
+        08:01 102
+        08:02 103
+        08:03 104
+        08:04 108
+        08:05 107
+        08:05 106
+        08:06 105
+        08:45 done
+        """,
+    )
+    write_file(
+      "dept-1",
+      """
+        09:00 request 4
+        10:00 return 102 103 104
+        10:05 more 2
+        10:20 request 1
+        11:00 done
+        """,
+    )
+    write_file("dept-2", "10:10 more 2\n11:30 done\n")
+
+    day = replay_day("dept-1 dept-2")
+    expect day.stdout == trial_report("more")
+    expect day.exit_code == 0 and day.stderr == ""
+  })
+}
+
+test "a `more` waits for unseen jurors, and nobody is released meanwhile" with scenarios {
+  with_jurors(7, () => {
+    write_file(
+      "badges",
+      """
+        08:00 101
+        08:01 102
+        08:02 103
+        08:03 104
+        08:04 105
+        08:05 106
+        08:06 107
+        08:45 done
+        """,
+    )
+    write_file("dept-1", "09:00 request 4\n09:30 more 3\n10:00 return 102 103 104\n12:00 done\n")
+    write_file("dept-2", "09:10 request 2\n11:00 return 105 106\n11:05 done\n")
+    write_file("dept-3", "10:10 request 1\n10:20 request 4\n11:30 cancel\n11:45 done\n")
+
+    day = replay_day("dept-1 dept-2 dept-3 --reserve 0")
+    expect day.stdout == trial_report("more_waits")
+    expect day.exit_code == 0 and day.stderr == ""
+  })
+}
+
+test "who is unseen is judged as the panel is sent, and too few turn it down" with scenarios {
+  with_jurors(6, () => {
+    write_file("badges", "08:00 101\n08:01 102\n09:20 103\n09:40 104\n09:50 105\n10:30 done\n")
+    write_file(
+      "dept-1",
+      """
+        09:00 more 3
+        09:05 request 2
+        09:10 return 101 102
+        10:10 more 1
+        10:15 more 2
+        11:00 done
+        """,
+    )
+
+    day = replay_day("dept-1")
+    expect day.stdout == trial_report("more_turned_down")
+    expect day.exit_code == 0 and day.stderr == ""
   })
 }

@@ -20,6 +20,7 @@ pub data Model {
   line: List<Person> = [],
   away: List<(Text, Person)> = [],
   requests: List<Request> = [],
+  seen: List<(Text, Int)> = [],  // each juror who was sent in a courtroom's trial
 }
 
 pub fn new_model(reserve: Int?) -> Model {
@@ -29,7 +30,7 @@ pub fn new_model(reserve: Int?) -> Model {
 // Closing is rare, so that most days get busy first. Badges 0 and 9 aren't summoned.
 pub fn random_event(edit rng: random.Rng, model: Model) -> Event {
   courtroom = courtrooms[rng.below(3)]
-  match rng.below(43) {
+  match rng.below(49) {
     0 => :close_check_in
     1..=2 => :close_courtroom(courtroom)
     3..=5 => :cancel(courtroom)
@@ -46,6 +47,8 @@ pub fn random_event(edit rng: random.Rng, model: Model) -> Event {
     25 => :request(courtroom, 4 + rng.below(6))
     26 => :excuse(courtroom, [rng.below(10), rng.below(10)])
     27..=28 => :excuse(courtroom, model.some_held_by(courtroom, 3, edit rng))
+    29..=33 => :more(courtroom, 1 + rng.below(3))
+    34 => :more(courtroom, 4 + rng.below(6))
     else => :check_in(rng.below(10))
   }
 }
@@ -66,7 +69,7 @@ pub fn new_busy_model(edit rng: random.Rng) -> Model {
 // Most of these are valid. Jurors arrive in crowds, and requests outrun the room, so they queue.
 pub fn random_busy_events(edit rng: random.Rng, model: Model) -> List<Event> {
   courtroom = courtrooms[rng.below(3)]
-  match rng.below(21) {
+  match rng.below(25) {
     0..=3 => model.expected.first_items(rng.below(60)).map(badge => :check_in(badge))
     4..=6 => [:request(courtroom, 1 + rng.below(90))]
     7..=9 => [:request(courtroom, 1 + rng.below(14))]
@@ -76,6 +79,8 @@ pub fn random_busy_events(edit rng: random.Rng, model: Model) -> List<Event> {
     }
     16..=18 => [:cancel(courtroom)]
     19 => [:excuse(courtroom, model.some_held_by(courtroom, 3, edit rng))]
+    20..=21 => [:more(courtroom, 1 + rng.below(90))]
+    22..=23 => [:more(courtroom, 1 + rng.below(14))]
     else => [random_event(edit rng, model)]
   }
 }
@@ -84,14 +89,16 @@ pub fn random_busy_events(edit rng: random.Rng, model: Model) -> List<Event> {
 pub fn Model.step(edit self, now: Size, event: Event) -> List<Notice>? {
   var notices = try @accept(now, event)
   for request in replace(edit @requests, []) {
-    if request.size > @line.size {
+    suitable = @line.filter(person => @would_take(request, person))
+    if request.size > suitable.size {
       @requests.push(request)
       continue
     }
 
     var jurors = List<Int>()
-    for _ in 0..request.size {
-      person = @line.remove(0)
+    for person in suitable[..request.size] {
+      @line.retain(other => other != person)
+      @seen.push_unique((request.courtroom, person.badge))
       jurors.push(person.badge)
       @away.push((request.courtroom, Person { ..person, was_sent: true }))
     }
@@ -100,7 +107,8 @@ pub fn Model.step(edit self, now: Size, event: Event) -> List<Notice>? {
   }
 
   for request in replace(edit @requests, []) {
-    if request.size > @line.size + @away.size + @expected.size {
+    people = @line + @away.map(((_, person)) => person)
+    if request.size > people.count(person => @would_take(request, person)) + @expected.size {
       notices.push(:turned_down(request))
     } else {
       @requests.push(request)
@@ -111,6 +119,10 @@ pub fn Model.step(edit self, now: Size, event: Event) -> List<Notice>? {
   while @next_to_leave() is some(at) { leaving.push(@line.remove(at).badge) }
   if leaving.size > 0 { notices.push(:released(leaving.map(badge => badge))) }
   notices
+}
+
+fn Model.would_take(self, request: Request, person: Person) -> Bool {
+  not request.is_more or not @seen.has((request.courtroom, person.badge))
 }
 
 fn Model.next_to_leave(self) -> Int? {
@@ -148,6 +160,11 @@ fn Model.accept(edit self, now: Size, event: Event) -> List<Notice>? {
       if not @courtrooms.has(courtroom) { return none }
       @requests.push(Request { courtroom, size, made: now })
       notices.push(:requested(Request { courtroom, size, made: now }))
+    }
+    :more(courtroom, size) => {
+      if not @courtrooms.has(courtroom) { return none }
+      @requests.push(Request { courtroom, size, made: now, is_more: true })
+      notices.push(:requested(Request { courtroom, size, made: now, is_more: true }))
     }
     :cancel(courtroom) => {
       notices = @withdraw(courtroom)

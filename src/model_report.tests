@@ -3,6 +3,7 @@
 import ./clerk { Notice }
 import ./desk { Entry }
 import ./model { summoned }
+import ./room { Request }
 
 pub fn name(badge: Int) -> Text { "Juror-{badge}" }
 
@@ -14,6 +15,10 @@ fn span(seconds: Int) -> Text { copy clock(seconds).trim_prefix("0") }
 
 fn jurors(count: Int) -> Text {
   if count == 1 { "1 juror" } else { "{count} jurors" }
+}
+
+fn asked(request: Request) -> Text {
+  jurors(request.size).replace(" ", if request.is_more { " more " } else { " " })
 }
 
 pub fn lines(day: [Entry]) -> List<Text> {
@@ -34,9 +39,9 @@ fn heading(notice: Notice, earlier: [Entry]) -> Text {
   match notice {
     :checked_in(badge) => "{badge} {name(badge)} checks in"
     :check_in_closed => "Check-in closes"
-    :requested(request) => "{request.courtroom} asks for {jurors(request.size)}"
-    :withdrawn(request) => "{request.courtroom}'s request for {jurors(request.size)} is withdrawn"
-    :turned_down(request) => "{request.courtroom}'s request for {jurors(request.size)} is turned "
+    :requested(request) => "{request.courtroom} asks for {asked(request)}"
+    :withdrawn(request) => "{request.courtroom}'s request for {asked(request)} is withdrawn"
+    :turned_down(request) => "{request.courtroom}'s request for {asked(request)} is turned "
       + "down: too few jurors are left today"
     :sent(panel) => "Panel {panel_count(earlier) + 1} goes to {panel.request.courtroom}:"
     :returned(courtroom, badges) => "{courtroom} returns {jurors(badges.size)}:"

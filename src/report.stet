@@ -65,7 +65,7 @@ fn Report.add(edit self, entry: Entry) -> Text {
       "{@juror(badge)} checks in"
     }
     :check_in_closed => "Check-in closes"
-    :requested(request) => "{request.courtroom} asks for {jurors(request.size)}"
+    :requested(request) => "{request.courtroom} asks for {wanted(request)}"
     :withdrawn(request) => {
       @withdrawn += 1
       "{describe(request)} is withdrawn"
@@ -170,7 +170,15 @@ fn Report.totals(self) -> List<List<Text>> {
   ]
 }
 
-fn describe(request: Request) -> Text { "{request.courtroom}'s request for {jurors(request.size)}" }
+fn describe(request: Request) -> Text { "{request.courtroom}'s request for {wanted(request)}" }
+
+fn wanted(request: Request) -> Text {
+  if request.is_more {
+    request.size.with_noun("more juror", "more jurors")
+  } else {
+    jurors(request.size)
+  }
+}
 
 fn jurors(count: Int) -> Text { count.with_noun("juror", "jurors") }
 

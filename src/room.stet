@@ -10,7 +10,13 @@ pub type PanelSize = Int where it >= 1
 pub type Place = waiting | in_courtroom(Courtroom) | released | excused
 
 pub data Juror { checked_in: Time, place: Place = :waiting, has_been_on_panel: Bool = false }
-pub data Request { courtroom: Courtroom, size: PanelSize, made: Time }
+
+pub data Request {
+  courtroom: Courtroom,
+  size: PanelSize,
+  made: Time,
+  is_more: Bool = false,  // it's only for jurors whom the courtroom's trial hasn't seen
+}
 
 // The jurors are in the order in which they were picked.
 pub data Panel { request: Request, jurors: List<Badge> }
@@ -50,6 +56,9 @@ pub type Room {
   pub readonly pending: List<Request> = [],        // oldest first
   pub readonly is_check_in_open: Bool = true,
   pub readonly open_courtrooms: Set<Courtroom>,  // those that may still ask for or return jurors
+
+  // The jurors whom each courtroom's trial has seen. A trial that has had no panel isn't listed.
+  pub readonly seen: Map<Courtroom, Set<Badge>> = Map(),
 
   // How many jurors to keep for later requests. If it's none, everybody is kept.
   pub readonly reserve: Size?,
@@ -162,6 +171,15 @@ pub spec fn Room.ticket(self, badge: Badge) -> Ticket {
   Ticket { checked_in: @jurors.get(badge)?.checked_in else 0, badge }
 }
 
+pub spec fn Room.has_seen(self, courtroom: Str, badge: Badge) -> Bool {
+  @seen.get(courtroom) is some(seen) and seen.has(badge)
+}
+
+// Whether this request would take this juror.
+pub spec fn Room.suits(self, request: Request, badge: Badge) -> Bool {
+  not (request.is_more and @has_seen(request.courtroom, badge))
+}
+
 pub fn Room.waiting_count(self) -> Int { @jurors.count((_, juror) => juror.place is :waiting) }
 
 fn Room.pool(self) -> List<Ticket> {
@@ -178,6 +196,39 @@ fn Room.pool(self) -> List<Ticket> {
   @jurors.filter_map((badge, juror) => {
     if juror.place is :waiting { Ticket { checked_in: juror.checked_in, badge } } else { none }
   })
+}
+
+// Those in the room whom this request would take.
+fn Room.pool_for(self, request: Request) -> List<Ticket> {
+  if request.is_more and @seen.get(request.courtroom) is some(seen) {
+    return @pool().filter(ticket => not seen.has(ticket.badge))
+  }
+
+  @pool()
+}
+
+// The jurors to count for a request: those who could go now, or at any time today.
+type Supply = in_room | within_reach
+
+fn Room.is_counted(self, place: Place, supply: Supply) -> Bool {
+  match place {
+    :waiting => true
+    :in_courtroom(courtroom) => supply is :within_reach and @open_courtrooms.has(courtroom)
+    :released | :excused => false
+  }
+}
+
+// Whether enough of a supply of `total` jurors suit this request.
+fn Room.has_enough(self, request: Request, supply: Supply, total: Int) -> Bool {
+  if request.size > total { return false }
+  if not request.is_more { return true }
+  seen = @seen.get(request.courtroom) else return true
+
+  // This is asked of each pending request after each line, so it only counts if it has to.
+  spare = total - request.size
+  seen.size <= spare
+    or seen.count(badge => @jurors.get(badge) is some(juror) and @is_counted(juror.place, supply))
+      <= spare
 }
 
 pub fn Room.check_in(edit self, badge: Badge, now: Time) fails Refusal {
@@ -282,7 +333,12 @@ spec fn Room.could_gather(self, panel: [Badge]) -> Bool {
 }
 
 pub spec fn Room.could_fill(self, request: Request) -> Bool {
-  request.size <= @summoned.keys().count(badge => @is_within_reach(badge))
+  request.size
+    <= @summoned.keys().count(badge => @is_within_reach(badge) and @suits(request, badge))
+}
+
+pub spec fn Room.can_fill_now(self, request: Request) -> Bool {
+  request.size <= @summoned.keys().count(badge => @is_waiting(badge) and @suits(request, badge))
 }
 
 // The largest panel that could still be sent today, if everybody who may yet arrive or come back
@@ -292,11 +348,7 @@ fn Room.largest_possible_panel(self) -> Int {
 
   proof reach_adds_up(self)
   not_arrived = if @is_check_in_open { @summoned.size - @jurors.size } else { 0 }
-  not_arrived + @jurors.count((_, juror) => match juror.place {
-    :waiting => true
-    :in_courtroom(courtroom) => @open_courtrooms.has(courtroom)
-    :released | :excused => false
-  })
+  not_arrived + @jurors.count((_, juror) => @is_counted(juror.place, :within_reach))
 }
 
 pub spec fn all_but(requests: [Request], dropped: [Request]) -> [Request] {
@@ -314,32 +366,37 @@ pub fn Room.turn_down_requests(edit self) -> List<Request> {
   // Whatever panel might still be put together, it's too small for a request that's turned down.
   claim every panel: List<Badge> {
     if @could_gather(panel) {
-      every request in result { panel.size < request.size }
+      every request in result {
+        panel.size < request.size or any badge in panel { not @suits(request, badge) }
+      }
     }
   }
 
   // Once the day has closed, only those who are in the room count.
   claim if not @is_check_in_open and @open_courtrooms.is_empty() {
-    every request in @pending { request.size <= @waiting_count() }
+    every request in @pending { @can_fill_now(request) }
   }
 
   if @pending.is_empty() { return [] }
   proof largest_panel(self)
   largest = @largest_possible_panel()
-  turned_down = @pending.filter(request => request.size > largest)
-  @pending.retain(request => request.size <= largest)
+  turned_down = @pending.filter(request => not @has_enough(request, :within_reach, largest))
+  if not turned_down.is_empty() {
+    @pending = @pending.filter(request => @has_enough(request, :within_reach, largest))
+  }
+
   turned_down
 }
 
 // Fills the oldest request that the room has enough jurors for.
 pub fn Room.send_next_panel(edit self) -> Panel? {
   // A panel is sent whenever one can be, and otherwise nobody moves.
-  claim (result is none) == (old @pending).all(request => request.size > (old self).waiting_count())
+  claim (result is none) == (old @pending).all(request => not (old self).can_fill_now(request))
   claim if result is none { identical(self, old self) }
 
   // The oldest request that fits leaves the list, and no other.
   claim if result is some(panel) {
-    (old @pending).find_where(request => request.size <= (old self).waiting_count()) is some(at)
+    (old @pending).find_where(request => (old self).can_fill_now(request)) is some(at)
       and panel.request == (old @pending)[at]
       and @pending == (old @pending).without(at)
   }
@@ -365,11 +422,13 @@ pub fn Room.send_next_panel(edit self) -> Panel? {
     }
   }
 
-  // Nobody who is left had waited longer.
+  // Nobody who is left had waited longer, unless the request wouldn't take them.
   claim if result is some(panel) {
     every sent in panel.jurors {
       every left: Badge {
-        if @is_waiting(left) { is_ahead(@ticket(sent), @ticket(left)) }
+        if @is_waiting(left) and @suits(panel.request, left) {
+          is_ahead(@ticket(sent), @ticket(left))
+        }
       }
     }
   }
@@ -383,9 +442,11 @@ pub fn Room.send_next_panel(edit self) -> Panel? {
 
   if @pending.is_empty() { return none }
   available = @waiting_count()
-  at = try @pending.find_where(request => request.size <= available)
-  picked = waiting_order.longest_waiting(@pool(), @pending[at].size).map(ticket => ticket.badge)
+  at = try @pending.find_where(request => @has_enough(request, :in_room, available))
+  pool = @pool_for(@pending[at])
   request = @pending.remove(at)
+  picked = waiting_order.longest_waiting(pool, request.size).map(ticket => ticket.badge)
+  @seen.get_or_insert(request.courtroom, Set()).extend(picked)
   move_jurors(edit @jurors, picked, :in_courtroom(request.courtroom))
   Panel { request, jurors: picked }
 }
