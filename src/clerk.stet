@@ -12,6 +12,7 @@ pub type Event =
   | cancel(Courtroom)
   | give_back(Courtroom, List<Badge>)
   | excuse(Courtroom, List<Badge>)
+  | next_trial(Courtroom)
   | close_courtroom(Courtroom)
   | close_day
 
@@ -24,6 +25,7 @@ pub type Notice =
   | sent(Panel)
   | returned(Courtroom, List<Badge>)
   | excused(Courtroom, List<Badge>)
+  | seated(Courtroom, List<Badge>)
   | courtroom_done(Courtroom)
   | released(List<Badge>)
   | day_closed
@@ -231,7 +233,7 @@ spec fn asks_for(event: Event, now: Time, request: Request) -> Bool {
 
 spec fn withdrawn_by(event: Event, before: Room) -> [Request] {
   match event {
-    :cancel(courtroom) | :close_courtroom(courtroom) =>
+    :cancel(courtroom) | :next_trial(courtroom) | :close_courtroom(courtroom) =>
       before.pending.filter(request => request.courtroom == courtroom)
     else => []
   }
@@ -244,7 +246,7 @@ spec fn requests_after(event: Event, now: Time, before: Room) -> [Request] {
     :request(courtroom, size) => before.pending + [Request { courtroom, size, made: now }]
     :more(courtroom, size) =>
       before.pending + [Request { courtroom, size, made: now, is_more: true }]
-    :cancel(courtroom) | :close_courtroom(courtroom) =>
+    :cancel(courtroom) | :next_trial(courtroom) | :close_courtroom(courtroom) =>
       before.pending.filter(request => request.courtroom != courtroom)
     else => before.pending
   }
@@ -272,6 +274,10 @@ spec fn is_ready(before: Room, event: Event, badge: Badge) -> Bool {
 spec fn place_after(before: Room, event: Event, badge: Badge) -> Place? {
   if is_ready(before, event, badge) { return :waiting }
   if event is :excuse(_, badges) and badges.has(badge) { return :excused }
+  if event is :next_trial(courtroom) and before.place(badge) == :in_courtroom(courtroom) {
+    return :seated
+  }
+
   before.place(badge)
 }
 
@@ -309,6 +315,7 @@ spec fn is_valid(room: Room, event: Event) -> Bool {
     )
       and badges.all_distinct(badge => badge)
       and badges.all(badge => room.place(badge) == :in_courtroom(courtroom))
+    :next_trial(courtroom) => room.open_courtrooms.has(courtroom) and room.seen.has(courtroom)
     :close_day => true
   }
 }
@@ -436,6 +443,10 @@ fn apply(edit room: Room, now: Time, event: Event) -> List<Notice> {
     :excuse(courtroom, badges) => {
       room.excuse(courtroom, badges)
       [:excused(courtroom, badges)]
+    }
+    :next_trial(courtroom) => {
+      (withdrawn, jury) = room.end_trial(courtroom)
+      withdrawals(withdrawn) + [:seated(courtroom, jury)]
     }
     :close_courtroom(courtroom) => {
       withdrawals(room.close_courtroom(courtroom)) + [:courtroom_done(courtroom)]

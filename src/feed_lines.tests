@@ -13,6 +13,7 @@ test "a courtroom's lines" {
   expect from_courtroom("return 7 3") == :give_back("a", [7, 3])
   expect from_courtroom("excuse 7 03") == :excuse("a", [7, 3])
   expect from_courtroom("cancel") == :cancel("a")
+  expect from_courtroom("next") == :next_trial("a")
   expect from_courtroom("done") == :close_courtroom("a")
   expect from_courtroom("{each("return", "excuse")} 7 x") fails :bad_badge
 }
@@ -24,7 +25,17 @@ test "a size is a whole number from 1 up" {
 
 test "a courtroom can say nothing else" {
   expect from_courtroom(
-    each("7", "request", "request 1 2", "more", "more 1 2", "return", "excuse", "done now")
+    each(
+      "7",
+      "request",
+      "request 1 2",
+      "more",
+      "more 1 2",
+      "return",
+      "excuse",
+      "next 2",
+      "done now",
+    )
   ) fails :not_a_command
 }
 

@@ -11,6 +11,8 @@ import ./model_report
 const example = embed "../example/"
 const example_report: Str = embed "../test/example.out"
 
+const not_a_command: Str = "expected `request SIZE`, `more SIZE`, `return BADGE...`, `excuse BADGE...`, `cancel`, `next` or `done`"
+
 // Runs a test's commands beside the files in example/.
 fn with_tool(scene: fn()) { scenarios.run(main, autostart: false, files: example, scene) }
 
@@ -40,6 +42,7 @@ fn feed_line(event: Event) -> (Text, Text) {
     :cancel(courtroom) => (courtroom, "cancel")
     :give_back(courtroom, badges) => (courtroom, "return {badges.map(one => "{one}").join(" ")}")
     :excuse(courtroom, badges) => (courtroom, "excuse {badges.map(one => "{one}").join(" ")}")
+    :next_trial(courtroom) => (courtroom, "next")
     :close_courtroom(courtroom) => (courtroom, "done")
     :close_day => panic("no line closes the day")
   }
@@ -295,8 +298,8 @@ test "a live day ends when every feed has said `done` or ended" with scenarios {
     says_done = each(true, false)
     if says_done { day.type_text("done\n") } else { day.close_input() }
     expect day.wait_for_exit(1s) == 1 and day.stdout().contains("Summary")
-    var messages: List<Str> = [
-      "panels: a, line 2: expected `request SIZE`, `more SIZE`, `return BADGE...`, `excuse BADGE...`, `cancel` or `done`",
+    var messages: List<Text> = [
+      "panels: a, line 2: {not_a_command}",
       "panels: a, line 4: this courtroom is done for the day",
     ]
 
@@ -306,7 +309,7 @@ test "a live day ends when every feed has said `done` or ended" with scenarios {
       )
     }
 
-    expect day.stderr().lines() == messages
+    expect day.stderr().lines().map(line => copy line) == messages
   })
 }
 
@@ -563,6 +566,127 @@ test "who is unseen is judged as the panel is sent, and too few turn it down" wi
 
     day = replay_day("dept-1")
     expect day.stdout == trial_report("more_turned_down")
+    expect day.exit_code == 0 and day.stderr == ""
+  })
+}
+
+test "`next` seats the jury for good, and begins a trial that has seen nobody" with scenarios {
+  with_jurors(6, () => {
+    write_file(
+      "badges",
+      """
+        08:00 103
+        08:01 101
+        08:02 102
+        08:03 104
+        08:04 105
+        08:05 106
+        08:45 done
+        """,
+    )
+    write_file(
+      "dept-1",
+      """
+        09:00 request 4
+        10:00 return 102 104
+        10:05 more 2
+        10:10 next
+        10:11 next
+        10:15 return 101
+        10:16 excuse 103
+        10:20 more 1
+        12:00 done
+        """,
+    )
+    write_file(
+      "dept-2",
+      """
+        09:30 request 1
+        10:07 request 4
+        10:08 request 5
+        11:00 return 105
+        11:30 request 1
+        11:45 done
+        """,
+    )
+
+    day = replay_day("dept-1 dept-2")
+    expect day.stdout == trial_report("next")
+    expect day.exit_code == 1
+    expect day.stderr.lines() == [
+      "panels: dept-1, line 5: this trial has had no panel",
+      "panels: dept-1, line 6: badge 101 isn't in this courtroom, so nobody is taken back",
+      "panels: dept-1, line 7: badge 103 isn't in this courtroom, so nobody is excused",
+    ]
+  })
+}
+
+test "a wrong `more`, `excuse` or `next` changes nothing, and a trial may seat nobody"
+    with scenarios {
+  with_jurors(3, () => {
+    write_file("badges", "08:00 101\n08:01 102\n")
+    write_file(
+      "dept-1",
+      """
+        08:30 next
+        08:31 more 0
+        08:32 more
+        08:33 excuse
+        09:00 more 2
+        09:10 more 1
+        09:20 cancel
+        10:00 return 101 102
+        10:01 next 2
+        10:05 next
+        10:10 more 1
+        10:20 more 2
+        """,
+    )
+
+    day = replay_day("dept-1")
+    expect day.stdout == trial_report("mistakes")
+    expect day.exit_code == 1
+    expect day.stderr.lines() == [
+      "panels: dept-1, line 2: a panel's size has to be a whole number, 1 or more",
+      "panels: dept-1, line 3: {not_a_command}",
+      "panels: dept-1, line 4: {not_a_command}",
+      "panels: dept-1, line 9: {not_a_command}",
+      "panels: dept-1, line 1: this trial has had no panel",
+    ]
+  })
+}
+
+test "the reserve counts jurors whom a trial has seen, so a `more` within it can fail"
+    with scenarios {
+  with_jurors(6, () => {
+    write_file(
+      "badges",
+      """
+        08:00 101
+        08:01 102
+        08:02 103
+        08:03 104
+        08:04 105
+        08:05 106
+        08:45 done
+        """,
+    )
+    write_file(
+      "dept-1",
+      """
+        09:00 request 5
+        10:00 return 102 103 104 105
+        10:05 more 2
+        10:10 more 1
+        10:30 excuse 106
+        11:00 next
+        11:05 more 2
+        12:00 done
+        """,
+    )
+
+    day = replay_day("dept-1 --reserve 3")
+    expect day.stdout == trial_report("reserve")
     expect day.exit_code == 0 and day.stderr == ""
   })
 }

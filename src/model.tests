@@ -30,7 +30,7 @@ pub fn new_model(reserve: Int?) -> Model {
 // Closing is rare, so that most days get busy first. Badges 0 and 9 aren't summoned.
 pub fn random_event(edit rng: random.Rng, model: Model) -> Event {
   courtroom = courtrooms[rng.below(3)]
-  match rng.below(49) {
+  match rng.below(53) {
     0 => :close_check_in
     1..=2 => :close_courtroom(courtroom)
     3..=5 => :cancel(courtroom)
@@ -49,6 +49,7 @@ pub fn random_event(edit rng: random.Rng, model: Model) -> Event {
     27..=28 => :excuse(courtroom, model.some_held_by(courtroom, 3, edit rng))
     29..=33 => :more(courtroom, 1 + rng.below(3))
     34 => :more(courtroom, 4 + rng.below(6))
+    35..=36 => :next_trial(courtroom)
     else => :check_in(rng.below(10))
   }
 }
@@ -69,7 +70,7 @@ pub fn new_busy_model(edit rng: random.Rng) -> Model {
 // Most of these are valid. Jurors arrive in crowds, and requests outrun the room, so they queue.
 pub fn random_busy_events(edit rng: random.Rng, model: Model) -> List<Event> {
   courtroom = courtrooms[rng.below(3)]
-  match rng.below(25) {
+  match rng.below(27) {
     0..=3 => model.expected.first_items(rng.below(60)).map(badge => :check_in(badge))
     4..=6 => [:request(courtroom, 1 + rng.below(90))]
     7..=9 => [:request(courtroom, 1 + rng.below(14))]
@@ -81,6 +82,7 @@ pub fn random_busy_events(edit rng: random.Rng, model: Model) -> List<Event> {
     19 => [:excuse(courtroom, model.some_held_by(courtroom, 3, edit rng))]
     20..=21 => [:more(courtroom, 1 + rng.below(90))]
     22..=23 => [:more(courtroom, 1 + rng.below(14))]
+    24..=25 => [:next_trial(courtroom)]
     else => [random_event(edit rng, model)]
   }
 }
@@ -182,6 +184,16 @@ fn Model.accept(edit self, now: Size, event: Event) -> List<Notice>? {
       if not @courtrooms.has(courtroom) or gone.size != badges.size { return none }
       @away.retain(each => not gone.has(each))
       notices.push(:excused(courtroom, badges))
+    }
+    :next_trial(courtroom) => {
+      if not @courtrooms.has(courtroom) or @seen.all(((at, _)) => at != courtroom) { return none }
+      notices = @withdraw(courtroom)
+      jury = @away
+        .filter(((at, _)) => at == courtroom)
+        .map(((_, person)) => (person.since, person.badge))
+      notices.push(:seated(courtroom, jury.sorted().map(((_, badge)) => badge)))
+      @away.retain(((at, _)) => at != courtroom)
+      @seen.retain(((at, _)) => at != courtroom)
     }
     :close_courtroom(courtroom) => {
       _ = @courtrooms.remove(try @courtrooms.find(courtroom))

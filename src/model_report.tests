@@ -46,6 +46,9 @@ fn heading(notice: Notice, earlier: [Entry]) -> Text {
     :sent(panel) => "Panel {panel_count(earlier) + 1} goes to {panel.request.courtroom}:"
     :returned(courtroom, badges) => "{courtroom} returns {jurors(badges.size)}:"
     :excused(courtroom, badges) => "{courtroom} excuses {jurors(badges.size)}:"
+    :seated(courtroom, []) => "{courtroom} seats nobody for trial {trial(courtroom, earlier)}"
+    :seated(courtroom, jury) =>
+      "{courtroom} seats {jurors(jury.size)} for trial {trial(courtroom, earlier)}:"
     :courtroom_done(courtroom) => "{courtroom} is done for the day"
     :released(badges) => "{jurors(badges.size)} may go home:"
     :day_closed => "The day closes"
@@ -55,7 +58,7 @@ fn heading(notice: Notice, earlier: [Entry]) -> Text {
 fn listed_by(notice: Notice) -> List<Int> {
   match notice {
     :checked_in(_) => []
-    :excused(_, badges) => badges.map(badge => Int(badge))
+    :excused(_, badges) | :seated(_, badges) => badges.map(badge => Int(badge))
     else => moved_by(notice)
   }
 }
@@ -87,13 +90,25 @@ fn excused_at(badge: Int, day: [Entry]) -> Int? {
   )?.time
 }
 
+// The trial that a courtroom is in after these entries.
+fn trial(courtroom: Str, entries: [Entry]) -> Int {
+  1 + entries.count(entry => entry.notice is :seated(at, _) and at == courtroom)
+}
+
+// Whoever no `next` seated is in their courtroom's last trial.
+fn seat(badge: Int, courtroom: Str, day: [Entry]) -> Text {
+  if trial(courtroom, day) == 1 { return "seated in {courtroom}" }
+  at = day.find_where(entry => entry.notice is :seated(_, _) and listed_by(entry.notice).has(badge))
+  "seated in {courtroom}, trial {trial(courtroom, day[..at else day.size])}"
+}
+
 fn row(badge: Int, day: [Entry]) -> Text {
   moves = moves_of(badge, day)
   last = moves.last() else return "- - - absent"
   outcome = if excused_at(badge, day) is some(time) {
     "excused at {clock(time)}"
   } else if last.notice is :sent(panel) {
-    "seated in {panel.request.courtroom}"
+    seat(badge, panel.request.courtroom, day)
   } else {
     "released at {clock(last.time)}"
   }

@@ -5,8 +5,11 @@ import ./room { Request }
 import ./summons { Names }
 import ./waiting_order { Badge, Time }
 
+// Each courtroom numbers its trials from 1.
+data Trial { courtroom: Text, number: Int }
+
 // Where a juror is, and since when.
-type Whereabouts = in_room(Time) | in_courtroom(Text) | released(Time) | excused(Time)
+type Whereabouts = in_room(Time) | in_courtroom(Trial) | released(Time) | excused(Time)
 
 data Attendance {
   checked_in: Time,
@@ -18,6 +21,7 @@ data Attendance {
 pub type Report {
   names: Names,
   attendance: Map<Badge, Attendance> = Map(),
+  trials_ended: Map<Text, Int> = Map(),  // for each courtroom that has said `next`
   panels_sent: Int = 0,
   withdrawn: Int = 0,
   turned_down: Int = 0,
@@ -78,7 +82,7 @@ fn Report.add(edit self, entry: Entry) -> Text {
       courtroom = panel.request.courtroom
       @panels_sent += 1
       @longest_wait_for_panel = max(@longest_wait_for_panel, now - panel.request.made)
-      @move_jurors(panel.jurors, :in_courtroom(courtroom), now)
+      @move_jurors(panel.jurors, :in_courtroom(@trial_in(courtroom)), now)
       "Panel {@panels_sent} goes to {courtroom}:{@list(panel.jurors)}"
     }
     :returned(courtroom, badges) => {
@@ -89,6 +93,15 @@ fn Report.add(edit self, entry: Entry) -> Text {
       @move_jurors(badges, :excused(now), now)
       "{courtroom} excuses {jurors(badges.size)}:{@list(badges)}"
     }
+    :seated(courtroom, jury) => {
+      number = @trial_in(courtroom).number
+      @trials_ended[courtroom] = number
+      if jury.is_empty() {
+        "{courtroom} seats nobody for trial {number}"
+      } else {
+        "{courtroom} seats {jurors(jury.size)} for trial {number}:{@list(jury)}"
+      }
+    }
     :courtroom_done(courtroom) => "{courtroom} is done for the day"
     :day_closed => "The day closes"
     :released(badges) => {
@@ -98,6 +111,10 @@ fn Report.add(edit self, entry: Entry) -> Text {
   }
 
   "{clock(now)}  {lines}\n"
+}
+
+fn Report.trial_in(self, courtroom: Str) -> Trial {
+  Trial { courtroom, number: (@trials_ended.get(courtroom) else 0) + 1 }
 }
 
 fn Report.move_jurors(edit self, badges: [Badge], to: Whereabouts, now: Time) {
@@ -132,7 +149,9 @@ pub fn Report.summary(self) -> Text {
 fn Report.row(self, badge: Badge) -> List<Text> {
   juror = @attendance.get(badge) else return ["{badge}", @name(badge), "-", "-", "-", "absent"]
   outcome = match juror.whereabouts {
-    :in_courtroom(courtroom) => "seated in {courtroom}"
+    :in_courtroom(trial) if @trials_ended.has(trial.courtroom) =>
+      "seated in {trial.courtroom}, trial {trial.number}"
+    :in_courtroom(trial) => "seated in {trial.courtroom}"
     :released(time) => "released at {clock(time)}"
     :excused(time) => "excused at {clock(time)}"
     :in_room(_) => panic("the room is empty once the day has closed")

@@ -6,8 +6,9 @@ part proofs/room
 pub type Courtroom = Text
 pub type PanelSize = Int where it >= 1
 
-// A juror is in one place at a time, and stays in a courtroom until it returns or excuses them.
-pub type Place = waiting | in_courtroom(Courtroom) | released | excused
+// A juror is in one place at a time, and stays in a courtroom until it returns them, excuses them
+// or seats them to begin its next trial. Those whom it has when it closes are left there.
+pub type Place = waiting | in_courtroom(Courtroom) | released | excused | seated
 
 pub data Juror { checked_in: Time, place: Place = :waiting, has_been_on_panel: Bool = false }
 
@@ -35,6 +36,7 @@ pub type Refusal =
   | not_in_this_courtroom(Badge, Dismissal)
   | listed_twice(Badge, Dismissal)
   | nothing_to_cancel
+  | no_panel_yet
 
 pub fn Refusal.message(self) -> Text {
   match self {
@@ -47,6 +49,7 @@ pub fn Refusal.message(self) -> Text {
     :listed_twice(badge, dismissal) =>
       "badge {badge} is listed twice, so nobody is {dismissal.words}"
     :nothing_to_cancel => "this courtroom has no pending request"
+    :no_panel_yet => "this trial has had no panel"
   }
 }
 
@@ -70,13 +73,14 @@ pub type Room {
     every badge, juror in old @jurors { @jurors.get(badge)?.checked_in == juror.checked_in }
   }
 
-  // A juror leaves a courtroom only for the room or by being excused, and nobody is called back
-  // from home.
+  // A juror leaves a courtroom only for the room or by being excused or seated, and nobody is
+  // called back from home.
   claim every method {
     every badge, juror in old @jurors {
       juror.place is :waiting
         or @jurors.get(badge)?.place == juror.place
-        or (juror.place is :in_courtroom(_) and @place(badge) is some(:waiting | :excused))
+        or (juror.place is :in_courtroom(_)
+          and @place(badge) is some(:waiting | :excused | :seated))
     }
   }
 
@@ -88,9 +92,14 @@ pub type Room {
   }
 
   // Each step that moves jurors claims just whom it moves.
-  claim every method except [check_in, send_next_panel, take_back, excuse, release_jurors] {
-    identical(@jurors, old @jurors)
-  }
+  claim every method except [
+    check_in,
+    send_next_panel,
+    take_back,
+    excuse,
+    end_trial,
+    release_jurors,
+  ] { identical(@jurors, old @jurors) }
 
   // Whichever step releases a juror, no request is pending, and they have either had their chance
   // or no courtroom is left to give them one.
@@ -123,6 +132,7 @@ pub type Room {
   claim every method except [
     request_panel,
     cancel_requests,
+    end_trial,
     close_courtroom,
     turn_down_requests,
     send_next_panel,
@@ -214,7 +224,7 @@ fn Room.is_counted(self, place: Place, supply: Supply) -> Bool {
   match place {
     :waiting => true
     :in_courtroom(courtroom) => supply is :within_reach and @open_courtrooms.has(courtroom)
-    :released | :excused => false
+    :released | :excused | :seated => false
   }
 }
 
@@ -280,6 +290,32 @@ pub fn Room.cancel_requests(edit self, courtroom: Str) -> List<Request> fails Re
   canceled = withdraw(edit @pending, courtroom)
   if canceled.is_empty() { fail Refusal.nothing_to_cancel }
   canceled
+}
+
+// Seats the jurors that the courtroom still has, and begins its next trial. Returns the requests
+// that this withdraws, and the jury in waiting order.
+pub fn Room.end_trial(edit self, courtroom: Str) -> (List<Request>, List<Badge>) fails Refusal {
+  claim succeeds == (@open_courtrooms.has(courtroom) and (old @seen).has(courtroom))
+  claim if fails { identical(self, old self) }
+  claim if succeeds { has_withdrawn(old self, self, courtroom, result.0) }
+
+  @check_open(courtroom)
+  if not @seen.has(courtroom) { fail Refusal.no_panel_yet }
+  held = @held_by(courtroom)
+  jury = waiting_order.longest_waiting(held, held.size).map(ticket => ticket.badge)
+  _ = @seen.swap_remove(courtroom)
+  move_jurors(edit @jurors, jury, :seated)
+  (withdraw(edit @pending, courtroom), jury)
+}
+
+fn Room.held_by(self, courtroom: Str) -> List<Ticket> {
+  @jurors.filter_map((badge, juror) => {
+    if juror.place is :in_courtroom(name) and name == courtroom {
+      Ticket { checked_in: juror.checked_in, badge }
+    } else {
+      none
+    }
+  })
 }
 
 // The courtroom needs nobody else today, and has seated the jurors that it still has. Returns the
