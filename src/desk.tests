@@ -30,6 +30,7 @@ test "a whole day agrees with the plain version" (seed: u32, reserve: Reserve?) 
     }
 
     expect outcome(now, :close_day) == model.step(now, :close_day)
+    expect not is_anybody_sent_wrongly()
   }
 }
 
@@ -45,6 +46,7 @@ test "a day at a real court's sizes agrees with the plain version" (seed: u32) {
     }
 
     expect outcome(60, :close_day) == model.step(60, :close_day)
+    expect not is_anybody_sent_wrongly()
   }
 }
 
@@ -66,7 +68,10 @@ fn held_by(courtroom: Str) -> List<Badge> {
   for entry in Journal.starting_at(0) {
     if entry.notice is :sent(panel) and panel.request.courtroom == courtroom {
       held.extend(panel.jurors)
-    } else if entry.notice is :returned(from, badges) and from == courtroom {
+    } else if entry.notice is :returned(from, badges)
+          | :excused(from, badges)
+          | :seated(from, badges)
+        and from == courtroom {
       for badge in badges {
         _ = held.remove(held.find(badge) else panic("they were never sent"))
       }
@@ -112,6 +117,69 @@ test "courtrooms that ask at once never share a juror, and some order explains t
 
     expect visits.all(call => call.result is some(some(_)))
     expect Journal.starting_at(0).any(entry => entry.notice is :sent(_))
+    violation = concurrency_check.find_violation(model, visits, (edit state, call) => {
+      call.result is some(notices) and state.step(60, call.request) == notices
+    })
+
+    expect violation is none
+  }
+}
+
+// Whether the journal shows a juror on a `more` for a trial that has seen them, or on any panel
+// after they were excused or seated.
+fn is_anybody_sent_wrongly() -> Bool {
+  var seen = List<(Text, Badge)>(), gone = List<Badge>()
+  for entry in Journal.starting_at(0) {
+    match entry.notice {
+      :sent(panel) => for badge in panel.jurors {
+        is_seen = seen.has((panel.request.courtroom, badge))
+        if gone.has(badge) or (panel.request.is_more and is_seen) { return true }
+        seen.push((panel.request.courtroom, badge))
+      }
+      :excused(_, badges) => gone.extend(badges)
+      :seated(courtroom, jury) => {
+        gone.extend(jury)
+        seen.retain(((at, _)) => at != courtroom)
+      }
+      else => {}
+    }
+  }
+
+  false
+}
+
+// Turns a panel away, asks for more, excuses one of those, and goes on to a second trial.
+fn pick_two_juries(courtroom: Text) -> List<Visit> {
+  var visits: List<Visit> = [visit(:request(courtroom, 2))]
+  visits.push(visit(:give_back(courtroom, held_by(courtroom))))
+  visits.push(visit(:more(courtroom, 2)))
+  visits.push(visit(:excuse(courtroom, copy held_by(courtroom).first_items(1))))
+  visits + [visit(:next_trial(courtroom)), visit(:more(courtroom, 1))]
+}
+
+test "trials that pick juries at once get only jurors that they may, in some order that explains it" {
+  reserve: Size? = each(none, 3)
+  with Assembly = new_clerk(reserve), Journal = Entries.new() {
+    var model = new_model(reserve)
+    for second, badge in [8, 6, 4, 2] {
+      expect outcome(second, :check_in(badge)) == model.step(second, :check_in(badge))
+    }
+
+    visits = always(
+      () => is_nobody_on_two_panels() and not is_anybody_sent_wrongly(),
+      () => {
+        simulate(only: [], () => concurrency_check.merge(tasks.map_index(3, caller => match caller {
+          0 => pick_two_juries("a")
+          1 => pick_two_juries("b")
+          else => [7, 1, 5, 3].map(badge => visit(:check_in(badge)))
+        })))
+      },
+    )
+
+    // A `next` is refused if it beats its trial's first panel. The plain version says when.
+    expect visits.all(call => call.result is some(some(_)) or call.request is :next_trial(_))
+    expect Journal.starting_at(0)
+      .any(entry => entry.notice is :sent(panel) and panel.request.is_more)
     violation = concurrency_check.find_violation(model, visits, (edit state, call) => {
       call.result is some(notices) and state.step(60, call.request) == notices
     })

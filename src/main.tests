@@ -690,3 +690,16 @@ test "the reserve counts jurors whom a trial has seen, so a `more` within it can
     expect day.exit_code == 0 and day.stderr == ""
   })
 }
+
+test "a live day takes `more`, `excuse` and `next`, and stays open after them" with scenarios {
+  with_jurors(3, () => {
+    write_file("badges", "101\n102\n103\ndone\n")
+    write_file("a", "request 2\nreturn 101\nmore 1\nexcuse 103\nnext\nmore 1\ndone\n")
+    day = run_command("summons.csv a --badges badges")
+    expect day.exit_code == 0 and day.stderr == ""
+    words = day.stdout.words().list().join(" ")
+    expect words.contains("101 Ada 09:00:00 0:00:00 2 seated in a, trial 2")
+    expect words.contains("102 Ben 09:00:00 0:00:00 1 seated in a, trial 1")
+    expect words.contains("103 Carla 09:00:00 0:00:00 1 excused at 09:00:00")
+  })
+}
