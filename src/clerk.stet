@@ -1,6 +1,6 @@
 // The clerk carries out each line, and all that follows from it, in the room. It uses no ports, so
 // that its claims can compare the room before and after a line with the notices about it.
-import ./request_order { filled, passed_over }
+import ./request_order { go_oldest_first, is_on_any, passed_over }
 import ./room { Courtroom, Panel, PanelSize, Place, Refusal, Request, Room, all_but }
 import ./waiting_order { Badge, Time, is_ahead }
 
@@ -80,6 +80,48 @@ pub fn Clerk.handle(edit self, now: Time, event: Event) -> List<Notice> fails Re
     }
   }
 
+  // Those who are said to be excused or seated are just the ones who were.
+  claim if succeeds {
+    every badge: Badge {
+      excused_in(result).has(badge) == is_newly(:excused, badge, old @room, @room)
+        and seated_in(result).has(badge) == is_newly(:seated, badge, old @room, @room)
+    }
+  }
+
+  // Once a juror is excused or seated, they stay so, and are on no other panel.
+  claim if succeeds {
+    every badge: Badge {
+      if is_excused_or_seated(old @room, badge) {
+        is_excused_or_seated(@room, badge) and not is_on_any(panels_in(result), badge)
+      }
+    }
+  }
+
+  // `more` never brings a juror whom its trial has seen. Nor do two panels of one line share one.
+  claim if succeeds {
+    every panel in panels_in(result) {
+      if panel.request.is_more {
+        every badge in panel.jurors { not (old @room).has_seen(panel.request.courtroom, badge) }
+      }
+    }
+  }
+
+  claim if succeeds { share_nobody(panels_in(result)) }
+
+  // A trial has seen just those who were sent on its panels, and only its own `next` ends it.
+  claim if succeeds {
+    every courtroom: Courtroom {
+      @room.seen.has(courtroom)
+          == (((old @room).seen.has(courtroom) and event != :next_trial(courtroom))
+            or goes_to(panels_in(result), courtroom))
+        and every badge: Badge {
+          @room.has_seen(courtroom, badge)
+            == (((old @room).has_seen(courtroom, badge) and event != :next_trial(courtroom))
+              or takes_to(panels_in(result), courtroom, badge))
+        }
+    }
+  }
+
   // Nobody else leaves the room, or moves at all, unless the line itself moves them.
   claim if succeeds {
     every badge: Badge {
@@ -97,14 +139,14 @@ pub fn Clerk.handle(edit self, now: Time, event: Event) -> List<Notice> fails Re
     }
   }
 
-  // Each panel's jurors are ahead of a later panel's, so that no two share one.
-  claim if succeeds { are_in_order(panels_in(result), @room) }
+  // Each panel's jurors are ahead of a later panel's, but for any that its `more` passed over.
+  claim if succeeds { are_in_order(panels_in(result), old @room, @room) }
 
-  // They're also ahead of everybody who was in the room and wasn't sent.
+  // They're also ahead of everybody who was in the room and wasn't sent, with the same exception.
   claim if succeeds {
     every left: Badge {
       if @room.is_waiting(left) or released_in(result).has(left) {
-        are_ahead_of(panels_in(result), left, @room)
+        are_ahead_of(panels_in(result), left, old @room, @room)
       }
     }
   }
@@ -146,14 +188,18 @@ pub fn Clerk.handle(edit self, now: Time, event: Event) -> List<Notice> fails Re
 
   // Of the requests that fit, the oldest goes first.
   claim if succeeds {
-    requests_of(panels_in(result))
-      == filled(requests_after(event, now, old @room), ready_count(old @room, event))
+    go_oldest_first(
+      panels_in(result),
+      requests_after(event, now, old @room),
+      ready_jurors(old @room, event),
+      old @room,
+    )
   }
 
   // The others keep their order, so that holds for later lines too.
   claim if succeeds {
     @room.pending == all_but(
-      passed_over(requests_after(event, now, old @room), ready_count(old @room, event)),
+      passed_over(requests_after(event, now, old @room), panels_in(result)),
       turned_down_in(result),
     )
   }
@@ -164,16 +210,56 @@ pub fn Clerk.handle(edit self, now: Time, event: Event) -> List<Notice> fails Re
   // A request that's turned down couldn't be filled, even with those whom this line releases.
   claim if succeeds {
     every request in turned_down_in(result) {
-      request.size > @room.summoned.keys()
-        .count(badge => @room.is_within_reach(badge) or released_in(result).has(badge))
+      request.size > @room.summoned.keys().count(
+        badge => (@room.is_within_reach(badge) or released_in(result).has(badge))
+          and @room.suits(request, badge)
+      )
     }
   }
 
   var notices = apply(edit @room, now, event)
+  spec accepted = @room
+  prove every request in accepted.pending {
+    every badge: Badge {
+      accepted.suits(request, badge) == (old @room).suits(request, badge)
+    }
+  }
+
   panels = send_panels(edit @room)
+  proof request_order.same_order(
+    panels,
+    accepted.pending,
+    waiting_jurors(accepted),
+    accepted,
+    old @room,
+  )
+  spec after_panels = @room
+  prove every panel in panels {
+    every badge: Badge {
+      accepted.suits(panel.request, badge) == (old @room).suits(panel.request, badge)
+    }
+  }
+
+  prove are_in_order(panels, old @room, accepted)
   turned_down = @room.turn_down_requests()
-  prove if event is :close_day { @room.pending.is_empty() }
+  prove every request in @room.pending { after_panels.pending.has(request) }
+  prove if event is :close_day {
+    not after_panels.is_check_in_open and after_panels.open_courtrooms.is_empty()
+  } by {
+    prove every name: Courtroom { not after_panels.open_courtrooms.has(name) }
+    prove if after_panels.open_courtrooms.size > 0 {
+      after_panels.open_courtrooms.has(after_panels.open_courtrooms.keys()[0])
+    }
+  }
+
+  prove every request in @room.pending { not after_panels.can_fill_now(request) }
+  prove if event is :close_day { @room.pending.is_empty() } by {
+    prove every request in @room.pending { after_panels.can_fill_now(request) }
+    prove if @room.pending.size > 0 { @room.pending.has(@room.pending[0]) }
+  }
+
   prove every request in @room.pending { @room.open_courtrooms.has(request.courtroom) }
+  prove if @room.pending.size > 0 { @room.open_courtrooms.has(@room.pending[0].courtroom) }
   prove if @room.open_courtrooms.is_empty() { @room.pending.is_empty() }
   spec before_release = @room
   leaving = @room.release_jurors()
@@ -182,7 +268,49 @@ pub fn Clerk.handle(edit self, now: Time, event: Event) -> List<Notice> fails Re
   }
 
   prove every request in turned_down { not before_release.could_fill(request) }
+  prove every request in turned_down {
+    request.size > @room.summoned.keys().count(
+      badge => (@room.is_within_reach(badge) or leaving.has(badge)) and @room.suits(request, badge)
+    )
+  } by {
+    count_same(
+      @room.summoned.keys(),
+      badge => before_release.is_within_reach(badge) and before_release.suits(request, badge),
+      badge => (@room.is_within_reach(badge) or leaving.has(badge)) and @room.suits(request, badge),
+    )
+  }
+
+  prove every badge: Badge { @room.ticket(badge) == accepted.ticket(badge) }
+  prove are_in_order(panels, old @room, @room)
+  prove every badge: Badge {
+    accepted.is_waiting(badge)
+      or (@room.place(badge) == accepted.place(badge) and not is_on_any(panels, badge))
+  }
+
+  prove every badge: Badge {
+    if is_on_any(panels, badge) { after_panels.place(badge) is some(:in_courtroom(_)) }
+  }
+
+  prove every badge: Badge {
+    if accepted.is_waiting(badge) {
+      after_panels.place(badge) is some(:waiting | :in_courtroom(_))
+    }
+  }
+
+  prove every badge: Badge {
+    if accepted.is_waiting(badge) {
+      @room.place(badge) is some(:waiting | :in_courtroom(_) | :released)
+    }
+  }
+
+  prove every badge: Badge {
+    if is_excused_or_seated(old @room, badge) { is_excused_or_seated(accepted, badge) }
+  }
+
+  spec first_notices = notices
   notices.append(follow_up_notices(panels, turned_down, leaving))
+  prove excused_in(notices) == excused_in(first_notices)
+  prove seated_in(notices) == seated_in(first_notices)
   prove panels_in(notices) == panels
   prove released_in(notices) == leaving
   prove turned_down_in(notices) == turned_down
@@ -194,6 +322,7 @@ fn follow_up_notices(panels: [Panel], turned_down: [Request], leaving: [Badge]) 
   claim released_in(result) == leaving
   claim turned_down_in(result) == turned_down
   claim withdrawn_in(result).is_empty()
+  claim excused_in(result).is_empty() and seated_in(result).is_empty()
 
   var notices = panels.map(panel => Notice.sent(panel))
   notices.append(turned_down.map(request => :turned_down(request)))
@@ -207,6 +336,14 @@ spec fn panels_in(notices: [Notice]) -> [Panel] {
 
 spec fn released_in(notices: [Notice]) -> [Badge] {
   notices.flat_map(notice => if notice is :released(badges) { badges } else { [] })
+}
+
+spec fn excused_in(notices: [Notice]) -> [Badge] {
+  notices.flat_map(notice => if notice is :excused(_, badges) { badges } else { [] })
+}
+
+spec fn seated_in(notices: [Notice]) -> [Badge] {
+  notices.flat_map(notice => if notice is :seated(_, jury) { jury } else { [] })
 }
 
 spec fn turned_down_in(notices: [Notice]) -> [Request] {
@@ -252,15 +389,12 @@ spec fn requests_after(event: Event, now: Time, before: Room) -> [Request] {
   }
 }
 
-spec fn requests_of(panels: [Panel]) -> [Request] { panels.map(panel => panel.request) }
+spec fn waiting_jurors(room: Room) -> [Badge] {
+  room.summoned.keys().filter(badge => room.is_waiting(badge))
+}
 
-// How many jurors are in the room once the event has been accepted, before anything follows.
-spec fn ready_count(before: Room, event: Event) -> Int {
-  before.waiting_count() + match event {
-    :check_in(_) => 1
-    :give_back(_, badges) => badges.size
-    else => 0
-  }
+spec fn ready_jurors(before: Room, event: Event) -> [Badge] {
+  before.summoned.keys().filter(badge => is_ready(before, event, badge))
 }
 
 // Whether this juror is in the room once the event has been accepted, before anything follows.
@@ -281,23 +415,50 @@ spec fn place_after(before: Room, event: Event, badge: Badge) -> Place? {
   before.place(badge)
 }
 
+spec fn is_newly(place: Place, badge: Badge, before: Room, after: Room) -> Bool {
+  after.place(badge) == place and before.place(badge) != place
+}
+
+// Those whom a courtroom has when it closes are seated too.
+spec fn is_excused_or_seated(room: Room, badge: Badge) -> Bool {
+  match room.place(badge) {
+    some(:excused | :seated) => true
+    some(:in_courtroom(courtroom)) => not room.open_courtrooms.has(courtroom)
+    else => false
+  }
+}
+
 spec fn is_whole(panel: Panel) -> Bool {
   panel.jurors.size == panel.request.size and panel.jurors.all_distinct(badge => badge)
 }
 
-spec fn is_on_any(panels: [Panel], badge: Badge) -> Bool {
-  any panel in panels { panel.jurors.has(badge) }
+spec fn goes_to(panels: [Panel], courtroom: Courtroom) -> Bool {
+  any panel in panels { panel.request.courtroom == courtroom }
 }
 
-spec fn are_ahead_of(panels: [Panel], other: Badge, room: Room) -> Bool {
-  every panel in panels {
-    every sent in panel.jurors { is_ahead(room.ticket(sent), room.ticket(other)) }
+spec fn takes_to(panels: [Panel], courtroom: Courtroom, badge: Badge) -> Bool {
+  any panel in panels {
+    panel.request.courtroom == courtroom and panel.jurors.has(badge)
   }
 }
 
-spec fn are_in_order(panels: [Panel], room: Room) -> Bool {
+spec fn share_nobody(panels: [Panel]) -> Bool {
   every at, panel in panels {
-    every later in panel.jurors { are_ahead_of(panels[..at], later, room) }
+    every badge in panel.jurors { not is_on_any(panels[..at], badge) }
+  }
+}
+
+// Only a `more` passes a juror over, and only if its trial had seen them before these panels.
+spec fn are_ahead_of(panels: [Panel], other: Badge, before: Room, after: Room) -> Bool {
+  every panel in panels {
+    (panel.request.is_more and before.has_seen(panel.request.courtroom, other))
+      or every sent in panel.jurors { is_ahead(after.ticket(sent), after.ticket(other)) }
+  }
+}
+
+spec fn are_in_order(panels: [Panel], before: Room, after: Room) -> Bool {
+  every at, panel in panels {
+    every later in panel.jurors { are_ahead_of(panels[..at], later, before, after) }
   }
 }
 
@@ -338,11 +499,13 @@ fn send_panels(edit room: Room) -> List<Panel> {
   claim has_sent(result, old room, room)
   claim has_filled(result, old room, room)
   claim every request in room.pending { (old room).pending.has(request) }
-  claim requests_of(result) == filled((old room).pending, (old room).waiting_count())
-  claim room.pending == passed_over((old room).pending, (old room).waiting_count())
-  claim are_in_order(result, old room)
+  claim has_shown(result, old room, room)
+  claim share_nobody(result)
+  claim go_oldest_first(result, (old room).pending, waiting_jurors(old room), old room)
+  claim room.pending == passed_over((old room).pending, result)
+  claim are_in_order(result, old room, old room)
   claim every left: Badge {
-    if room.is_waiting(left) { are_ahead_of(result, left, old room) }
+    if room.is_waiting(left) { are_ahead_of(result, left, old room, old room) }
   }
 
   var panels = List<Panel>()
@@ -350,18 +513,51 @@ fn send_panels(edit room: Room) -> List<Panel> {
     invariant has_sent(panels, old room, room)
     invariant has_filled(panels, old room, room)
     invariant every request in room.pending { (old room).pending.has(request) }
-    invariant requests_of(panels) + filled(room.pending, room.waiting_count())
-      == filled((old room).pending, (old room).waiting_count())
-    invariant passed_over(room.pending, room.waiting_count())
-      == passed_over((old room).pending, (old room).waiting_count())
-    invariant are_in_order(panels, old room)
+    invariant has_shown(panels, old room, room)
+    invariant share_nobody(panels)
+    invariant go_oldest_first(panels, (old room).pending, waiting_jurors(old room), old room)
+    invariant room.pending == passed_over((old room).pending, panels)
+    invariant are_in_order(panels, old room, old room)
     invariant every left: Badge {
-      if room.is_waiting(left) { are_ahead_of(panels, left, old room) }
+      if room.is_waiting(left) { are_ahead_of(panels, left, old room, old room) }
     }
 
-    proof request_order.one_at_a_time(room.pending, room.waiting_count())
+    proof fits_as_before(panels, old room, room)
     panels.push(room.send_next_panel() else return panels)
   }
+}
+
+// What the room can fill after these panels is what they left enough jurors for.
+proof fn fits_as_before(panels: [Panel], before: Room, after: Room) {
+  require identical(after.summoned, before.summoned)
+  require has_sent(panels, before, after), has_shown(panels, before, after)
+  claim every request: Request {
+    after.can_fill_now(request)
+      == request_order.fits(request, waiting_jurors(before), panels, before)
+  } by {
+    count_same(
+      before.summoned.keys(),
+      badge => after.is_waiting(badge) and after.suits(request, badge),
+      badge => before.is_waiting(badge)
+        and not is_on_any(panels, badge)
+        and before.suits(request, badge),
+    )
+  }
+}
+
+// These panels' jurors suited their requests, and their trials have now seen them, and nobody else.
+spec fn has_shown(panels: [Panel], before: Room, after: Room) -> Bool {
+  (every panel in panels {
+    before.pending.has(panel.request)
+      and every badge in panel.jurors { before.suits(panel.request, badge) }
+  })
+    and every courtroom: Courtroom {
+      after.seen.has(courtroom) == (before.seen.has(courtroom) or goes_to(panels, courtroom))
+        and every badge: Badge {
+          after.has_seen(courtroom, badge)
+            == (before.has_seen(courtroom, badge) or takes_to(panels, courtroom, badge))
+        }
+    }
 }
 
 // These panels' requests have left the list, and no others have.
@@ -414,7 +610,24 @@ fn apply(edit room: Room, now: Time, event: Event) -> List<Notice> {
 
   claim if succeeds {
     room.pending == requests_after(event, now, old room)
-      and room.waiting_count() == ready_count(old room, event)
+      and waiting_jurors(room) == ready_jurors(old room, event)
+  }
+
+  claim if succeeds {
+    every badge: Badge {
+      excused_in(result).has(badge) == is_newly(:excused, badge, old room, room)
+        and seated_in(result).has(badge) == is_newly(:seated, badge, old room, room)
+    }
+  }
+
+  claim if succeeds {
+    every courtroom: Courtroom {
+      if event == :next_trial(courtroom) {
+        not room.seen.has(courtroom)
+      } else {
+        identical(room.seen.get(courtroom), (old room).seen.get(courtroom))
+      }
+    }
   }
 
   claim if succeeds and event is not :close_day and is_asked_by_open_courtrooms(old room) {

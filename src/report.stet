@@ -38,7 +38,8 @@ pub fn Report.add_all(edit self, entries: [Entry]) -> List<Text> {
   entries.map(entry => @add(entry))
 }
 
-// A panel's lines end with its courtroom and just its jurors, in order, and so do a release's.
+// A panel's lines end with its courtroom and just its jurors, in order, and so do the lists of
+// those who are released, excused or seated.
 spec fn ends_with_its_jurors(lines: [u8], entry: Entry, names: Names) -> Bool {
   match entry.notice {
     :sent(panel) => lines.ends_with(
@@ -50,6 +51,9 @@ spec fn ends_with_its_jurors(lines: [u8], entry: Entry, names: Names) -> Bool {
     )
     :released(badges) =>
       lines.ends_with(" may go home:".bytes + listing(badges, names) + "\n".bytes)
+    :excused(_, badges) => lines.ends_with(":".bytes + listing(badges, names) + "\n".bytes)
+    :seated(_, jury) =>
+      jury.is_empty() or lines.ends_with(":".bytes + listing(jury, names) + "\n".bytes)
     else => true
   }
 }

@@ -67,6 +67,11 @@ pub type Room {
   pub readonly reserve: Size?,
 }
   claim every badge, _ in @jurors { @summoned.has(badge) }
+  claim every courtroom: Courtroom {
+    every badge: Badge {
+      if @has_seen(courtroom, badge) { @jurors.has(badge) }
+    }
+  }
 
   // No step loses a juror, or changes their check-in time.
   claim every method {
@@ -127,8 +132,8 @@ pub type Room {
     }
   }
 
-  // The claims above rest on the pending requests and on what's open. Only the steps named here
-  // change those, and each of them claims just how.
+  // The claims above rest on the pending requests, who has been seen and what's open. Only the
+  // steps named here change those, and each of them claims just how.
   claim every method except [
     request_panel,
     cancel_requests,
@@ -137,6 +142,8 @@ pub type Room {
     turn_down_requests,
     send_next_panel,
   ] { @pending == old @pending }
+
+  claim every method except [send_next_panel, end_trial] { identical(@seen, old @seen) }
 
   claim every method except [close_courtroom, close_day] {
     identical(@open_courtrooms, old @open_courtrooms)
@@ -157,7 +164,7 @@ pub fn Room.new(
 ) -> Room {
   claim result.summoned == summoned and result.is_check_in_open and result.jurors.is_empty()
   claim result.open_courtrooms == courtrooms and result.pending.is_empty()
-  claim result.reserve == reserve
+  claim result.reserve == reserve and result.seen.is_empty()
 
   Room { summoned, open_courtrooms: courtrooms, reserve }
 }
@@ -210,6 +217,17 @@ fn Room.pool(self) -> List<Ticket> {
 
 // Those in the room whom this request would take.
 fn Room.pool_for(self, request: Request) -> List<Ticket> {
+  claim if @can_fill_now(request) { request.size <= result.size }
+  claim result.all_distinct(ticket => ticket.badge)
+  claim every ticket in result {
+    @is_waiting(ticket.badge) and @suits(request, ticket.badge) and ticket == @ticket(ticket.badge)
+  }
+
+  claim every badge: Badge {
+    if @is_waiting(badge) and @suits(request, badge) { result.has(@ticket(badge)) }
+  }
+
+  proof pool_is_enough(self, request)
   if request.is_more and @seen.get(request.courtroom) is some(seen) {
     return @pool().filter(ticket => not seen.has(ticket.badge))
   }
@@ -219,6 +237,13 @@ fn Room.pool_for(self, request: Request) -> List<Ticket> {
 
 // The jurors to count for a request: those who could go now, or at any time today.
 type Supply = in_room | within_reach
+
+spec fn Room.is_among(self, supply: Supply, badge: Badge) -> Bool {
+  match supply {
+    :in_room => @is_waiting(badge)
+    :within_reach => @is_within_reach(badge)
+  }
+}
 
 // This runs for every juror after each line. A large day takes 40% longer if it isn't inline.
 inline fn Room.is_counted(self, place: Place, supply: Supply) -> Bool {
@@ -231,6 +256,11 @@ inline fn Room.is_counted(self, place: Place, supply: Supply) -> Bool {
 
 // Whether enough of a supply of `total` jurors suit this request.
 fn Room.has_enough(self, request: Request, supply: Supply, total: Int) -> Bool {
+  proved require total == @summoned.keys().count(badge => @is_among(supply, badge))
+  claim if supply is :in_room { result == @can_fill_now(request) }
+  claim if supply is :within_reach { result == @could_fill(request) }
+
+  proof unseen_adds_up(self, request, supply)
   if request.size > total { return false }
   if not request.is_more { return true }
   seen = @seen.get(request.courtroom) else return true
@@ -300,6 +330,29 @@ pub fn Room.end_trial(edit self, courtroom: Str) -> (List<Request>, List<Badge>)
   claim if fails { identical(self, old self) }
   claim if succeeds { has_withdrawn(old self, self, courtroom, result.0) }
 
+  // The jury is just those whom the courtroom had. Nobody else moves.
+  claim if succeeds {
+    every badge: Badge {
+      result.1.has(badge) == ((old self).place(badge) == :in_courtroom(courtroom))
+        and if result.1.has(badge) {
+          @place(badge) == :seated
+        } else {
+          @jurors.get(badge) == (old @jurors).get(badge)
+        }
+    }
+  }
+
+  // The new trial has seen nobody, and other courtrooms' trials go on.
+  claim if succeeds {
+    every name: Courtroom {
+      if name == courtroom {
+        not @seen.has(name)
+      } else {
+        identical(@seen.get(name), (old @seen).get(name))
+      }
+    }
+  }
+
   @check_open(courtroom)
   if not @seen.has(courtroom) { fail Refusal.no_panel_yet }
   held = @held_by(courtroom)
@@ -310,6 +363,12 @@ pub fn Room.end_trial(edit self, courtroom: Str) -> (List<Request>, List<Badge>)
 }
 
 fn Room.held_by(self, courtroom: Str) -> List<Ticket> {
+  claim result.all_distinct(ticket => ticket.badge)
+  claim every ticket in result { @place(ticket.badge) == :in_courtroom(courtroom) }
+  claim every badge: Badge {
+    if @place(badge) == :in_courtroom(courtroom) { result.has(@ticket(badge)) }
+  }
+
   @jurors.filter_map((badge, juror) => {
     if juror.place is :in_courtroom(name) and name == courtroom {
       Ticket { checked_in: juror.checked_in, badge }
@@ -365,8 +424,9 @@ pub spec fn Room.is_within_reach(self, badge: Badge) -> Bool {
   }
 }
 
-spec fn Room.could_gather(self, panel: [Badge]) -> Bool {
-  panel.all_distinct(badge => badge) and panel.all(badge => @is_within_reach(badge))
+spec fn Room.could_gather(self, panel: [Badge], request: Request) -> Bool {
+  panel.all_distinct(badge => badge)
+    and panel.all(badge => @is_within_reach(badge) and @suits(request, badge))
 }
 
 pub spec fn Room.could_fill(self, request: Request) -> Bool {
@@ -402,16 +462,14 @@ pub fn Room.turn_down_requests(edit self) -> List<Request> {
 
   // Whatever panel might still be put together, it's too small for a request that's turned down.
   claim every panel: List<Badge> {
-    if @could_gather(panel) {
-      every request in result {
-        panel.size < request.size or any badge in panel { not @suits(request, badge) }
-      }
+    every request in result {
+      if @could_gather(panel, request) { panel.size < request.size }
     }
   }
 
   // Once the day has closed, only those who are in the room count.
   claim if not @is_check_in_open and @open_courtrooms.is_empty() {
-    every request in @pending { @can_fill_now(request) }
+    every request in @pending { (old self).can_fill_now(request) }
   }
 
   if @pending.is_empty() { return [] }
@@ -459,11 +517,28 @@ pub fn Room.send_next_panel(edit self) -> Panel? {
     }
   }
 
+  // A `more` takes nobody whom its trial has seen.
+  claim if result is some(panel) {
+    every badge in panel.jurors { (old self).suits(panel.request, badge) }
+  }
+
+  // That trial has now had a panel and seen its jurors, and no other has changed.
+  claim if result is some(panel) {
+    every courtroom: Courtroom {
+      @seen.has(courtroom) == ((old @seen).has(courtroom) or courtroom == panel.request.courtroom)
+        and every badge: Badge {
+          @has_seen(courtroom, badge)
+            == ((old self).has_seen(courtroom, badge)
+              or (courtroom == panel.request.courtroom and panel.jurors.has(badge)))
+        }
+    }
+  }
+
   // Nobody who is left had waited longer, unless the request wouldn't take them.
   claim if result is some(panel) {
     every sent in panel.jurors {
       every left: Badge {
-        if @is_waiting(left) and @suits(panel.request, left) {
+        if @is_waiting(left) and (old self).suits(panel.request, left) {
           is_ahead(@ticket(sent), @ticket(left))
         }
       }
@@ -478,13 +553,25 @@ pub fn Room.send_next_panel(edit self) -> Panel? {
   }
 
   if @pending.is_empty() { return none }
+  proof waiting_adds_up(self)
   available = @waiting_count()
   at = try @pending.find_where(request => @has_enough(request, :in_room, available))
   pool = @pool_for(@pending[at])
   request = @pending.remove(at)
   picked = waiting_order.longest_waiting(pool, request.size).map(ticket => ticket.badge)
+  prove every sent in picked {
+    every other in pool { picked.has(other.badge) or is_ahead(@ticket(sent), other) }
+  }
+
   @seen.get_or_insert(request.courtroom, Set()).extend(picked)
   move_jurors(edit @jurors, picked, :in_courtroom(request.courtroom))
+  prove every badge: Badge { @ticket(badge) == (old self).ticket(badge) }
+  prove every left: Badge {
+    if @is_waiting(left) and (old self).suits(request, left) {
+      pool.has(@ticket(left)) and not picked.has(left)
+    }
+  }
+
   Panel { request, jurors: picked }
 }
 

@@ -38,13 +38,69 @@ proof fn reach_adds_up(room: Room) {
     == present.count(badge => room.is_within_reach(badge))
 }
 
-// No panel that could still be put together is larger than the number of jurors within reach.
-proof fn largest_panel(room: Room) {
-  claim every panel: List<Badge> {
-    if room.could_gather(panel) {
-      panel.size <= room.summoned.keys().count(badge => room.is_within_reach(badge))
+// Those who are waiting were all summoned.
+proof fn waiting_adds_up(room: Room) {
+  claim room.waiting_count() == room.summoned.keys().count(badge => room.is_among(:in_room, badge))
+
+  same_count(room.summoned.keys(), room.jurors.keys(), badge => room.is_among(:in_room, badge))
+}
+
+// Those who suit a `more` are what's left of a supply without the jurors whom its trial has seen.
+proof fn unseen_adds_up(room: Room, request: Request, supply: Supply) {
+  claim room.summoned.keys().count(badge => room.is_among(supply, badge))
+    == room.summoned.keys()
+        .count(badge => room.is_among(supply, badge) and room.suits(request, badge))
+      + if request.is_more and room.seen.get(request.courtroom) is some(seen) {
+        seen.keys().count(badge => room.is_among(supply, badge))
+      } else {
+        0
+      }
+
+  if request.is_more and room.seen.get(request.courtroom) is some(seen) {
+    prove every badge: Badge { seen.has(badge) == room.has_seen(request.courtroom, badge) }
+    same_count(
+      room.summoned.keys(),
+      seen.keys(),
+      badge => room.is_among(supply, badge) and seen.has(badge),
+    )
+    prove seen.keys().count(badge => room.is_among(supply, badge) and seen.has(badge))
+      == seen.keys().count(badge => room.is_among(supply, badge))
+  }
+}
+
+// A pool that has everybody whom a request could take now is large enough, if the room is.
+proof fn pool_is_enough(room: Room, request: Request) {
+  claim every pool: List<Ticket> {
+    if room.can_fill_now(request) and every badge: Badge {
+      if room.is_waiting(badge) and room.suits(request, badge) { pool.has(room.ticket(badge)) }
+    } {
+      request.size <= pool.size
     }
   } by {
-    drawn_from(panel, room.summoned.keys(), badge => room.is_within_reach(badge))
+    suitable =
+      room.summoned.keys().filter(badge => room.is_waiting(badge) and room.suits(request, badge))
+    if every badge in suitable { pool.has(room.ticket(badge)) } {
+      pigeonhole(suitable, badge => room.ticket(badge), pool)
+    }
+  }
+}
+
+// No panel that could still be put together for a request is larger than the number of jurors
+// within reach who suit it.
+proof fn largest_panel(room: Room) {
+  claim every panel: List<Badge> {
+    every request: Request {
+      if room.could_gather(panel, request) and panel.size >= request.size {
+        room.could_fill(request)
+      }
+    }
+  } by {
+    if room.could_gather(panel, request) {
+      drawn_from(
+        panel,
+        room.summoned.keys(),
+        badge => room.is_within_reach(badge) and room.suits(request, badge),
+      )
+    }
   }
 }
