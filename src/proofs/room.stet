@@ -57,7 +57,6 @@ proof fn unseen_adds_up(room: Room, request: Request, supply: Supply) {
       }
 
   if request.is_more and room.seen.get(request.courtroom) is some(seen) {
-    prove every badge: Badge { seen.has(badge) == room.has_seen(request.courtroom, badge) }
     same_count(
       room.summoned.keys(),
       seen.keys(),
