@@ -219,13 +219,9 @@ pub fn Clerk.handle(edit self, now: Time, event: Event) -> List<Notice> fails Re
 
   var notices = apply(edit @room, now, event)
   spec accepted = @room
-  prove every request in accepted.pending {
-    every badge: Badge {
-      accepted.suits(request, badge) == (old @room).suits(request, badge)
-    }
-  }
-
   panels = send_panels(edit @room)
+
+  // Only `next` changes who had been seen, and it leaves its courtroom no request.
   proof request_order.same_order(
     panels,
     accepted.pending,
@@ -233,33 +229,10 @@ pub fn Clerk.handle(edit self, now: Time, event: Event) -> List<Notice> fails Re
     accepted,
     old @room,
   )
-  spec after_panels = @room
-  prove every panel in panels {
-    every badge: Badge {
-      accepted.suits(panel.request, badge) == (old @room).suits(panel.request, badge)
-    }
-  }
 
-  prove are_in_order(panels, old @room, accepted)
   turned_down = @room.turn_down_requests()
-  prove every request in @room.pending { after_panels.pending.has(request) }
-  prove if event is :close_day {
-    not after_panels.is_check_in_open and after_panels.open_courtrooms.is_empty()
-  } by {
-    prove every name: Courtroom { not after_panels.open_courtrooms.has(name) }
-    prove if after_panels.open_courtrooms.size > 0 {
-      after_panels.open_courtrooms.has(after_panels.open_courtrooms.keys()[0])
-    }
-  }
-
-  prove every request in @room.pending { not after_panels.can_fill_now(request) }
-  prove if event is :close_day { @room.pending.is_empty() } by {
-    prove every request in @room.pending { after_panels.can_fill_now(request) }
-    prove if @room.pending.size > 0 { @room.pending.has(@room.pending[0]) }
-  }
-
+  prove if event is :close_day { @room.pending.is_empty() }
   prove every request in @room.pending { @room.open_courtrooms.has(request.courtroom) }
-  prove if @room.pending.size > 0 { @room.open_courtrooms.has(@room.pending[0].courtroom) }
   prove if @room.open_courtrooms.is_empty() { @room.pending.is_empty() }
   spec before_release = @room
   leaving = @room.release_jurors()
@@ -268,49 +241,7 @@ pub fn Clerk.handle(edit self, now: Time, event: Event) -> List<Notice> fails Re
   }
 
   prove every request in turned_down { not before_release.could_fill(request) }
-  prove every request in turned_down {
-    request.size > @room.summoned.keys().count(
-      badge => (@room.is_within_reach(badge) or leaving.has(badge)) and @room.suits(request, badge)
-    )
-  } by {
-    count_same(
-      @room.summoned.keys(),
-      badge => before_release.is_within_reach(badge) and before_release.suits(request, badge),
-      badge => (@room.is_within_reach(badge) or leaving.has(badge)) and @room.suits(request, badge),
-    )
-  }
-
-  prove every badge: Badge { @room.ticket(badge) == accepted.ticket(badge) }
-  prove are_in_order(panels, old @room, @room)
-  prove every badge: Badge {
-    accepted.is_waiting(badge)
-      or (@room.place(badge) == accepted.place(badge) and not is_on_any(panels, badge))
-  }
-
-  prove every badge: Badge {
-    if is_on_any(panels, badge) { after_panels.place(badge) is some(:in_courtroom(_)) }
-  }
-
-  prove every badge: Badge {
-    if accepted.is_waiting(badge) {
-      after_panels.place(badge) is some(:waiting | :in_courtroom(_))
-    }
-  }
-
-  prove every badge: Badge {
-    if accepted.is_waiting(badge) {
-      @room.place(badge) is some(:waiting | :in_courtroom(_) | :released)
-    }
-  }
-
-  prove every badge: Badge {
-    if is_excused_or_seated(old @room, badge) { is_excused_or_seated(accepted, badge) }
-  }
-
-  spec first_notices = notices
   notices.append(follow_up_notices(panels, turned_down, leaving))
-  prove excused_in(notices) == excused_in(first_notices)
-  prove seated_in(notices) == seated_in(first_notices)
   prove panels_in(notices) == panels
   prove released_in(notices) == leaving
   prove turned_down_in(notices) == turned_down
@@ -630,6 +561,7 @@ fn apply(edit room: Room, now: Time, event: Event) -> List<Notice> {
     }
   }
 
+  claim if event is :close_day { room.open_courtrooms.is_empty() }
   claim if succeeds and event is not :close_day and is_asked_by_open_courtrooms(old room) {
     is_asked_by_open_courtrooms(room)
   }
