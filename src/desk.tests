@@ -157,7 +157,7 @@ fn pick_two_juries(courtroom: Text) -> List<Visit> {
   visits + [visit(:next_trial(courtroom)), visit(:more(courtroom, 1))]
 }
 
-test "trials that pick juries at once get only jurors that they may, in some order that explains it" {
+test "trials that pick juries at once get no wrong juror, and some order explains their panels" {
   reserve: Size? = each(none, 3)
   with Assembly = new_clerk(reserve), Journal = Entries.new() {
     var model = new_model(reserve)

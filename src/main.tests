@@ -703,3 +703,15 @@ test "a live day takes `more`, `excuse` and `next`, and stays open after them" w
     expect words.contains("103 Carla 09:00:00 0:00:00 1 excused at 09:00:00")
   })
 }
+
+test "each courtroom numbers its own trials, however many it has" with scenarios {
+  with_jurors(6, () => {
+    write_file("badges", "08:00 101\n08:00 102\n08:00 103\n08:00 104\n08:00 105\n08:00 106\n")
+    write_file("a", "{"09:00 more 1\n09:00 next\n".repeat(3)}11:00 more 1\n")
+    write_file("b", "10:00 more 1\n10:00 next\n12:00 more 1\n12:00 done\n")
+    day = replay_day("a b")
+    expect day.exit_code == 0 and day.stdout.contains("a seats 1 juror for trial 3:")
+    expect day.stdout.lines().filter_map(line => line.cut_text("seated in ").1)
+      == ["a, trial 1", "a, trial 2", "a, trial 3", "b, trial 1", "a, trial 4", "b, trial 2"]
+  })
+}

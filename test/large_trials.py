@@ -35,7 +35,8 @@ for number, name in enumerate(names):
     write(name, first_trial + second_trial)
 
 arguments = ["--replay", "summons.csv", *names, "--badges", "badges"]
-day = subprocess.run([os.environ["PROGRAM"], *arguments], stdout=subprocess.PIPE, text=True, check=True)
+command = [os.environ["PROGRAM"], *arguments]
+day = subprocess.run(command, stdout=subprocess.PIPE, text=True, check=True)
 summary = " ".join(day.stdout.split("\nSummary\n")[1].split())
 assert f"Seated {COURTROOMS} Excused {COURTROOMS * (PANEL - 1)} " in summary, summary
 assert f"Released after a panel {PANEL} " in summary, summary
