@@ -42,7 +42,8 @@ None.
 - `next` is refused if the trial has had no panel. Otherwise it withdraws the courtroom's pending
   requests, and then seats the jurors that it still has, if any, listed in waiting order.
 - Once a courtroom has had a `next` accepted, all its seated jurors' outcomes name their trials.
-- Excused jurors count as neither seated nor released. The summary has their row only if there are any.
+- Excused jurors count as neither seated nor released. The summary has a row for them if there are
+  any.
 - A feed that ends without `done` isn't taken to have said it, and its warning doesn't change the
   exit code. The day's close doesn't wait for it, so if it was the last feed, everybody goes home.
 - A named pipe never ends: when one writer leaves, the next may open it. One that's given as
@@ -59,8 +60,8 @@ None.
   request for more than the reserve may then be turned down.
 - Somebody who checks in after every courtroom is done is released at once.
 - A second swipe is refused, and the first time stands. Leading zeros in a badge are ignored.
-- A `return` or an `excuse` with any wrong badge in it moves nobody. A seated juror's badge is wrong,
-  and is reported as not being in the courtroom.
+- A `return` or an `excuse` with any wrong badge in it moves nobody. A seated juror's badge is
+  wrong, and is reported as not being in the courtroom.
 - Time in the room leaves out time spent in courtrooms.
 - Times are local and in whole seconds. In a live day they never run backward or stand still, go on
   past 24:00, and ignore a change to or from summer time. They follow the machine's clock when it's

@@ -14,13 +14,27 @@ or a file, whose name is the courtroom's. The badge reader's feed is `--badges`,
 | Badge reader | `104` | This juror checks in. |
 | | `done` | Check-in closes. |
 | Courtroom | `request 12` | Send 12 jurors, as soon as there are that many in the room. |
+| | `more 6` | Send 6 jurors whom our trial hasn't seen, as soon as the room has that many. |
 | | `return 101 107` | These jurors weren't seated. |
+| | `excuse 102 105` | These jurors go home from our courtroom, at once and for good. |
 | | `cancel` | Withdraw our pending requests. |
+| | `next` | Withdraw our requests, seat the jurors that we still have, and begin another trial. |
 | | `done` | We need nobody else today, and have seated the jurors that we still have. |
 
+A courtroom begins the day in trial 1, and a trial has *seen* every juror who was sent on any of its
+panels. Use `request` for a trial's first panel, or whenever any juror will do. Use `more` when a
+trial runs short, since `request` may bring back the very jurors that it has just returned. Those
+whom a `more` passes over keep their place for other requests. A `more` is turned down once too few
+unseen jurors are in the room, could be returned to it or could still check in.
+
+`next` is refused until the trial has had a panel. The jurors that it seats can't be returned or
+excused, so do that first. In a courtroom that has moved on to another trial, each seated juror's
+outcome names theirs.
+
 Jurors go home once every courtroom is done. With `--reserve N`, those who came back unseated go
-sooner, if no request is pending and N jurors stay. The day closes when every feed is done or has
-ended, or at Ctrl-C.
+sooner, if no request is pending and N jurors stay. The reserve counts everybody in the room, seen or
+not, so a `more` within the reserve may be turned down. The day closes when every feed is done or
+has ended, or at Ctrl-C.
 
 In a live day, use named pipes. A plain file is read once, at the start, and lines that are added
 later aren't seen. If a feed ends without `done`, a warning says so on standard error.
@@ -73,20 +87,26 @@ For each line, with all that follows from it (src/clerk.stet, and the modules th
 
 - A line is accepted just when it's valid. One that's refused changes nothing.
 - A panel is sent whole or not at all, and only a panel takes a juror to a courtroom. Its jurors are
-  all different and all come from the room. The only way out of a courtroom is to be returned by it,
-  so nobody is on two panels at once.
+  all different and all come from the room. The only way back from a courtroom is to be returned by
+  it, so nobody is on two panels at once.
+- `excuse` sends home just the jurors that it names, and `next` seats just those whom its courtroom
+  still has. A juror who is excused or seated stays so, and is on no other panel.
+- `more` never brings a juror whom its trial has seen. A trial has seen just those who were sent on
+  its panels, and only its courtroom's `next` begins another.
 - Panels take the earliest check-ins, and break ties by badge number. Nobody left in the room is
-  ahead of a juror who was sent. A juror's check-in time never changes.
+  ahead of a juror who was sent, except on a `more` for a trial that has seen them. A juror's
+  check-in time never changes.
 - No request is left pending that the room could fill. Of those that fit, the oldest goes first,
   and the rest keep their order.
 - A request is turned down just when it's larger than the jurors in the room, in open courtrooms and
-  still able to check in, taken together. Nothing later adds to those, so it could never be filled.
+  still able to check in, taken together. For a `more`, only the unseen ones count. Nothing later
+  adds to those, so it could never be filled, or for a `more`, never in that trial.
 - A request leaves the list only by being filled, turned down or withdrawn by its own courtroom, and
   that's recorded once. A courtroom, or check-in, closes only at its own `done` or the day's close.
 - Nobody is released while a request is pending. While any courtroom is open, only jurors who have
   been on a panel are released, only under a reserve, and never so many that it isn't kept. The
   reserve never changes. Once no courtroom is open, nothing is pending and the room is empty.
-- The panels and releases that the clerk reports name just the jurors who were sent or released.
+- The clerk's reports name just the jurors who were sent, released, excused or seated by `next`.
 
 From there to the output (src/desk.stet, src/main.stet, src/report.stet):
 
@@ -95,6 +115,7 @@ From there to the output (src/desk.stet, src/main.stet, src/report.stet):
 - The printer reads the journal without skipping or repeating an entry, and writes each one's lines
   until the day closes, a write fails or its wait for more is cut short. A panel's lines end with its
   courtroom and just its jurors, in order, and a release's with just the jurors who may go home.
+  Those for `excuse`, and for a `next` that seats anybody, end with just their jurors too.
 
 The proofs begin once a line has been parsed and given its time, and take the summons list, the
 courtrooms and the reserve as given. They're about calls that return, so they don't rule out a
@@ -103,12 +124,13 @@ between them pass values on unchanged, and that `atomic` keeps other tasks out, 
 
 ## What's only tested
 
-- The order of a line's log entries, the entries for check-ins, requests, returns and closings, and
-  which jurors go home under a reserve, and when. Generated days are compared with a plain version,
-  both small ones and those with up to 250 jurors and panels of 90.
-- The rest of what's printed: times, panel numbers, each juror's row and the summary's totals, and
-  that the printer wakes for each entry and writes nothing else. Generated recorded days run
-  through the command, and their whole output is compared with a plain version's.
+- The order of a line's log entries, the entries for check-ins, requests, returns and closings, the
+  courtroom and the order of the names in those for `excuse` and `next`, and which jurors go home
+  under a reserve, and when. Generated days are compared with a plain version, both small ones and
+  those with up to 250 jurors and panels of 90.
+- The rest of what's printed: times, panel and trial numbers, each juror's row and the summary's
+  totals, and that the printer wakes for each entry and writes nothing else. Generated recorded days
+  run through the command, and their whole output is compared with a plain version's.
 - Feeds that act at the same time. A simulation checks at each step that nobody is on two panels,
   and that some sequential order explains the panels. A script does a live day over named pipes.
 - The time that each swipe is given, which the waiting order rests on. Generated live days check
@@ -118,4 +140,6 @@ between them pass values on unchanged, and that `atomic` keeps other tasks out, 
 - That no file or pipe is read as two feeds, and no pipe by two runs. Scripts try many paths to one.
 - Following a pipe by its name. A script replaces pipes in many ways while they're being written,
   and checks that each line counts once, for its own feed.
-- Size. A day of 10,000 jurors takes under a second, and 50,000 about ten.
+- Size. A day of 10,000 jurors takes under a second, and 50,000 about ten. That doubles if
+  100 courtrooms wait on a `more` while they check in. Each pending `more` can add a count of the
+  jurors that its trial has seen to every line, so it's slower still if trials have seen thousands.
