@@ -2,7 +2,10 @@
 
 ## Open questions about the spec
 
-None.
+- What should happen if a juror who was returned by mistake has gone to another courtroom since? The
+  `recall` ticket's words would allow the recall, but it would put them on two panels, leave the
+  other panel short or unseat them, against rules 1, 2 and 11. So it's refused while the other
+  courtroom has them, and for good once it seats them. If it returns them, they can be recalled.
 
 ## Rules that must always hold
 
@@ -15,10 +18,13 @@ None.
 6. My courtroom's request isn't turned down while it could still be filled.
 7. A line that I write to my pipe counts once, and as mine.
 8. A run that's refused doesn't disturb the day that's running.
-9. A replay of separate feeds that has no `more`, `excuse` or `next` prints the log and the summary
-   that it did before.
+9. A replay of separate feeds that has no `more`, `excuse`, `next` or `recall` prints the log and the
+   summary that it did before.
 10. `more` never brings me a juror whom my trial has seen.
 11. Once I'm excused or seated, I'm on no other panel that day.
+12. A recall takes back every juror that it names, or nobody.
+13. Only a trial that returned me can recall me.
+14. If I'm recalled and then returned again, I keep my original check-in time.
 
 ## Other rules
 
@@ -38,6 +44,10 @@ None.
   to check in, taken together. So one that counts on absentees waits until check-in closes. Seated
   jurors don't count, and for a `more`, nor do those whom its trial has seen. So a courtroom's own
   `request` can take the jurors that its pending `more` needed.
+- A recall isn't a panel, so nobody is *sent* by it, and it waits for no juror or request. It may
+  leave fewer than the reserve in the room. It may also take jurors that a pending request needed,
+  which then waits until they're returned, and may be turned down if they aren't.
+- If two trials have both returned a juror, the first to recall them gets them.
 - `done` is final, and withdraws the courtroom's pending requests.
 - `next` is refused if the trial has had no panel. Otherwise it withdraws the courtroom's pending
   requests, and then seats the jurors that it still has, if any, listed in waiting order.
@@ -62,7 +72,8 @@ None.
 - A second swipe is refused, and the first time stands. Leading zeros in a badge are ignored.
 - A `return` or an `excuse` with any wrong badge in it moves nobody. A seated juror's badge is
   wrong, and is reported as not being in the courtroom.
-- Time in the room leaves out time spent in courtrooms.
+- Time in the room leaves out time spent in courtrooms. The time from a return to a recall counts as
+  time in the room.
 - Times are local and in whole seconds. In a live day they never run backward or stand still, go on
   past 24:00, and ignore a change to or from summer time. They follow the machine's clock when it's
   set forward, and stay that far ahead if it's then set back.
