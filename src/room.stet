@@ -10,6 +10,16 @@ pub type PanelSize = Int where it >= 1
 // or seats them to begin its next trial. Those whom it has when it closes are left there.
 pub type Place = waiting | in_courtroom(Courtroom) | released | excused | seated
 
+fn Place.words(self) -> Text {
+  match self {
+    :waiting => "is in the assembly room"
+    :in_courtroom(courtroom) => "is in {courtroom}"
+    :released => "has been released"
+    :excused => "has been excused"
+    :seated => "has been seated"
+  }
+}
+
 pub data Juror { checked_in: Time, place: Place = :waiting, has_been_on_panel: Bool = false }
 
 pub data Request {
@@ -22,10 +32,11 @@ pub data Request {
 // The jurors are in the order in which they were picked.
 pub data Panel { request: Request, jurors: List<Badge> }
 
-// The ways in which a courtroom lets go of the jurors that it names.
-pub table Dismissal | words: Str {
-  give_back         | "taken back"
-  excuse            | "excused"
+// The ways in which a courtroom moves the jurors that it names.
+pub table Move | words: Str {
+  give_back    | "taken back"
+  excuse       | "excused"
+  recall       | "recalled"
 }
 
 pub type Refusal =
@@ -33,8 +44,10 @@ pub type Refusal =
   | courtroom_done
   | not_summoned(Badge)
   | already_checked_in(Badge)
-  | not_in_this_courtroom(Badge, Dismissal)
-  | listed_twice(Badge, Dismissal)
+  | not_in_this_courtroom(Badge, Move)
+  | not_returned(Badge)
+  | not_in_room(Badge, Place)
+  | listed_twice(Badge, Move)
   | nothing_to_cancel
   | no_panel_yet
 
@@ -44,10 +57,11 @@ pub fn Refusal.message(self) -> Text {
     :courtroom_done => "this courtroom is done for the day"
     :not_summoned(badge) => "badge {badge} isn't on the summons list"
     :already_checked_in(badge) => "badge {badge} has already checked in"
-    :not_in_this_courtroom(badge, dismissal) =>
-      "badge {badge} isn't in this courtroom, so nobody is {dismissal.words}"
-    :listed_twice(badge, dismissal) =>
-      "badge {badge} is listed twice, so nobody is {dismissal.words}"
+    :not_in_this_courtroom(badge, move) =>
+      "badge {badge} isn't in this courtroom, so nobody is {move.words}"
+    :not_returned(badge) => "badge {badge} wasn't returned by this trial, so nobody is recalled"
+    :not_in_room(badge, place) => "badge {badge} {place.words()}, so nobody is recalled"
+    :listed_twice(badge, move) => "badge {badge} is listed twice, so nobody is {move.words}"
     :nothing_to_cancel => "this courtroom has no pending request"
     :no_panel_yet => "this trial has had no panel"
   }
@@ -89,8 +103,9 @@ pub type Room {
     }
   }
 
-  // Only the step that sends a whole panel, in waiting order, puts anybody in a courtroom.
-  claim every method except [send_next_panel] {
+  // Only the step that sends a whole panel, in waiting order, or a recall puts anybody in a
+  // courtroom.
+  claim every method except [send_next_panel, recall] {
     every badge, juror in @jurors {
       if juror.place is :in_courtroom(_) { (old self).place(badge) == juror.place }
     }
@@ -101,6 +116,7 @@ pub type Room {
     check_in,
     send_next_panel,
     take_back,
+    recall,
     excuse,
     end_trial,
     release_jurors,
@@ -618,14 +634,30 @@ spec fn Room.may_dismiss(self, courtroom: Str, badges: [Badge]) -> Bool {
     and every badge in badges { @place(badge) == :in_courtroom(courtroom) }
 }
 
-fn Room.check_dismissal(self, courtroom: Str, badges: [Badge], dismissal: Dismissal) {
+fn Room.check_dismissal(self, courtroom: Str, badges: [Badge], move: Move) {
   claim succeeds == @may_dismiss(courtroom, badges)
 
   @check_open(courtroom)
   for at, badge in badges {
-    if not @is_in(courtroom, badge) { fail Refusal.not_in_this_courtroom(badge, dismissal) }
-    if badges[..at].has(badge) { fail Refusal.listed_twice(badge, dismissal) }
+    if not @is_in(courtroom, badge) { fail Refusal.not_in_this_courtroom(badge, move) }
+    if badges[..at].has(badge) { fail Refusal.listed_twice(badge, move) }
   }
+}
+
+// Gives a courtroom back jurors that its trial has returned: all of them, or none if the list has a
+// mistake. They have to be in the room, so that no other courtroom loses a juror.
+pub fn Room.recall(edit self, courtroom: Str, badges: [Badge]) fails Refusal {
+  @check_open(courtroom)
+  for at, badge in badges {
+    // Whoever was on one of this trial's panels can only have got to the room by its `return`.
+    is_seen = @seen.get(courtroom) is some(seen) and seen.has(badge)
+    if not is_seen { fail Refusal.not_returned(badge) }
+    juror = @jurors.get(badge) else panic("a trial only sees jurors who have checked in")
+    if juror.place is not :waiting { fail Refusal.not_in_room(badge, juror.place) }
+    if badges[..at].has(badge) { fail Refusal.listed_twice(badge, :recall) }
+  }
+
+  move_jurors(edit @jurors, badges, :in_courtroom(courtroom))
 }
 
 fn Room.has_been_on_panel(self, badge: Badge) -> Bool {

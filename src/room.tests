@@ -66,6 +66,66 @@ test "a return with a mistake in it takes nobody back" {
   expect room.waiting_count() == 1
 }
 
+// Courtroom a has had jurors 1 to 3, and returned 2 and 3. Juror 4 has never been sent.
+fn room_after_return(reserve: Size? = none) -> Room {
+  var room = room_with([1, 2, 3, 4], reserve)
+  room.ask("a", 3)
+  expect room.next_panel() == "a [1, 2, 3]"
+  room.take_back("a", [2, 3])
+  room
+}
+
+test "a recalled juror leaves the line, and gets their place back if they're returned again" {
+  var room = room_after_return()
+  room.recall("a", [2])
+  room.ask("b", 1)
+  expect room.next_panel() == "b [3]"
+  room.take_back("a", [2])
+  room.ask("b", 2)
+  expect room.next_panel() == "b [2, 4]"
+}
+
+test "a recall with a mistake in it takes nobody" {
+  var room = room_after_return()
+  expect room.recall("b", [2]) fails :not_returned(2)
+  expect room.recall("a", [2, 4]) fails :not_returned(4)
+  expect room.recall("a", [2, 9]) fails :not_returned(9)
+  expect room.recall("a", [2, 1]) fails :not_in_room(1, :in_courtroom("a"))
+  expect room.recall("a", [2, 3, 2]) fails :listed_twice(2, :recall)
+  expect room.waiting_count() == 3
+}
+
+test "a recall takes nobody from another courtroom, from its jury or from home" {
+  var room = room_after_return(reserve: 1)
+  room.ask("b", 1)
+  expect room.next_panel() == "b [2]"
+  expect room.recall("a", [2]) fails :not_in_room(2, :in_courtroom("b"))
+  expect room.end_trial("b").1 == [2]
+  expect room.recall("a", [2]) fails :not_in_room(2, :seated)
+  expect room.release_jurors() == [3]
+  expect room.recall("a", [3]) fails :not_in_room(3, :released)
+  room.excuse("a", [1])
+  expect room.recall("a", [1]) fails :not_in_room(1, :excused)
+}
+
+test "of two trials that have returned a juror, the first to recall them gets them" {
+  var room = room_after_return()
+  room.ask("b", 1)
+  expect room.next_panel() == "b [2]"
+  room.take_back("b", [2])
+  (first, second) = each(("a", "b"), ("b", "a"))
+  room.recall(first, [2])
+  expect room.recall(second, [2]) fails :not_in_room(2, :in_courtroom(_))
+}
+
+test "a trial that has ended recalls nobody" {
+  var room = room_after_return()
+  expect room.end_trial("a").1 == [1]
+  expect room.recall("a", [2]) fails :not_returned(2)
+  expect room.close_courtroom("a").is_empty()
+  expect room.recall("a", [2]) fails :courtroom_done
+}
+
 test "a courtroom cancels only its own requests" {
   var room = room_with([])
   room.ask("a", 1)
