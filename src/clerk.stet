@@ -11,6 +11,7 @@ pub type Event =
   | more(Courtroom, PanelSize)
   | cancel(Courtroom)
   | give_back(Courtroom, List<Badge>)
+  | recall(Courtroom, List<Badge>)
   | excuse(Courtroom, List<Badge>)
   | next_trial(Courtroom)
   | close_courtroom(Courtroom)
@@ -24,6 +25,7 @@ pub type Notice =
   | turned_down(Request)
   | sent(Panel)
   | returned(Courtroom, List<Badge>)
+  | recalled(Courtroom, List<Badge>)
   | excused(Courtroom, List<Badge>)
   | seated(Courtroom, List<Badge>)
   | courtroom_done(Courtroom)
@@ -407,6 +409,9 @@ spec fn is_valid(room: Room, event: Event) -> Bool {
     )
       and badges.all_distinct(badge => badge)
       and badges.all(badge => room.place(badge) == :in_courtroom(courtroom))
+    :recall(courtroom, badges) => room.open_courtrooms.has(courtroom)
+      and badges.all_distinct(badge => badge)
+      and badges.all(badge => room.has_seen(courtroom, badge) and room.is_waiting(badge))
     :next_trial(courtroom) => room.open_courtrooms.has(courtroom) and room.seen.has(courtroom)
     :close_day => true
   }
@@ -584,6 +589,10 @@ fn apply(edit room: Room, now: Time, event: Event) -> List<Notice> {
     :give_back(courtroom, badges) => {
       room.take_back(courtroom, badges)
       [:returned(courtroom, badges)]
+    }
+    :recall(courtroom, badges) => {
+      room.recall(courtroom, badges)
+      [:recalled(courtroom, badges)]
     }
     :excuse(courtroom, badges) => {
       room.excuse(courtroom, badges)

@@ -8,7 +8,7 @@ pub type Sender = badge_reader | courtroom(Courtroom)
 
 pub table Mistake | message: Str {
   not_a_badge     | "expected a badge number or `done`"
-  not_a_command   | "expected `request SIZE`, `more SIZE`, `return BADGE...`, `excuse BADGE...`, `cancel`, `next` or `done`"
+  not_a_command   | "expected `request SIZE`, `more SIZE`, `return BADGE...`, `recall BADGE...`, `excuse BADGE...`, `cancel`, `next` or `done`"
   bad_size        | "a panel's size has to be a whole number, 1 or more"
   bad_badge       | "a badge has to be a whole number"
   no_time         | "expected a time first, such as 08:30 or 08:30:15"
@@ -30,6 +30,7 @@ fn parse(sender: Sender, line: [u8]) -> Event {
       ["request", size] => :request(courtroom, parse_size(size) else fail Mistake.bad_size)
       ["more", size] => :more(courtroom, parse_size(size) else fail Mistake.bad_size)
       ["return", _, ..] => :give_back(courtroom, parse_badges(words[1..]))
+      ["recall", _, ..] => :recall(courtroom, parse_badges(words[1..]))
       ["excuse", _, ..] => :excuse(courtroom, parse_badges(words[1..]))
       ["cancel"] => :cancel(courtroom)
       ["next"] => :next_trial(courtroom)

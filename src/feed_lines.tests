@@ -11,11 +11,12 @@ test "a courtroom's lines" {
   expect from_courtroom("request  12") == :request("a", 12)
   expect from_courtroom("more 03") == :more("a", 3)
   expect from_courtroom("return 7 3") == :give_back("a", [7, 3])
+  expect from_courtroom("recall 07 3") == :recall("a", [7, 3])
   expect from_courtroom("excuse 7 03") == :excuse("a", [7, 3])
   expect from_courtroom("cancel") == :cancel("a")
   expect from_courtroom("next") == :next_trial("a")
   expect from_courtroom("done") == :close_courtroom("a")
-  expect from_courtroom("{each("return", "excuse")} 7 x") fails :bad_badge
+  expect from_courtroom("{each("return", "recall", "excuse")} 7 x") fails :bad_badge
 }
 
 test "a size is a whole number from 1 up" {
@@ -32,6 +33,7 @@ test "a courtroom can say nothing else" {
       "more",
       "more 1 2",
       "return",
+      "recall",
       "excuse",
       "next 2",
       "done now",

@@ -11,7 +11,7 @@ import ./model_report
 const example = embed "../example/"
 const example_report: Str = embed "../test/example.out"
 
-const not_a_command: Str = "expected `request SIZE`, `more SIZE`, `return BADGE...`, `excuse BADGE...`, `cancel`, `next` or `done`"
+const not_a_command: Str = "expected `request SIZE`, `more SIZE`, `return BADGE...`, `recall BADGE...`, `excuse BADGE...`, `cancel`, `next` or `done`"
 
 // Runs a test's commands beside the files in example/.
 fn with_tool(scene: fn()) { scenarios.run(main, autostart: false, files: example, scene) }
@@ -41,6 +41,7 @@ fn feed_line(event: Event) -> (Text, Text) {
     :more(courtroom, size) => (courtroom, "more {size}")
     :cancel(courtroom) => (courtroom, "cancel")
     :give_back(courtroom, badges) => (courtroom, "return {badges.map(one => "{one}").join(" ")}")
+    :recall(courtroom, badges) => (courtroom, "recall {badges.map(one => "{one}").join(" ")}")
     :excuse(courtroom, badges) => (courtroom, "excuse {badges.map(one => "{one}").join(" ")}")
     :next_trial(courtroom) => (courtroom, "next")
     :close_courtroom(courtroom) => (courtroom, "done")
@@ -713,5 +714,163 @@ test "each courtroom numbers its own trials, however many it has" with scenarios
     expect day.exit_code == 0 and day.stdout.contains("a seats 1 juror for trial 3:")
     expect day.stdout.lines().filter_map(line => line.cut_text("seated in ").1)
       == ["a, trial 1", "a, trial 2", "a, trial 3", "b, trial 1", "a, trial 4", "b, trial 2"]
+  })
+}
+
+// Of eight jurors who are summoned, the first six check in, a minute apart.
+fn with_six_of_eight(scene: fn()) {
+  with_jurors(8, () => {
+    swipes = List.filled_by(6, at => "08:0{at} {101 + at}\n")
+    write_file("badges", "{swipes.join("")}08:45 done\n")
+    scene()
+  })
+}
+
+test "a recall takes back a return, and isn't counted as a panel" with scenarios {
+  with_six_of_eight(() => {
+    write_file(
+      "dept-1",
+      """
+        09:00 request 4
+        10:00 return 102 104
+        10:02 recall 104
+        10:03 return 103
+        11:00 done
+        """,
+    )
+
+    day = replay_day("dept-1")
+    expect day.stdout == trial_report("recall")
+    expect day.exit_code == 0 and day.stderr == ""
+  })
+}
+
+test "a recall doesn't wait for a pending request, and its jurors keep their times" with scenarios {
+  with_six_of_eight(() => {
+    write_file(
+      "dept-1",
+      """
+        09:00 request 4
+        09:40 return 102 103
+        09:45 recall 103 102
+        10:30 return 104 103 102
+        11:00 done
+        """,
+    )
+    write_file("dept-2", "09:30 request 5\n11:30 done\n")
+
+    day = replay_day("dept-1 dept-2")
+    expect day.stdout == trial_report("recall_pending")
+    expect day.exit_code == 0 and day.stderr == ""
+  })
+}
+
+test "a recall that's wrong, malformed or after `done` recalls nobody" with scenarios {
+  with_six_of_eight(() => {
+    write_file(
+      "dept-1",
+      """
+        09:00 request 3
+        10:00 return 102 103
+        10:10 recall 102 106
+        10:11 recall 102 101
+        10:12 recall 102 102
+        10:13 recall 102 105
+        10:14 recall
+        10:15 recall 102 x
+        10:20 recall 103
+        11:00 done
+        11:05 recall 102
+        """,
+    )
+    write_file("dept-2", "09:10 request 2\n10:05 return 105\n11:30 done\n")
+
+    day = replay_day("dept-1 dept-2")
+    expect day.stdout == trial_report("recall_mistakes")
+    expect day.exit_code == 1
+    expect day.stderr.lines() == [
+      "panels: dept-1, line 7: {not_a_command}",
+      "panels: dept-1, line 8: a badge has to be a whole number",
+      "panels: dept-1, line 3: badge 106 wasn't returned by this trial, so nobody is recalled",
+      "panels: dept-1, line 4: badge 101 is in dept-1, so nobody is recalled",
+      "panels: dept-1, line 5: badge 102 is listed twice, so nobody is recalled",
+      "panels: dept-1, line 6: badge 105 wasn't returned by this trial, so nobody is recalled",
+      "panels: dept-1, line 11: this courtroom is done for the day",
+    ]
+  })
+}
+
+test "`next` seats a recalled juror, and the new trial can't undo the last one's returns"
+    with scenarios {
+  with_six_of_eight(() => {
+    write_file(
+      "dept-1",
+      """
+        09:00 request 4
+        10:00 return 101 103 104
+        10:01 recall 101
+        10:30 next
+        10:35 recall 103
+        11:00 request 1
+        11:20 return 103
+        11:25 recall 103
+        12:00 done
+        """,
+    )
+
+    day = replay_day("dept-1")
+    expect day.stdout == trial_report("recall_next")
+    expect day.exit_code == 1
+    expect day.stderr.lines()
+      == ["panels: dept-1, line 5: badge 103 wasn't returned by this trial, so nobody is recalled"]
+  })
+}
+
+test "nobody is recalled from home, and a recalled juror may be excused" with scenarios {
+  with_six_of_eight(() => {
+    write_file(
+      "dept-1",
+      """
+        09:00 request 4
+        09:30 excuse 101
+        10:00 return 102 103 104
+        10:05 recall 102
+        10:06 recall 101
+        10:10 recall 104
+        10:20 excuse 104
+        11:00 done
+        """,
+    )
+
+    day = replay_day("dept-1 --reserve 4")
+    expect day.stdout == trial_report("recall_gone")
+    expect day.exit_code == 1
+    expect day.stderr.lines() == [
+      "panels: dept-1, line 4: badge 102 has been released, so nobody is recalled",
+      "panels: dept-1, line 5: badge 101 has been excused, so nobody is recalled",
+    ]
+  })
+}
+
+test "`more` passes over a juror who was recalled and returned again" with scenarios {
+  with_six_of_eight(() => {
+    write_file(
+      "dept-1",
+      """
+        09:00 request 4
+        09:30 return 102 103
+        09:35 more 2
+        09:50 recall 102
+        10:00 return 102 105
+        10:10 recall 103
+        10:20 more 1
+        10:30 request 1
+        11:00 done
+        """,
+    )
+
+    day = replay_day("dept-1")
+    expect day.stdout == trial_report("recall_more")
+    expect day.exit_code == 0 and day.stderr == ""
   })
 }

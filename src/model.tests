@@ -20,7 +20,8 @@ pub data Model {
   line: List<Person> = [],
   away: List<(Text, Person)> = [],
   requests: List<Request> = [],
-  seen: List<(Text, Int)> = [],  // each juror who was sent in a courtroom's trial
+  seen: List<(Text, Int)> = [],      // each juror who was sent in a courtroom's trial
+  returned: List<(Text, Int)> = [],  // each juror whom a courtroom has returned in its trial
 }
 
 pub fn new_model(reserve: Int?) -> Model {
@@ -177,7 +178,19 @@ fn Model.accept(edit self, now: Size, event: Event) -> List<Notice>? {
       if not @courtrooms.has(courtroom) or back.size != badges.size { return none }
       @away.retain(each => not back.has(each))
       for (_, person) in back { @join_line(person) }
+      for badge in badges { @returned.push_unique((courtroom, badge)) }
       notices.push(:returned(courtroom, badges))
+    }
+    :recall(courtroom, badges) => {
+      // Those who aren't in the line are with a courtroom or a jury, or have gone home.
+      back = @line.filter(person => {
+        @returned.has((courtroom, person.badge)) and badges.any(b => b == person.badge)
+      })
+
+      if not @courtrooms.has(courtroom) or back.size != badges.size { return none }
+      @line.retain(person => not back.has(person))
+      for person in back { @away.push((courtroom, person)) }
+      notices.push(:recalled(courtroom, badges))
     }
     :excuse(courtroom, badges) => {
       gone = @away.filter(((at, person)) => at == courtroom and badges.any(b => b == person.badge))
@@ -194,6 +207,7 @@ fn Model.accept(edit self, now: Size, event: Event) -> List<Notice>? {
       notices.push(:seated(courtroom, jury.sorted().map(((_, badge)) => badge)))
       @away.retain(((at, _)) => at != courtroom)
       @seen.retain(((at, _)) => at != courtroom)
+      @returned.retain(((at, _)) => at != courtroom)
     }
     :close_courtroom(courtroom) => {
       _ = @courtrooms.remove(try @courtrooms.find(courtroom))

@@ -45,6 +45,7 @@ fn heading(notice: Notice, earlier: [Entry]) -> Text {
       + "down: too few jurors are left today"
     :sent(panel) => "Panel {panel_count(earlier) + 1} goes to {panel.request.courtroom}:"
     :returned(courtroom, badges) => "{courtroom} returns {jurors(badges.size)}:"
+    :recalled(courtroom, badges) => "{courtroom} recalls {jurors(badges.size)}:"
     :excused(courtroom, badges) => "{courtroom} excuses {jurors(badges.size)}:"
     :seated(courtroom, []) => "{courtroom} seats nobody for trial {trial(courtroom, earlier)}"
     :seated(courtroom, jury) =>
@@ -68,7 +69,8 @@ fn moved_by(notice: Notice) -> List<Int> {
   match notice {
     :checked_in(badge) => [badge]
     :sent(panel) => panel.jurors.map(badge => Int(badge))
-    :returned(_, badges) | :released(badges) => badges.map(badge => Int(badge))
+    :returned(_, badges) | :recalled(_, badges) | :released(badges) =>
+      badges.map(badge => Int(badge))
     else => []
   }
 }
@@ -109,6 +111,8 @@ fn row(badge: Int, day: [Entry]) -> Text {
     "excused at {clock(time)}"
   } else if last.notice is :sent(panel) {
     seat(badge, panel.request.courtroom, day)
+  } else if last.notice is :recalled(courtroom, _) {
+    seat(badge, courtroom, day)
   } else {
     "released at {clock(last.time)}"
   }
@@ -127,7 +131,8 @@ fn totals(day: [Entry]) -> List<Text> {
 
   excused = summoned.filter(badge => excused_at(badge, day) is not none)
   seated = summoned.filter(badge => {
-    moves_of(badge, day).last()?.notice is some(:sent(_)) and not excused.has(badge)
+    moves_of(badge, day).last()?.notice is some(:sent(_) | :recalled(_, _))
+      and not excused.has(badge)
   })
 
   [

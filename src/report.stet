@@ -86,12 +86,17 @@ fn Report.add(edit self, entry: Entry) -> Text {
       courtroom = panel.request.courtroom
       @panels_sent += 1
       @longest_wait_for_panel = max(@longest_wait_for_panel, now - panel.request.made)
+      for badge in panel.jurors { @attendance_of(badge).panels += 1 }
       @move_jurors(panel.jurors, :in_courtroom(@trial_in(courtroom)), now)
       "Panel {@panels_sent} goes to {courtroom}:{@list(panel.jurors)}"
     }
     :returned(courtroom, badges) => {
       @move_jurors(badges, :in_room(now), now)
       "{courtroom} returns {jurors(badges.size)}:{@list(badges)}"
+    }
+    :recalled(courtroom, badges) => {
+      @move_jurors(badges, :in_courtroom(@trial_in(courtroom)), now)
+      "{courtroom} recalls {jurors(badges.size)}:{@list(badges)}"
     }
     :excused(courtroom, badges) => {
       @move_jurors(badges, :excused(now), now)
@@ -125,11 +130,14 @@ fn Report.move_jurors(edit self, badges: [Badge], to: Whereabouts, now: Time) {
   claim identical(@names, old @names)
 
   for badge in badges {
-    edit juror = @attendance.get(badge) else panic("a juror checks in before they move")
+    edit juror = @attendance_of(badge)
     if juror.whereabouts is :in_room(since) { juror.seconds_in_room += now - since }
-    if to is :in_courtroom(_) { juror.panels += 1 }
     juror.whereabouts = to
   }
+}
+
+fn Report.attendance_of(self, badge: Badge) -> edit Attendance {
+  @attendance.get(badge) else panic("a juror checks in before they move")
 }
 
 fn Report.name(self, badge: Badge) -> Str { @names.get(badge) else panic("they were summoned") }
