@@ -30,7 +30,7 @@ test "a whole day agrees with the plain version" (seed: u32, reserve: Reserve?) 
     }
 
     expect outcome(now, :close_day) == model.step(now, :close_day)
-    expect not is_anybody_sent_wrongly()
+    expect not is_anybody_sent_wrongly() and not is_anybody_recalled_wrongly()
   }
 }
 
@@ -46,7 +46,7 @@ test "a day at a real court's sizes agrees with the plain version" (seed: u32) {
     }
 
     expect outcome(60, :close_day) == model.step(60, :close_day)
-    expect not is_anybody_sent_wrongly()
+    expect not is_anybody_sent_wrongly() and not is_anybody_recalled_wrongly()
   }
 }
 
@@ -68,6 +68,8 @@ fn held_by(courtroom: Str) -> List<Badge> {
   for entry in Journal.starting_at(0) {
     if entry.notice is :sent(panel) and panel.request.courtroom == courtroom {
       held.extend(panel.jurors)
+    } else if entry.notice is :recalled(to, badges) and to == courtroom {
+      held.extend(badges)
     } else if entry.notice is :returned(from, badges)
           | :excused(from, badges)
           | :seated(from, badges)
@@ -180,6 +182,66 @@ test "trials that pick juries at once get no wrong juror, and some order explain
     expect visits.all(call => call.result is some(some(_)) or call.request is :next_trial(_))
     expect Journal.starting_at(0)
       .any(entry => entry.notice is :sent(panel) and panel.request.is_more)
+    violation = concurrency_check.find_violation(model, visits, (edit state, call) => {
+      call.result is some(notices) and state.step(60, call.request) == notices
+    })
+
+    expect violation is none
+  }
+}
+
+// Whether the journal shows a juror recalled by a trial that hadn't returned them, or from anywhere
+// but the room.
+fn is_anybody_recalled_wrongly() -> Bool {
+  var returned = List<(Text, Badge)>(), in_room = List<Badge>()
+  for entry in Journal.starting_at(0) {
+    match entry.notice {
+      :returned(courtroom, badges) => for badge in badges {
+        returned.push((courtroom, badge))
+        in_room.push(badge)
+      }
+      :recalled(courtroom, badges) => for badge in badges {
+        if not returned.has((courtroom, badge)) { return true }
+        _ = in_room.remove(in_room.find(badge) else return true)
+      }
+      :sent(panel) => in_room.retain(badge => not panel.jurors.has(badge))
+      :released(badges) => in_room.retain(badge => not badges.has(badge))
+      :seated(courtroom, _) => returned.retain(((at, _)) => at != courtroom)
+      else => {}
+    }
+  }
+
+  false
+}
+
+// Turns a panel away, tries to get it back, and seats whoever it then has.
+fn have_second_thoughts(courtroom: Text) -> List<Visit> {
+  var visits: List<Visit> = [visit(:request(courtroom, 2))]
+  panel = held_by(courtroom)
+  visits.push(visit(:give_back(courtroom, panel)))
+  visits + [visit(:recall(courtroom, panel)), visit(:next_trial(courtroom))]
+}
+
+test "a recall that races other courtrooms gets all its jurors or none, and shares nobody" {
+  reserve: Size? = each(none, 3)
+  with Assembly = new_clerk(reserve), Journal = Entries.new() {
+    var model = new_model(reserve)
+    for second, badge in [8, 6, 4, 2, 7, 5] {
+      expect outcome(second, :check_in(badge)) == model.step(second, :check_in(badge))
+    }
+
+    visits = always(
+      () => is_nobody_on_two_panels() and not is_anybody_recalled_wrongly(),
+      () => {
+        simulate(only: [], () => {
+          concurrency_check.merge(tasks.map(courtrooms, name => have_second_thoughts(name)))
+        })
+      },
+    )
+
+    // A recall is refused if another courtroom or the reserve beats it. The plain version says
+    // when.
+    expect visits.all(call => call.result is some(some(_)) or call.request is :recall(_, _))
     violation = concurrency_check.find_violation(model, visits, (edit state, call) => {
       call.result is some(notices) and state.step(60, call.request) == notices
     })

@@ -72,7 +72,7 @@ test "a recorded day prints just what the plain version does" (seed: u32, reserv
     var events = List<Event>()
     while events.is_empty() or rng.below(2) == 0 {
       event = random_event(edit rng, model)
-      if event is not :give_back(_, []) | :excuse(_, []) { events.push(event) }
+      if event is not :give_back(_, []) | :recall(_, []) | :excuse(_, []) { events.push(event) }
     }
 
     // Each second's lines go anywhere in their feed.
@@ -872,5 +872,58 @@ test "`more` passes over a juror who was recalled and returned again" with scena
     day = replay_day("dept-1")
     expect day.stdout == trial_report("recall_more")
     expect day.exit_code == 0 and day.stderr == ""
+  })
+}
+
+test "a juror whom another courtroom has, or has seated, can't be recalled" with scenarios {
+  with_six_of_eight(() => {
+    write_file(
+      "dept-1",
+      """
+        09:00 request 4
+        10:00 return 102 103 104
+        10:01 recall 103
+        10:31 recall 103
+        10:41 recall 102
+        11:05 recall 104
+        12:00 done
+        """,
+    )
+    write_file(
+      "dept-2",
+      """
+        09:30 request 3
+        10:30 return 103 104
+        10:40 next
+        10:50 request 1
+        11:00 done
+        """,
+    )
+
+    day = replay_day("dept-1 dept-2")
+    expect day.exit_code == 1
+    expect day.stderr.lines() == [
+      "panels: dept-1, line 3: badge 103 is in dept-2, so nobody is recalled",
+      "panels: dept-1, line 5: badge 102 has been seated, so nobody is recalled",
+      "panels: dept-1, line 6: badge 104 is in dept-2, so nobody is recalled",
+    ]
+
+    // Once dept-2 had returned 103 too, dept-1 could have them back.
+    words = day.stdout.words().list().join(" ")
+    expect words.contains("102 Ben 08:01:00 0:59:00 2 seated in dept-2, trial 1 103")
+    expect words.contains("103 Carla 08:02:00 0:59:00 2 seated in dept-1 104")
+    expect words.contains("104 Dev 08:03:00 1:17:00 3 seated in dept-2, trial 2 105")
+  })
+}
+
+test "a live day takes `recall`" with scenarios {
+  with_jurors(3, () => {
+    write_file("badges", "101\n102\n103\ndone\n")
+    write_file("a", "request 3\nreturn 102\nrecall 102\nreturn 103\ndone\n")
+    day = run_command("summons.csv a --badges badges")
+    expect day.exit_code == 0 and day.stderr == ""
+    words = day.stdout.words().list().join(" ")
+    expect words.contains("09:00:00 a recalls 1 juror: 102 Ben 09:00:00")
+    expect words.contains("102 Ben 09:00:00 0:00:00 1 seated in a 103")
   })
 }

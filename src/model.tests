@@ -31,7 +31,7 @@ pub fn new_model(reserve: Int?) -> Model {
 // Closing is rare, so that most days get busy first. Badges 0 and 9 aren't summoned.
 pub fn random_event(edit rng: random.Rng, model: Model) -> Event {
   courtroom = courtrooms[rng.below(3)]
-  match rng.below(53) {
+  match rng.below(59) {
     0 => :close_check_in
     1..=2 => :close_courtroom(courtroom)
     3..=5 => :cancel(courtroom)
@@ -51,6 +51,8 @@ pub fn random_event(edit rng: random.Rng, model: Model) -> Event {
     29..=33 => :more(courtroom, 1 + rng.below(3))
     34 => :more(courtroom, 4 + rng.below(6))
     35..=36 => :next_trial(courtroom)
+    37 => :recall(courtroom, [rng.below(10), rng.below(10)])
+    38..=42 => model.random_recall(courtroom, edit rng)
     else => :check_in(rng.below(10))
   }
 }
@@ -59,6 +61,20 @@ pub fn random_event(edit rng: random.Rng, model: Model) -> Event {
 fn Model.some_held_by(self, courtroom: Str, odds: Int, edit rng: random.Rng) -> List<Badge> {
   theirs = @away.filter(((at, _)) => at == courtroom and rng.below(odds) == 0)
   theirs.map(((_, person)) => person.badge)
+}
+
+// Names jurors whom some trial has returned. It's usually this courtroom's, and they're usually in
+// the room, but they may have gone anywhere since.
+fn Model.random_recall(self, courtroom: Str, edit rng: random.Rng) -> Event {
+  returner = rng.choice(@returned)?.0 else courtroom
+  is_careful = rng.below(2) == 0
+  named = @returned.filter(((at, badge)) => {
+    at == returner
+      and rng.below(3) > 0
+      and (not is_careful or @line.any(person => person.badge == badge))
+  })
+
+  :recall(if rng.below(5) > 0 { returner } else { courtroom }, named.map(((_, badge)) => badge))
 }
 
 // A day at a real court's sizes: up to 250 jurors, panels of up to 90, and any reserve or none.
@@ -71,7 +87,7 @@ pub fn new_busy_model(edit rng: random.Rng) -> Model {
 // Most of these are valid. Jurors arrive in crowds, and requests outrun the room, so they queue.
 pub fn random_busy_events(edit rng: random.Rng, model: Model) -> List<Event> {
   courtroom = courtrooms[rng.below(3)]
-  match rng.below(27) {
+  match rng.below(30) {
     0..=3 => model.expected.first_items(rng.below(60)).map(badge => :check_in(badge))
     4..=6 => [:request(courtroom, 1 + rng.below(90))]
     7..=9 => [:request(courtroom, 1 + rng.below(14))]
@@ -84,6 +100,7 @@ pub fn random_busy_events(edit rng: random.Rng, model: Model) -> List<Event> {
     20..=21 => [:more(courtroom, 1 + rng.below(90))]
     22..=23 => [:more(courtroom, 1 + rng.below(14))]
     24..=25 => [:next_trial(courtroom)]
+    26..=28 => [model.random_recall(courtroom, edit rng)]
     else => [random_event(edit rng, model)]
   }
 }
