@@ -82,6 +82,9 @@ pub fn Clerk.handle(edit self, now: Time, event: Event) -> List<Notice> fails Re
     }
   }
 
+  // Those who are said to be recalled are just the ones whom the line names.
+  claim if succeeds { recalled_in(result) == recalled_by(event) }
+
   // Those who are said to be excused or seated are just the ones who were.
   claim if succeeds {
     every badge: Badge {
@@ -123,6 +126,40 @@ pub fn Clerk.handle(edit self, now: Time, event: Event) -> List<Notice> fails Re
         }
     }
   }
+
+  // A recall takes back every juror that it names. Each was in the room, and so on no other panel,
+  // and had been returned by this trial.
+  claim if succeeds and event is :recall(courtroom, badges) {
+    every badge in badges {
+      (old @room).is_waiting(badge)
+        and has_returned(old @room, courtroom, badge)
+        and @room.place(badge) == :in_courtroom(courtroom)
+    }
+  }
+
+  // A juror counts as returned by a trial only from its own `return`, and no longer than it lasts.
+  claim if succeeds {
+    every courtroom: Courtroom {
+      every badge: Badge {
+        if has_returned(@room, courtroom, badge) {
+          (event is :give_back(from, badges) and from == courtroom and badges.has(badge))
+            or (has_returned(old @room, courtroom, badge) and event != :next_trial(courtroom))
+        }
+      }
+    }
+  }
+
+  // No courtroom loses a juror but by its own line.
+  claim if succeeds {
+    every badge: Badge {
+      if (old @room).place(badge) is some(:in_courtroom(courtroom)) {
+        @room.place(badge) == :in_courtroom(courtroom) or is_letting_go(event, courtroom)
+      }
+    }
+  }
+
+  // A recall fills no request.
+  claim if succeeds and event is :recall(_, _) { panels_in(result).is_empty() }
 
   // Nobody else leaves the room, or moves at all, unless the line itself moves them.
   claim if succeeds {
@@ -221,7 +258,9 @@ pub fn Clerk.handle(edit self, now: Time, event: Event) -> List<Notice> fails Re
 
   var notices = apply(edit @room, now, event)
   spec accepted = @room
+  proof if event is :recall(_, _) { no_easier_to_fill(old @room, accepted) }
   panels = send_panels(edit @room)
+  prove if event is :recall(_, _) { panels.is_empty() }
 
   // Only `next` changes who had been seen, and it leaves its courtroom no request.
   proof request_order.same_order(
@@ -254,7 +293,7 @@ fn follow_up_notices(panels: [Panel], turned_down: [Request], leaving: [Badge]) 
   claim panels_in(result) == panels
   claim released_in(result) == leaving
   claim turned_down_in(result) == turned_down
-  claim withdrawn_in(result).is_empty()
+  claim withdrawn_in(result).is_empty() and recalled_in(result).is_empty()
   claim excused_in(result).is_empty() and seated_in(result).is_empty()
 
   var notices = panels.map(panel => Notice.sent(panel))
@@ -269,6 +308,10 @@ spec fn panels_in(notices: [Notice]) -> [Panel] {
 
 spec fn released_in(notices: [Notice]) -> [Badge] {
   notices.flat_map(notice => if notice is :released(badges) { badges } else { [] })
+}
+
+spec fn recalled_in(notices: [Notice]) -> [Badge] {
+  notices.flat_map(notice => if notice is :recalled(_, badges) { badges } else { [] })
 }
 
 spec fn excused_in(notices: [Notice]) -> [Badge] {
@@ -309,6 +352,14 @@ spec fn withdrawn_by(event: Event, before: Room) -> [Request] {
   }
 }
 
+spec fn recalled_by(event: Event) -> [Badge] {
+  if event is :recall(_, badges) { badges } else { [] }
+}
+
+spec fn is_letting_go(event: Event, courtroom: Courtroom) -> Bool {
+  event is :give_back(from, _) | :excuse(from, _) | :next_trial(from) and from == courtroom
+}
+
 // The pending requests once the event has been accepted, before anything follows. A new one is
 // last.
 spec fn requests_after(event: Event, now: Time, before: Room) -> [Request] {
@@ -332,7 +383,7 @@ spec fn ready_jurors(before: Room, event: Event) -> [Badge] {
 
 // Whether this juror is in the room once the event has been accepted, before anything follows.
 spec fn is_ready(before: Room, event: Event, badge: Badge) -> Bool {
-  before.is_waiting(badge)
+  (before.is_waiting(badge) and not recalled_by(event).has(badge))
     or event == :check_in(badge)
     or (event is :give_back(_, badges) and badges.has(badge))
 }
@@ -340,12 +391,21 @@ spec fn is_ready(before: Room, event: Event, badge: Badge) -> Bool {
 // Where this juror is once the event has been accepted, before anything follows.
 spec fn place_after(before: Room, event: Event, badge: Badge) -> Place? {
   if is_ready(before, event, badge) { return :waiting }
+  if event is :recall(courtroom, badges) and badges.has(badge) { return :in_courtroom(courtroom) }
   if event is :excuse(_, badges) and badges.has(badge) { return :excused }
   if event is :next_trial(courtroom) and before.place(badge) == :in_courtroom(courtroom) {
     return :seated
   }
 
   before.place(badge)
+}
+
+// The room keeps no list of returns. They're those whom the trial has seen, and has neither kept
+// nor excused.
+spec fn has_returned(room: Room, courtroom: Courtroom, badge: Badge) -> Bool {
+  room.has_seen(courtroom, badge)
+    and room.place(badge) != :in_courtroom(courtroom)
+    and room.place(badge) != :excused
 }
 
 spec fn is_newly(place: Place, badge: Badge, before: Room, after: Room) -> Bool {
@@ -432,6 +492,10 @@ fn send_panels(edit room: Room) -> List<Panel> {
   claim every request in room.pending { not room.can_fill_now(request) }
   claim identical(room.open_courtrooms, (old room).open_courtrooms)
     and room.is_check_in_open == (old room).is_check_in_open
+  claim if (old room).pending.all(request => not (old room).can_fill_now(request)) {
+    result.is_empty()
+  }
+
   claim has_sent(result, old room, room)
   claim has_filled(result, old room, room)
   claim every request in room.pending { (old room).pending.has(request) }
@@ -446,6 +510,10 @@ fn send_panels(edit room: Room) -> List<Panel> {
 
   var panels = List<Panel>()
   loop {
+    invariant if (old room).pending.all(request => not (old room).can_fill_now(request)) {
+      panels.is_empty() and identical(room, old room)
+    }
+
     invariant has_sent(panels, old room, room)
     invariant has_filled(panels, old room, room)
     invariant every request in room.pending { (old room).pending.has(request) }
@@ -478,6 +546,22 @@ proof fn fits_as_before(panels: [Panel], before: Room, after: Room) {
         and not is_on_any(panels, badge)
         and before.suits(request, badge),
     )
+  }
+}
+
+// A room that has only lost jurors can fill no request that it couldn't before.
+proof fn no_easier_to_fill(before: Room, after: Room) {
+  require identical(after.summoned, before.summoned)
+  require every courtroom: Courtroom {
+    identical(after.seen.get(courtroom), before.seen.get(courtroom))
+  }
+
+  require every badge: Badge {
+    if after.is_waiting(badge) { before.is_waiting(badge) }
+  }
+
+  claim every request: Request {
+    if after.can_fill_now(request) { before.can_fill_now(request) }
   }
 }
 
@@ -566,6 +650,7 @@ fn apply(edit room: Room, now: Time, event: Event) -> List<Notice> {
     }
   }
 
+  claim if succeeds { recalled_in(result) == recalled_by(event) }
   claim if event is :close_day { room.open_courtrooms.is_empty() }
   claim if succeeds and event is not :close_day and is_asked_by_open_courtrooms(old room) {
     is_asked_by_open_courtrooms(room)

@@ -39,7 +39,7 @@ pub fn Report.add_all(edit self, entries: [Entry]) -> List<Text> {
 }
 
 // A panel's lines end with its courtroom and just its jurors, in order, and so do the lists of
-// those who are released, excused or seated.
+// those who are released, recalled, excused or seated.
 spec fn ends_with_its_jurors(lines: [u8], entry: Entry, names: Names) -> Bool {
   match entry.notice {
     :sent(panel) => lines.ends_with(
@@ -51,7 +51,8 @@ spec fn ends_with_its_jurors(lines: [u8], entry: Entry, names: Names) -> Bool {
     )
     :released(badges) =>
       lines.ends_with(" may go home:".bytes + listing(badges, names) + "\n".bytes)
-    :excused(_, badges) => lines.ends_with(":".bytes + listing(badges, names) + "\n".bytes)
+    :recalled(_, badges) | :excused(_, badges) =>
+      lines.ends_with(":".bytes + listing(badges, names) + "\n".bytes)
     :seated(_, jury) =>
       jury.is_empty() or lines.ends_with(":".bytes + listing(jury, names) + "\n".bytes)
     else => true

@@ -83,7 +83,7 @@ pub type Room {
   claim every badge, _ in @jurors { @summoned.has(badge) }
   claim every courtroom: Courtroom {
     every badge: Badge {
-      if @has_seen(courtroom, badge) { @jurors.has(badge) }
+      if @has_seen(courtroom, badge) { @has_had_chance(badge) }
     }
   }
 
@@ -647,6 +647,21 @@ fn Room.check_dismissal(self, courtroom: Str, badges: [Badge], move: Move) {
 // Gives a courtroom back jurors that its trial has returned: all of them, or none if the list has a
 // mistake. They have to be in the room, so that no other courtroom loses a juror.
 pub fn Room.recall(edit self, courtroom: Str, badges: [Badge]) fails Refusal {
+  claim succeeds
+    == (@open_courtrooms.has(courtroom)
+      and badges.all_distinct(badge => badge)
+      and every badge in badges { @has_seen(courtroom, badge) and (old self).is_waiting(badge) })
+  claim if fails { identical(self, old self) }
+  claim if succeeds {
+    every badge: Badge {
+      if badges.has(badge) {
+        @place(badge) == :in_courtroom(courtroom)
+      } else {
+        @jurors.get(badge) == (old @jurors).get(badge)
+      }
+    }
+  }
+
   @check_open(courtroom)
   for at, badge in badges {
     // Whoever was on one of this trial's panels can only have got to the room by its `return`.
