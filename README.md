@@ -16,6 +16,7 @@ or a file, whose name is the courtroom's. The badge reader's feed is `--badges`,
 | Courtroom | `request 12` | Send 12 jurors, as soon as there are that many in the room. |
 | | `more 6` | Send 6 jurors whom our trial hasn't seen, as soon as the room has that many. |
 | | `return 101 107` | These jurors weren't seated. |
+| | `recall 107` | Returning these jurors was a mistake, and they're ours again at once. |
 | | `excuse 102 105` | These jurors go home from our courtroom, at once and for good. |
 | | `cancel` | Withdraw our pending requests. |
 | | `next` | Withdraw our requests, seat the jurors that we still have, and begin another trial. |
@@ -26,6 +27,13 @@ panels. Use `request` for a trial's first panel, or whenever any juror will do. 
 trial runs short, since `request` may bring back the very jurors that it has just returned. Those
 whom a `more` passes over keep their place for other requests. A `more` is turned down once too few
 unseen jurors are in the room, could be returned to it or could still check in.
+
+A courtroom may `recall` jurors whom it has returned during its current trial, while they're in the
+assembly room. So it can't recall one who has been released, excused or seated, or whom another
+courtroom has now. If any badge is wrong or is listed twice, nobody is recalled. A recall isn't a
+panel: it fills no request, doesn't wait for pending ones, and counts in neither `Panels` nor
+`Panels sent`. The time since the return counts as time in the room. The jurors keep their check-in
+times, and the trial has still seen them.
 
 `next` is refused until the trial has had a panel. The jurors that it seats can't be returned or
 excused, so do that first. In a courtroom that has moved on to another trial, each seated juror's
@@ -86,16 +94,18 @@ killed can't be resumed.
 For each line, with all that follows from it (src/clerk.stet, and the modules that it uses):
 
 - A line is accepted just when it's valid. One that's refused changes nothing.
-- A panel is sent whole or not at all, and only a panel takes a juror to a courtroom. Its jurors are
-  all different and all come from the room. The only way back from a courtroom is to be returned by
-  it, so nobody is on two panels at once.
+- A panel is sent whole or not at all, and only a panel or a recall takes a juror to a courtroom.
+  Their jurors are all different and all come from the room. The only way back from a courtroom is
+  to be returned by it, so nobody is on two panels at once.
+- `recall` takes back every juror that it names, or nobody, and only those whom its trial has
+  returned. It fills no request, and no courtroom loses a juror but by its own line.
 - `excuse` sends home just the jurors that it names, and `next` seats just those whom its courtroom
   still has. A juror who is excused or seated stays so, and is on no other panel.
 - `more` never brings a juror whom its trial has seen. A trial has seen just those who were sent on
   its panels, and only its courtroom's `next` begins another.
 - Panels take the earliest check-ins, and break ties by badge number. Nobody left in the room is
-  ahead of a juror who was sent, except on a `more` for a trial that has seen them. A juror's
-  check-in time never changes.
+  ahead of a juror who was sent on one, except on a `more` for a trial that has seen them. A juror's
+  check-in time never changes, even if they're recalled and returned again.
 - No request is left pending that the room could fill. Of those that fit, the oldest goes first,
   and the rest keep their order.
 - A request is turned down just when it's larger than the jurors in the room, in open courtrooms and
@@ -106,7 +116,8 @@ For each line, with all that follows from it (src/clerk.stet, and the modules th
 - Nobody is released while a request is pending. While any courtroom is open, only jurors who have
   been on a panel are released, only under a reserve, and never so many that it isn't kept. The
   reserve never changes. Once no courtroom is open, nothing is pending and the room is empty.
-- The clerk's reports name just the jurors who were sent, released, excused or seated by `next`.
+- The clerk's reports name just the jurors who were sent, recalled, released, excused or seated by
+  `next`.
 
 From there to the output (src/desk.stet, src/main.stet, src/report.stet):
 
@@ -115,7 +126,7 @@ From there to the output (src/desk.stet, src/main.stet, src/report.stet):
 - The printer reads the journal without skipping or repeating an entry, and writes each one's lines
   until the day closes, a write fails or its wait for more is cut short. A panel's lines end with its
   courtroom and just its jurors, in order, and a release's with just the jurors who may go home.
-  Those for `excuse`, and for a `next` that seats anybody, end with just their jurors too.
+  Those for `recall`, `excuse` and a `next` that seats anybody end with just their jurors too.
 
 The proofs begin once a line has been parsed and given its time, and take the summons list, the
 courtrooms and the reserve as given. They're about calls that return, so they don't rule out a
@@ -125,9 +136,9 @@ between them pass values on unchanged, and that `atomic` keeps other tasks out, 
 ## What's only tested
 
 - The order of a line's log entries, the entries for check-ins, requests, returns and closings, the
-  courtroom and the order of the names in those for `excuse` and `next`, and which jurors go home
-  under a reserve, and when. Generated days are compared with a plain version, both small ones and
-  those with up to 250 jurors and panels of 90.
+  courtroom in those for `recall`, `excuse` and `next`, the order of the names in the last two, and
+  which jurors go home under a reserve, and when. Generated days are compared with a plain version,
+  both small ones and those with up to 250 jurors and panels of 90.
 - The rest of what's printed: times, panel and trial numbers, each juror's row and the summary's
   totals, and that the printer wakes for each entry and writes nothing else. Generated recorded days
   run through the command, and their whole output is compared with a plain version's.
@@ -143,3 +154,4 @@ between them pass values on unchanged, and that `atomic` keeps other tasks out, 
 - Size. A day of 10,000 jurors takes under a second, and 50,000 about ten. That doubles if
   100 courtrooms wait on a `more` while they check in. Each pending `more` can add a count of the
   jurors that its trial has seen to every line, so it's slower still if trials have seen thousands.
+  Recalling 50,000 jurors, at once and then one by one with a request pending, takes about 16 s.
