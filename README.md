@@ -91,54 +91,69 @@ killed can't be resumed.
 
 ## What's proved
 
-For each line, with all that follows from it (src/clerk.stet, and the modules that it uses):
+These rules hold for every line that reaches the *clerk*, the code that makes the day's decisions
+(src/clerk.stet, and the modules that it uses).
 
-- A line is accepted just when it's valid. One that's refused changes nothing.
-- A panel is sent whole or not at all, and only a panel or a recall takes a juror to a courtroom.
-  Their jurors are all different and all come from the room. The only way back from a courtroom is
-  to be returned by it, so nobody is on two panels at once.
-- `recall` takes back every juror that it names, or nobody, and only those whom its trial has
-  returned. It fills no request, and no courtroom loses a juror but by its own line.
+Panels:
+
+- Nobody is on two panels at once. Only a panel or a recall takes a juror to a courtroom, and only
+  from the assembly room. They stay until that courtroom returns, excuses or seats them.
+- A panel is sent whole or not at all, and has nobody on it twice.
+- A panel takes the earliest check-ins, and a tie goes to the lower badge number. Only `more` passes
+  anybody over, and it never brings a juror whom its trial has seen.
+- A juror's check-in time never changes, even if they're returned, recalled and returned again.
+- A trial has seen just those who were sent on its panels. Only its courtroom's `next` ends it.
+
+Requests:
+
+- A request never waits if the room can fill it. Of those that fit, the oldest goes first, and the
+  rest keep their order.
+- A request is turned down when, and only when, too few jurors are left for it. That counts those in
+  the room, those in open courtrooms and those who can still check in, and that total never grows.
+  For a `more`, it counts only those whom the trial hasn't seen.
+- A request stays pending until it's filled, turned down or withdrawn by its own courtroom, and
+  that's recorded once.
+
+Recalling, seating and going home:
+
+- `recall` takes back every juror that it names, or nobody. It takes only those whom its trial has
+  returned and who are in the room, and it fills no request.
 - `excuse` sends home just the jurors that it names, and `next` seats just those whom its courtroom
   still has. A juror who is excused or seated stays so, and is on no other panel.
-- `more` never brings a juror whom its trial has seen. A trial has seen just those who were sent on
-  its panels, and only its courtroom's `next` begins another.
-- Panels take the earliest check-ins, and break ties by badge number. Nobody left in the room is
-  ahead of a juror who was sent on one, except on a `more` for a trial that has seen them. A juror's
-  check-in time never changes, even if they're recalled and returned again.
-- No request is left pending that the room could fill. Of those that fit, the oldest goes first,
-  and the rest keep their order.
-- A request is turned down just when it's larger than the jurors in the room, in open courtrooms and
-  still able to check in, taken together. For a `more`, only the unseen ones count. Nothing later
-  adds to those, so it could never be filled, or for a `more`, never in that trial.
-- A request leaves the list only by being filled, turned down or withdrawn by its own courtroom, and
-  that's recorded once. A courtroom, or check-in, closes only at its own `done` or the day's close.
-- Nobody is released while a request is pending. While any courtroom is open, only jurors who have
-  been on a panel are released, only under a reserve, and never so many that it isn't kept. The
-  reserve never changes. Once no courtroom is open, nothing is pending and the room is empty.
-- The clerk's reports name just the jurors who were sent, recalled, released, excused or seated by
-  `next`.
+- Nobody is released from the room while a request is pending. An `excuse` doesn't wait for that.
+- While any courtroom is open, jurors are released only under a reserve, only if they've been on a
+  panel, and only if the reserve is still in the room afterward. The reserve never changes.
+- A courtroom, or check-in, closes only at its own `done` or the day's close. Once no courtroom is
+  open, nothing is pending and the room is empty.
 
-From there to the output (src/desk.stet, src/main.stet, src/report.stet):
+Mistakes and the log (also src/desk.stet, src/main.stet and src/report.stet):
 
-- Only `submit` reaches the clerk or adds to the journal. It records just what the clerk reported,
-  once, at a time no earlier than the last entry's. Nothing in the journal is changed or lost.
-- The printer reads the journal without skipping or repeating an entry, and writes each one's lines
-  until the day closes, a write fails or its wait for more is cut short. A panel's lines end with its
-  courtroom and just its jurors, in order, and a release's with just the jurors who may go home.
-  Those for `recall`, `excuse` and a `next` that seats anybody end with just their jurors too.
+- The clerk refuses a line only for a mistake, such as a wrong badge or a request after `done`. A
+  line that's refused changes nothing.
+- What the clerk does is recorded once, and never changed. The record's times never run backward.
+- The log prints each entry of that record once and in order, until the day closes, a write fails or
+  the run is stopped.
+- Each panel's entry names its courtroom and just its jurors. The lists of those who are released,
+  recalled, excused or seated by `next` name just those jurors too.
 
-The proofs begin once a line has been parsed and given its time, and take the summons list, the
-courtrooms and the reserve as given. They're about calls that return, so they don't rule out a
-panic or a hang. The clerk, the journal and the printer are proved one by one: that the shared ports
-between them pass values on unchanged, and that `atomic` keeps other tasks out, rests on Stet.
+What the proofs leave out:
+
+- Getting a line to the clerk: reading it, giving it its time, and handing it over once, as the
+  right courtroom's. So "earliest" means by the time that a swipe was given, which can be later than
+  the swipe. REVIEWS.md has a case of that, and one of lost lines.
+- Reading the summons list and the options, and anything that happened in an earlier run. After a
+  restart, a juror who is still in a courtroom can swipe again and be sent to another.
+- A crash or a hang.
+- That lines which arrive together are handled one at a time, and that values pass unchanged from
+  the clerk to the record and the log. Those rest on Stet's `atomic` and shared ports.
 
 ## What's only tested
 
-- The order of a line's log entries, the entries for check-ins, requests, returns and closings, the
-  courtroom in those for `recall`, `excuse` and `next`, the order of the names in the last two, and
-  which jurors go home under a reserve, and when. Generated days are compared with a plain version,
-  both small ones and those with up to 250 jurors and panels of 90.
+- The order of a line's log entries, and of the names in each list, so also that a panel is printed
+  in waiting order. The entries for check-ins, requests, returns and closings, and the courtroom in
+  those for `recall`, `excuse` and `next`. Which jurors go home under a reserve, and when. Generated
+  days are compared with a plain version, both small ones and those with up to 250 jurors and panels
+  of 90.
 - The rest of what's printed: times, panel and trial numbers, each juror's row and the summary's
   totals, and that the printer wakes for each entry and writes nothing else. Generated recorded days
   run through the command, and their whole output is compared with a plain version's.
