@@ -244,6 +244,29 @@ test "the day doesn't begin if its files are wrong" with scenarios {
   })
 }
 
+test "a second `--badges` or `--reserve` is refused by name" with scenarios {
+  with_tool(() => {
+    write_file("north", "08:00 101\n")
+    write_file("south", "08:05 102\n")
+    write_file("dept-1", "09:00 request 1\n")
+    (name, options) = each(
+      ("--badges", "--badges north --badges south"),
+      ("--badges", "--badges=north --reserve 1 --badges north"),
+      ("--reserve", "--badges north --reserve 2 --reserve 0"),
+      ("--reserve", "--reserve 2 --badges north --reserve=2"),
+    )
+    expect run_command("{each("", "--replay")} summons.csv dept-1 {options}")
+      == refusal("{name} was given twice (see --help)")
+  })
+}
+
+test "a second `--replay` loses nothing, and is allowed" with scenarios {
+  with_tool(() => {
+    expect run_command("--replay summons.csv dept-4 dept-7 --badges badges --replay")
+      == CommandResult { stdout: example_report }
+  })
+}
+
 test "a file can't be the badge reader's feed and a courtroom's too" with scenarios {
   with_tool(() => {
     write_file("dept-1", "08:00 101\n09:00 request 1\n10:00 done\n")
