@@ -8,6 +8,8 @@ prints each panel's list as it's sent, and at the end each juror's time in the r
 
 SUMMONS is a CSV file with the columns `badge` and `name`. Each COURTROOM is a *feed*: a named pipe
 or a file, whose name is the courtroom's. The badge reader's feed is `--badges`, or standard input.
+There's only one, and several doors can write to one pipe. A second `--badges` or `--reserve` is
+refused.
 
 | Feed | Line | Meaning |
 |-|-|-|

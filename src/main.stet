@@ -137,7 +137,7 @@ fn run(options: Options) -> Exit {
 }
 
 fn main() -> u8 {
-  options = cli.read<Options>("panels") catch e { return cli.report(e) }
+  options = cli.read<Options>("panels", reject_repeats: true) catch e { return cli.report(e) }
   exit = run(options) catch stop {
     io.print_error("panels: {stop.message}")
     stop.exit
