@@ -2,10 +2,7 @@
 
 ## Open questions about the spec
 
-- What should happen if a juror who was returned by mistake has gone to another courtroom since? The
-  `recall` ticket's words would allow the recall, but it would put them on two panels, leave the
-  other panel short or unseat them, against rules 1, 2 and 11. So it's refused while the other
-  courtroom has them, and for good once it seats them. If it returns them, they can be recalled.
+None.
 
 ## Rules that must always hold
 
@@ -47,6 +44,8 @@
 - A recall isn't a panel, so nobody is *sent* by it, and it waits for no juror or request. It may
   leave fewer than the reserve in the room. It may also take jurors that a pending request needed,
   which then waits until they're returned, and may be turned down if they aren't.
+- A recall is refused while another courtroom has the juror, and for good once that one seats them.
+  If it returns them, they can be recalled.
 - If two trials have both returned a juror, the first to recall them gets them.
 - `done` is final, and withdraws the courtroom's pending requests.
 - `next` is refused if the trial has had no panel. Otherwise it withdraws the courtroom's pending
