@@ -950,3 +950,40 @@ test "a live day takes `recall`" with scenarios {
     expect words.contains("102 Ben 09:00:00 0:00:00 1 seated in a 103")
   })
 }
+
+test "a badge reader that ends its lines with CR checks jurors in at once" with scenarios {
+  with_jurors(3, () => {
+    write_file("a", "done\n")
+    day = start_command("summons.csv a")
+    day.type_text("101\r102\r")
+    expect becomes_true(1s, () => times_of(day.stdout(), "checks in").size == 2)
+  })
+}
+
+test "CR ends a comment in a recorded feed" with scenarios {
+  with_jurors(3, () => {
+    write_file("badges", "# north door\r08:00 103\r08:01 101\r08:02 102\r08:30 done\r")
+    write_file("dept-1", "# morning\r09:00 request 2\r09:30 return 101\r10:00 done\r")
+    expect replay_day("dept-1") == CommandResult { stdout: trial_report("cr") }
+  })
+}
+
+test "CR LF is one ending, and CR CR LF is two" with scenarios {
+  with_jurors(4, () => {
+    write_file("dept-1", "09:00 request 3\n10:00 done\n")
+    badges = "08:00 104\r\n08:01 102\r\r\n08:02 103\n08:03 104\r08:04 101\r\n"
+    expect run_command("--replay summons.csv dept-1", input: badges) == CommandResult {
+      exit_code: 1,
+      stdout: trial_report("mixed_endings"),
+      stderr: "panels: badge reader, line 5: badge 104 has already checked in\n",
+    }
+  })
+}
+
+test "a recorded feed's last line needs no ending" with scenarios {
+  with_jurors(3, () => {
+    write_file("badges", "08:00 102\r08:01 103\r08:02 101")
+    write_file("dept-1", "09:00 request 3\n09:30 return 103\n10:00 done")
+    expect replay_day("dept-1") == CommandResult { stdout: trial_report("no_last_ending") }
+  })
+}
