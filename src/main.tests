@@ -987,3 +987,67 @@ test "a recorded feed's last line needs no ending" with scenarios {
     expect replay_day("dept-1") == CommandResult { stdout: trial_report("no_last_ending") }
   })
 }
+
+// A line of a badge feed, and what has to come of it. `end` is the offset just past its text.
+data Written { end: Size, check_in: Int?, message: Text? }
+
+// Returns a badge feed with every kind of line and ending, each swipe beginning with `prefix`.
+fn random_badge_feed(edit rng: random.Rng, prefix: Str) -> (Text, List<Written>) {
+  var feed = if rng.below(4) == 0 { "\u{feff}" } else { "" }, written = List<Written>()
+  for at in 0..8 {
+    stranger = "panels: badge reader, line {at + 1}: badge {at} isn't on the summons list"
+    (text, check_in, message): (Text, Int?, Text?) = match rng.below(5) {
+      0 => ("", none, none)
+      1 => ("# {101 + at}", none, none)
+      2 => ("{prefix}{at}", none, stranger)
+      else => ("{prefix}{101 + at}", 101 + at, none)
+    }
+
+    feed.add(text)
+    written.push(Written { end: feed.size, check_in, message })
+
+    // An LF straight after a CR wouldn't be an ending of its own.
+    endings = ["\r", "\r\n", "\n"]
+    feed.add(endings[rng.below(if feed.ends_with("\r") { 2 } else { 3 })])
+  }
+
+  (feed, written)
+}
+
+fn is_answer_to(written: [Written], log: Str, errors: Str) -> Bool {
+  check_ins = log.lines().filter(line => line.ends_with("checks in"))
+  check_ins.filter_map(line => line.words().get(1)?.to_int())
+      == written.filter_map(line => line.check_in)
+    and errors.lines().map(line => copy line) == written.filter_map(line => line.message)
+}
+
+test "a live line is answered once, as soon as it ends, however it ends or is cut up" (seed: u32)
+    with scenarios {
+  var rng = random.new(seed)
+  (feed, written) = random_badge_feed(edit rng, "")
+  cuts = List.filled_by(feed.size, at => at + 1).filter(at => at == feed.size or rng.below(3) == 0)
+  with_jurors(8, () => {
+    write_file("a", "done\n")
+    day = start_command("summons.csv a")
+    var sent = 0
+    for cut in cuts {
+      day.type_bytes(feed.bytes[sent..cut])
+      sent = cut
+      wait(100ms)
+      expect is_answer_to(written.filter(line => line.end < cut), day.stdout(), day.stderr())
+    }
+  })
+}
+
+test "a recorded line is answered once, however it ends, or if it doesn't" (seed: u32)
+    with scenarios {
+  var rng = random.new(seed)
+  (feed, written) = random_badge_feed(edit rng, "08:00 ")
+  size = if rng.below(2) == 0 { feed.size } else { written[7].end }
+  with_jurors(8, () => {
+    write_file("a", "")
+    write_file("badges", feed[..size])
+    day = replay_day("a")
+    expect is_answer_to(written, day.stdout, day.stderr)
+  })
+}
