@@ -81,5 +81,5 @@ None.
   that's accepted. Within a second, check-ins go first, by badge number, and then the courtrooms in
   the order named.
 - Once a live day has closed, nothing more is read, so a line after the last `done` gets no answer.
-- A line ends at LF or CR LF, but not at CR alone. One that a writer leaves unfinished counts too.
+- A line that a writer leaves unfinished counts too.
 - Blank lines in a feed, and those that begin with `#`, are ignored.

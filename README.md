@@ -46,6 +46,9 @@ sooner, if no request is pending and N jurors stay. The reserve counts everybody
 not, so a `more` within the reserve may be turned down. The day closes when every feed is done or
 has ended, or at Ctrl-C.
 
+In every feed, a line or a comment ends at LF or CR. CR LF is one ending, even if its halves arrive
+apart.
+
 In a live day, use named pipes. A plain file is read once, at the start, and lines that are added
 later aren't seen. If a feed ends without `done`, a warning says so on standard error.
 

@@ -5,6 +5,7 @@ import io
 import ./feed_lines { Sender }
 import ./named_pipe { NamedPipe }
 import ./pipe_lock { NameLocks }
+import ./splitter { Line, Splitter }
 
 // With no file, it's standard input.
 pub data Feed { sender: Sender, file: cli.File? }
@@ -75,10 +76,25 @@ fn Feed.turn_to_open(self) -> Int {
   if details?.kind != :pipe { 0 } else if details?.links != 1 { 1 } else { 2 }
 }
 
-pub fn Feed.open(self) -> io.Reader { io.reader_or_stdin(@path()) }
+// A feed that's read once, to its end.
+pub unique type Stream {
+  reader: io.Reader,
+  splitter: Splitter = Splitter.new(),
+  has_ended: Bool = false,
+}
+
+pub fn Feed.open(self) -> Stream { Stream { reader: io.reader_or_stdin(@path()) } }
+
+// Reads some more, and returns the lines that end there. It's none once there are no more.
+pub fn Stream.read_lines(edit self) -> List<Line>? {
+  if @has_ended { return none }
+  if @reader.next() is some(chunk) { return @splitter.add(chunk) }
+  @has_ended = true
+  @splitter.finish()
+}
 
 // Where a live feed's lines come from. Only a named pipe has no end.
-pub type Input = named(NamedPipe) | once(io.Reader)
+pub type Input = named(NamedPipe) | once(Stream)
 
 // A named pipe takes over the feed's locks, since they have to follow its name.
 pub fn Feed.open_live(self, edit locks: NameLocks, all_feeds: Frozen<List<Path>>) -> Input {
@@ -90,11 +106,11 @@ pub fn Feed.open_live(self, edit locks: NameLocks, all_feeds: Frozen<List<Path>>
   :once(@open())
 }
 
-// Reads the next line, or returns none at the feed's end.
-pub fn Feed.next_live_line(self, edit input: Input) -> List<u8>? {
+// Reads the next lines, or returns none at the feed's end.
+pub fn Feed.next_live_lines(self, edit input: Input) -> List<Line>? {
   match edit input {
-    :once(reader) => reader.read_line()
-    :named(pipe) => pipe.read_line(
+    :once(stream) => stream.read_lines()
+    :named(pipe) => pipe.read_lines(
       trouble => io.print_error(
         "panels: {@name_and_path()} {trouble.message}, so it can't be read for now"
       )

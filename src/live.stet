@@ -7,6 +7,7 @@ import ./desk
 import ./feed { Feed, Input }
 import ./feed_lines
 import ./pipe_lock { NameLocks }
+import ./splitter { Line }
 
 // The feeds that haven't yet said `done` or come to their end.
 shared port Unfinished = FeedSet { has, remove, is_empty }
@@ -47,17 +48,20 @@ pub fn run(feeds: [Feed], edit locks: [NameLocks]) -> Bool {
 fn Listener.listen(edit self, position: Int) {
   var line_number = 0
   while not Unfinished.is_empty() {
-    line = @next_line(position) else break
-    line_number += 1
-    if @handle(line, line_number) is :was_done { Unfinished.remove(position) }
+    lines = @next_lines(position) else break
+    for line in lines {
+      if Unfinished.is_empty() { break }
+      line_number += 1
+      if @handle(line, line_number) is :was_done { Unfinished.remove(position) }
+    }
   }
 
   Unfinished.remove(position)
   if Unfinished.is_empty() { tasks.cancel_siblings() }
 }
 
-fn Listener.next_line(edit self, position: Int) -> List<u8>? {
-  line = @source.next_live_line(edit @input) catch e {
+fn Listener.next_lines(edit self, position: Int) -> List<Line>? {
+  lines = @source.next_live_lines(edit @input) catch e {
     if e.reason is not :canceled {
       io.print_error("panels: {e}")
       @is_clean = false
@@ -66,20 +70,20 @@ fn Listener.next_line(edit self, position: Int) -> List<u8>? {
     return none
   }
 
-  if line is none and Unfinished.has(position) and not tasks.is_canceled() {
+  if lines is none and Unfinished.has(position) and not tasks.is_canceled() {
     io.print_error(
       "panels: {@source.name()} has ended without `done`, so nothing more is read from it"
     )
   }
 
-  line
+  lines
 }
 
 type Handled = was_done | other
 
-fn Listener.handle(edit self, line: [u8], line_number: Int) -> Handled {
-  if feed_lines.is_blank_or_comment(line) { return :other }
-  event = feed_lines.parse_live(@source.sender, line) catch mistake {
+fn Listener.handle(edit self, line: Line, line_number: Int) -> Handled {
+  if feed_lines.is_blank_or_comment(line.text) { return :other }
+  event = feed_lines.parse_live(@source.sender, line.text) catch mistake {
     return @leave_out(line_number, mistake.message)
   }
 

@@ -2,16 +2,13 @@
 // can come from its own `echo`, and a new pipe may take the name.
 import file_details
 import io
-import streams { LineReader }
-import system
 import tasks
 import ./pipe_lock { NameLocks }
+import ./splitter { Line, Splitter }
 
 // Together, these have to stay well under the two seconds that README.md promises.
 const time_between_looks = 250ms
 const time_to_replace = 1s
-
-const byte_order_mark = "\u{feff}"
 
 pub table Trouble | message: Str {
   missing         | "is missing"
@@ -53,11 +50,12 @@ pub fn NamedPipe.open(
   NamedPipe { path, locks, all_feeds, pipes: [try Pipe.of(io.open(path))] }
 }
 
-// Returns none only if the task is canceled. Calls `warn` once for each spell without a pipe.
-pub fn NamedPipe.read_line(edit self, warn: fn(Trouble)) -> List<u8>? {
+// Waits for more lines, and returns none only if the task is canceled. Calls `warn` once for each
+// spell without a pipe.
+pub fn NamedPipe.read_lines(edit self, warn: fn(Trouble)) -> List<Line>? {
   loop {
     for edit pipe in @pipes {
-      if pipe.lines.pop_front() is some(line) { return line }
+      if not pipe.lines.is_empty() { return replace(edit pipe.lines, []) }
     }
 
     if tasks.is_canceled() { return none }
@@ -129,8 +127,8 @@ unique type Pipe {
   offset: Size = 0,
   has_name: Bool = true,
   state: State = :unused,
-  splitter: LineReader = LineReader.new(system.no_limit),
-  lines: Deque<List<u8>> = Deque(),
+  splitter: Splitter = Splitter.new(),
+  lines: List<Line> = [],
 }
 
 // A handle that has seen a writer ends at once whenever there's none, but a fresh one waits for the
@@ -159,17 +157,13 @@ fn Pipe.may_have_writer(self, all_feeds: [Path]) -> Bool {
 
 // Waits for more bytes, or for the writers to leave. That ends a line that they left unfinished.
 fn Pipe.read(edit self) {
-  var chunk = @next_chunk()
-  have_left = chunk is none
-  var bytes = take chunk else []
-  while @splitter.next_from_buffer(edit bytes, have_left) catch _ { panic("it has no limit") } {
-    line = @splitter.line()
-    unmarked = if @splitter.number == 1 { line.strip_prefix(byte_order_mark) } else { none }
-    @lines.push_back(copy (unmarked else line))
+  if @next_chunk() is some(chunk) {
+    @lines.append(@splitter.add(chunk))
+    @state = :reading
+  } else {
+    @lines.append(@splitter.finish())
+    @state = :writers_left
   }
-
-  @state = if have_left { :writers_left } else { :reading }
-  if have_left { @splitter = LineReader.new(system.no_limit) }
 }
 
 fn Pipe.next_chunk(edit self) -> List<u8>? {

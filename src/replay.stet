@@ -11,17 +11,19 @@ data Line { time: Time, feed: Size, number: Int, event: Event }
 pub fn run(feeds: [Feed]) -> Bool {
   var lines = List<Line>(), is_clean = true
   for at, source in feeds {
-    var reader = source.open(), number = 0
-    while reader.read_line() is some(text) {
-      number += 1
-      if feed_lines.is_blank_or_comment(text) { continue }
-      (time, event) = feed_lines.parse_timed(source.sender, text) catch mistake {
-        source.complain(number, mistake.message)
-        is_clean = false
-        continue
-      }
+    var stream = source.open(), number = 0
+    while stream.read_lines() is some(more) {
+      for line in more {
+        number += 1
+        if feed_lines.is_blank_or_comment(line.text) { continue }
+        (time, event) = feed_lines.parse_timed(source.sender, line.text) catch mistake {
+          source.complain(number, mistake.message)
+          is_clean = false
+          continue
+        }
 
-      lines.push(Line { time, feed: at, number, event })
+        lines.push(Line { time, feed: at, number, event })
+      }
     }
   }
 
