@@ -1,5 +1,6 @@
 #!/usr/bin/env python3
 """Checks where a line ends on a named pipe, which the simulated machine doesn't have."""
+import subprocess
 import time
 
 from live_day import Day, courthouse, wait_until
@@ -33,5 +34,28 @@ def cr_lf_is_one_ending_even_from_two_writers():
         assert day.errors == ["panels: badge reader, line 4: badge 102 has already checked in"]
 
 
+def no_ending(feed, number):
+    return f"panels: {feed}, line {number}: no line ending"
+
+
+def text_that_a_writer_leaves_unfinished_is_refused():
+    with courthouse("badges", "d1"), Day(*FEEDS) as day:
+        write("badges", "101")
+        day.expect_errors(no_ending("badge reader", 1))
+        write("d1", "request 12\nrequest 1")
+        day.expect_errors(no_ending("badge reader", 1), no_ending("d1", 2))
+        assert day.stop() == 1
+        assert day.count("checks in") == 0 and day.count("asks for") == 1
+
+
+def unfinished_swipes_in_a_row_are_refused_for_that():
+    with courthouse("badges", "d1"), Day(*FEEDS) as day:
+        subprocess.run("for b in 101 102 103 104; do printf $b > badges; done", shell=True)
+        assert wait_until(lambda: day.errors) and day.stop() == 1 and day.count("checks in") == 0
+        assert all(error.endswith("no line ending") for error in day.errors), day.errors
+
+
 cr_ends_a_line_at_once()
 cr_lf_is_one_ending_even_from_two_writers()
+text_that_a_writer_leaves_unfinished_is_refused()
+unfinished_swipes_in_a_row_are_refused_for_that()

@@ -117,6 +117,9 @@ class Day:
     def expect(self, text, seconds=PATIENCE):
         assert wait_until(lambda: self.count(text), seconds), (text, self.log, self.errors)
 
+    def expect_errors(self, *errors):
+        assert wait_until(lambda: self.errors == list(errors)), (errors, self.errors)
+
     def exit_code(self):
         """Waits for the run to end."""
         self.process.wait(PATIENCE)
