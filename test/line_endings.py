@@ -1,5 +1,6 @@
 #!/usr/bin/env python3
 """Checks where a line ends on a named pipe, which the simulated machine doesn't have."""
+import re
 import subprocess
 import time
 
@@ -55,7 +56,64 @@ def unfinished_swipes_in_a_row_are_refused_for_that():
         assert all(error.endswith("no line ending") for error in day.errors), day.errors
 
 
+TEXT = "request 12\n # note\r\n\t\nrequest 345\rrequest 6\r\n"
+CUTS = {f"d{size}": TEXT[:size] for size in range(len(TEXT) + 1)}
+
+
+def check_cuts(day, does_unfinished_count):
+    """Each courtroom has said its part of TEXT. Checks all that came of it, and stops the day."""
+    requests, errors = [], []
+    for name, text in CUTS.items():
+        lines = re.split("\r\n|\r|\n", text)
+        for number, line in enumerate(lines, start=1):
+            if line.strip()[:1] in ["", "#"]:
+                continue
+            if number == len(lines) and not does_unfinished_count:
+                errors.append(no_ending(name, number))
+            elif size := re.fullmatch(r"request (\d+)", line):
+                requests.append((name, size[1]))
+            else:
+                errors.append(f"panels: {name}, line {number}: expected")
+
+    def answers():
+        asked = [line.split() for line in day.log if "asks for" in line]
+        refused = [error.split(" `")[0] for error in day.errors if ", line " in error]
+        return sorted((words[1], words[4]) for words in asked), sorted(refused)
+
+    expected = sorted(requests), sorted(errors)
+    assert wait_until(lambda: answers() == expected), (answers(), expected)
+    assert day.stop() == 1 and answers() == expected
+
+
+def wherever_a_writer_is_cut_off_only_whole_lines_count():
+    with courthouse("badges", *CUTS), Day(*CUTS, "--badges", "badges") as day:
+        for name, text in CUTS.items():
+            write(name, text)
+        check_cuts(day, does_unfinished_count=False)
+
+
+def the_last_line_of_a_file_needs_no_ending():
+    with courthouse("badges"):
+        for name, text in CUTS.items():
+            write(name, text)
+        with Day(*CUTS, "--badges", "badges") as day:
+            check_cuts(day, does_unfinished_count=True)
+
+
+def nor_does_the_last_line_of_a_pipe_that_ends():
+    for options, prefix in [([], ""), (["--replay"], "08:00 ")]:
+        with courthouse("badges", "d1"):
+            writer = subprocess.Popen(f"printf '{prefix}101' > badges", shell=True)
+            with open("badges") as badges, Day(*options, "d1", stdin=badges) as day:
+                write("d1", f"{prefix}done" + ("" if options else "\n"))
+                assert writer.wait() == 0 and day.exit_code() == 0
+                assert day.count("101 Juror checks in") == 1 and day.count("d1 is done") == 1
+
+
 cr_ends_a_line_at_once()
 cr_lf_is_one_ending_even_from_two_writers()
 text_that_a_writer_leaves_unfinished_is_refused()
 unfinished_swipes_in_a_row_are_refused_for_that()
+wherever_a_writer_is_cut_off_only_whole_lines_count()
+the_last_line_of_a_file_needs_no_ending()
+nor_does_the_last_line_of_a_pipe_that_ends()

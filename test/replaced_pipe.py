@@ -85,15 +85,22 @@ def open_writer(pipe):
     return opened[0]
 
 
-def use_and_replace(pipe, lines, rng):
-    """Writes these lines, some by way of old pipes and in halves, and replaces the pipe as it goes."""
+def use_and_replace(pipe, lines, cut_off, rng):
+    """Writes these lines, some by way of old pipes and in halves, and replaces the pipe as it goes.
+
+    Now and then, a writer also leaves some text with no ending, which is added to `cut_off`.
+    """
     held = []  # each is a writer, and what it has yet to write
     for replace in rng.sample(REPLACEMENTS * 2, 12):
         for _ in range(rng.randrange(3)):
             say(pipe, lines.pop(), LIMIT)
         writer = open_writer(pipe)
         if rng.randrange(2):
-            line = lines.pop().encode() + rng.choice([b"\n", b"\r\n", b""])
+            if ending := rng.choice(["\n", "\r\n", "\r", ""]):
+                line = (lines.pop() + ending).encode()
+            else:
+                line = lines[-1].encode()
+                cut_off.append(line)
             half = rng.choice([0, 1])
             os.write(writer, line[:half])
             held.append((writer, line[half:]))
@@ -128,9 +135,11 @@ def every_line_counts_once_for_its_own_feed_whatever_is_replaced(seed):
             os.mkdir(os.path.dirname(pipe))
             os.mkfifo(pipe)
         with Day("--badges", *feeds) as day:
+            cut_off = {pipe: [] for pipe in feeds}
             threads = [
                 threading.Thread(
-                    target=use_and_replace, args=(pipe, lines, random.Random(f"{seed} {pipe}"))
+                    target=use_and_replace,
+                    args=(pipe, lines, cut_off[pipe], random.Random(f"{seed} {pipe}")),
                 )
                 for pipe, lines in feeds.items()
             ]
@@ -144,11 +153,15 @@ def every_line_counts_once_for_its_own_feed_whatever_is_replaced(seed):
                 return sorted(entry for entry in entries if "asks" in entry or "checks" in entry)
 
             assert wait_until(lambda: heard() == sorted(expected)), (day.errors, heard())
-            for pipe in feeds:
+            unfinished = sum(map(len, cut_off.values()))
+            assert wait_until(lambda: len(day.errors) == unfinished), day.errors
+            assert all(error.endswith(": no line ending") for error in day.errors), day.errors
+            for count, (pipe, name) in enumerate(zip(feeds, ["badge reader", *courtrooms]), 1):
                 assert "in use" in refusal(pipe)
                 say(pipe, "oops")
-            assert wait_until(lambda: len(day.errors) == len(feeds)), day.errors
-            assert all(f", line {len(numbers) + 1}: " in error for error in day.errors), day.errors
+                assert wait_until(lambda: len(day.errors) == unfinished + count), day.errors
+                number = len(numbers) + len(cut_off[pipe]) + 1
+                assert day.errors[-1].startswith(f"panels: {name}, line {number}: "), day.errors
             assert day.stop() == 1 and heard() == sorted(expected)
 
 
