@@ -13,7 +13,7 @@ None.
 4. If I come back unseated, I keep my original check-in time.
 5. I'm not sent home while I'm still owed a chance to serve.
 6. My courtroom's request isn't turned down while it could still be filled.
-7. A line that I write to my pipe counts once, and as mine.
+7. A line that I write to my pipe, with its ending, counts once, and as mine.
 8. A run that's refused doesn't disturb the day that's running.
 9. A replay of separate feeds that has no `more`, `excuse`, `next` or `recall` prints the log and
    the summary that it did before.
@@ -81,5 +81,4 @@ None.
   that's accepted. Within a second, check-ins go first, by badge number, and then the courtrooms in
   the order named.
 - Once a live day has closed, nothing more is read, so a line after the last `done` gets no answer.
-- A line that a writer leaves unfinished counts too.
 - Blank lines in a feed, and those that begin with `#`, are ignored.

@@ -47,7 +47,10 @@ not, so a `more` within the reserve may be turned down. The day closes when ever
 has ended, or at Ctrl-C.
 
 In every feed, a line or a comment ends at LF or CR. CR LF is one ending, even if its halves arrive
-apart.
+apart. In a replay, a file, or a pipe that ends, the last line needs no ending. On a live day's named
+pipe it does, so use `echo` and not `printf 101`. Text that's left without one when its writers have
+gone is reported as having `no line ending` and left out, unless it's blank or a comment. But a pipe
+can't show where a writer stopped, so such text may still be joined to the next writer's line.
 
 In a live day, use named pipes. A plain file is read once, at the start, and lines that are added
 later aren't seen. If a feed ends without `done`, a warning says so on standard error.

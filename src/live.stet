@@ -83,6 +83,7 @@ type Handled = was_done | other
 
 fn Listener.handle(edit self, line: Line, line_number: Int) -> Handled {
   if feed_lines.is_blank_or_comment(line.text) { return :other }
+  if line.is_cut_off { return @leave_out(line_number, "no line ending") }
   event = feed_lines.parse_live(@source.sender, line.text) catch mistake {
     return @leave_out(line_number, mistake.message)
   }

@@ -155,13 +155,14 @@ fn Pipe.may_have_writer(self, all_feeds: [Path]) -> Bool {
   file_details.metadata_of(@file).links == 0 or not all_feeds.any(path => leads_to(path, @stat))
 }
 
-// Waits for more bytes, or for the writers to leave. That ends a line that they left unfinished.
+// Waits for more bytes, or for the writers to leave. That cuts off a line that they left
+// unfinished.
 fn Pipe.read(edit self) {
   if @next_chunk() is some(chunk) {
     @lines.append(@splitter.add(chunk))
     @state = :reading
   } else {
-    @lines.append(@splitter.finish())
+    @lines.append(@splitter.cut_off())
     @state = :writers_left
   }
 }

@@ -2,7 +2,8 @@
 
 const byte_order_mark = "\u{feff}"
 
-pub data Line { text: List<u8> }
+// A line is cut off if it has no ending, and nothing shows that its writer had finished it.
+pub data Line { text: List<u8>, is_cut_off: Bool = false }
 
 pub type Splitter {
   unfinished: List<u8> = [],
@@ -36,6 +37,11 @@ pub fn Splitter.finish(edit self) -> List<Line> {
   lines: List<Line> = if @unfinished.is_empty() { [] } else { [@take_line()] }
   @is_first_line = true
   lines
+}
+
+// As `finish`, for when that line may not be all that its writer meant to say.
+pub fn Splitter.cut_off(edit self) -> List<Line> {
+  @finish().map(line => Line { ..line, is_cut_off: true })
 }
 
 fn Splitter.take_line(edit self) -> Line {
