@@ -1051,3 +1051,26 @@ test "a recorded line is answered once, however it ends, or if it doesn't" (seed
     expect is_answer_to(written, day.stdout, day.stderr)
   })
 }
+
+test "a swipe that's only half written when the day is stopped is reported" with scenarios {
+  with_jurors(3, () => {
+    write_file("a", "done\n")
+    day = start_command("summons.csv a")
+    day.type_text("101\n102")
+    wait(2s)
+    day.signal(:term)
+    expect day.wait_for_exit(1s) == 1
+    expect day.stderr() == "panels: badge reader, line 2: no line ending\n"
+  })
+}
+
+test "a swipe that's read along with the day's last `done` is reported" with scenarios {
+  with_jurors(3, () => {
+    write_file("a", "done\n")
+    day = start_command("summons.csv a")
+    wait(1s)
+    day.type_text("done\n101\n")
+    expect day.wait_for_exit(1s) == 1
+    expect day.stderr() == "panels: badge reader, line 2: check-in has closed\n"
+  })
+}
