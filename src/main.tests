@@ -1014,10 +1014,13 @@ fn random_badge_feed(edit rng: random.Rng, prefix: Str) -> (Text, List<Written>)
   (feed, written)
 }
 
-fn is_answer_to(written: [Written], log: Str, errors: Str) -> Bool {
+fn checked_in(log: Str) -> List<Int> {
   check_ins = log.lines().filter(line => line.ends_with("checks in"))
   check_ins.filter_map(line => line.words().get(1)?.to_int())
-      == written.filter_map(line => line.check_in)
+}
+
+fn is_answer_to(written: [Written], log: Str, errors: Str) -> Bool {
+  checked_in(log) == written.filter_map(line => line.check_in)
     and errors.lines().map(line => copy line) == written.filter_map(line => line.message)
 }
 
@@ -1072,5 +1075,38 @@ test "a swipe that's read along with the day's last `done` is reported" with sce
     day.type_text("done\n101\n")
     expect day.wait_for_exit(1s) == 1
     expect day.stderr() == "panels: badge reader, line 2: check-in has closed\n"
+  })
+}
+
+test "whenever and however the day closes, each line that was read is carried out or reported" (
+  seed: u32,
+) with scenarios {
+  var rng = random.new(seed)
+  whole = random_badge_feed(edit rng, "").0.trim_prefix("\u{feff}")
+  is_stopped = rng.below(2) == 0
+  feed = "{if is_stopped { "" } else { "done\n" }}{whole[..rng.below(whole.size + 1)]}"
+  lines = feed.replace("\r\n", "\n").replace("\r", "\n")
+  with_jurors(8, () => {
+    write_file("a", "done\n")
+    day = start_command("summons.csv a")
+    wait(1s)
+    day.type_text(feed)
+    wait(1s)
+    if is_stopped { day.signal(:term) }
+    expect day.wait_for_exit(1s) == min(day.stderr().size, 1)
+    for at, line in lines.lines() {
+      carried_out = if line == "done" {
+        Int(day.stdout().contains("Check-in closes"))
+      } else {
+        checked_in(day.stdout()).count(badge => "{badge}" == line)
+      }
+
+      reported = day.stderr().count(", line {at + 1}: ")
+      if line == "" or line.starts_with("#") {
+        expect reported == 0
+      } else {
+        expect carried_out + reported == 1
+      }
+    }
   })
 }
