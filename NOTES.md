@@ -22,6 +22,8 @@ None.
 12. A recall takes back every juror that it names, or nobody.
 13. Only a trial that returned me can recall me.
 14. If I'm recalled and then returned again, I keep my original check-in time.
+15. Every line that's read, unless blank or a comment, is either carried out once or reported,
+    however it ends.
 
 ## Other rules
 
@@ -80,5 +82,7 @@ None.
 - A recorded day runs in order of time, however its lines are listed, and closes at the last one
   that's accepted. Within a second, check-ins go first, by badge number, and then the courtrooms in
   the order named.
-- Once a live day has closed, nothing more is read, so a line after the last `done` gets no answer.
+- Once a live day has closed, nothing more is read. So a line after the last `done` is refused if it
+  was read along with it, and otherwise gets no answer. Text that has been read but has no ending by
+  the close is reported as having none, whatever kind of feed it's on.
 - Blank lines in a feed, and those that begin with `#`, are ignored.

@@ -96,6 +96,14 @@ pub fn Stream.read_lines(edit self) -> List<Line>? {
 // Where a live feed's lines come from. Only a named pipe has no end.
 pub type Input = named(NamedPipe) | once(Stream)
 
+// Returns all that has been read and not yet returned, for when the reading stops.
+pub fn Input.take_rest(edit self) -> List<Line> {
+  match edit self {
+    :once(stream) => stream.splitter.cut_off()
+    :named(pipe) => pipe.take_rest()
+  }
+}
+
 // A named pipe takes over the feed's locks, since they have to follow its name.
 pub fn Feed.open_live(self, edit locks: NameLocks, all_feeds: Frozen<List<Path>>) -> Input {
   if @path() is some(path) and named_pipe.is_named_pipe(path) {

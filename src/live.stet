@@ -20,7 +20,7 @@ fn FeedSet.remove(edit self, position: Int) { @positions.swap_remove(position) }
 
 fn FeedSet.is_empty(self) -> Bool { @positions.is_empty() }
 
-unique type Listener { source: Feed, input: Input, is_clean: Bool = true }
+unique type Listener { source: Feed, input: Input, line_number: Int = 0, is_clean: Bool = true }
 
 // Runs until every feed has finished or a signal arrives, and then closes the day. Returns whether
 // every line was accepted.
@@ -46,16 +46,13 @@ pub fn run(feeds: [Feed], edit locks: [NameLocks]) -> Bool {
 // A feed is still read after its `done`, so that a late line gets an answer and doesn't leave its
 // writer hanging. One that ends without `done` may have crashed, so nobody is sent home over it.
 fn Listener.listen(edit self, position: Int) {
-  var line_number = 0
   while not Unfinished.is_empty() {
     lines = @next_lines(position) else break
-    for line in lines {
-      if Unfinished.is_empty() { break }
-      line_number += 1
-      if @handle(line, line_number) is :was_done { Unfinished.remove(position) }
-    }
+    for line in lines { @handle(position, line) }
   }
 
+  rest = @input.take_rest()
+  for line in rest { @handle(position, line) }
   Unfinished.remove(position)
   if Unfinished.is_empty() { tasks.cancel_siblings() }
 }
@@ -79,24 +76,19 @@ fn Listener.next_lines(edit self, position: Int) -> List<Line>? {
   lines
 }
 
-type Handled = was_done | other
-
-fn Listener.handle(edit self, line: Line, line_number: Int) -> Handled {
-  if feed_lines.is_blank_or_comment(line.text) { return :other }
-  if line.is_cut_off { return @leave_out(line_number, "no line ending") }
+fn Listener.handle(edit self, position: Int, line: Line) {
+  @line_number += 1
+  if feed_lines.is_blank_or_comment(line.text) { return }
+  if line.is_cut_off { return @leave_out("no line ending") }
   event = feed_lines.parse_live(@source.sender, line.text) catch mistake {
-    return @leave_out(line_number, mistake.message)
+    return @leave_out(mistake.message)
   }
 
-  desk.submit(Today.now(), event) catch refusal {
-    return @leave_out(line_number, refusal.message())
-  }
-
-  if event is :close_check_in | :close_courtroom(_) { :was_done } else { :other }
+  desk.submit(Today.now(), event) catch refusal { return @leave_out(refusal.message()) }
+  if event is :close_check_in | :close_courtroom(_) { Unfinished.remove(position) }
 }
 
-fn Listener.leave_out(edit self, line_number: Int, why: Str) -> Handled {
-  @source.complain(line_number, why)
+fn Listener.leave_out(edit self, why: Str) {
+  @source.complain(@line_number, why)
   @is_clean = false
-  :other
 }

@@ -68,6 +68,16 @@ pub fn NamedPipe.read_lines(edit self, warn: fn(Trouble)) -> List<Line>? {
   }
 }
 
+// Returns all that has been read and not yet returned, for when the reading stops.
+pub fn NamedPipe.take_rest(edit self) -> List<Line> {
+  var rest = List<Line>()
+  for edit pipe in @pipes {
+    rest.append(replace(edit pipe.lines, []) + pipe.splitter.cut_off())
+  }
+
+  rest
+}
+
 fn NamedPipe.is_time_to_warn(edit self) -> Bool {
   if @outage is :over { @outage = :since(Clock.monotonic()) }
   :since(start) = @outage else return false

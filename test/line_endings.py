@@ -1,7 +1,9 @@
 #!/usr/bin/env python3
 """Checks where a line ends on a named pipe, which the simulated machine doesn't have."""
+import fcntl
 import re
 import subprocess
+import termios
 import time
 
 from live_day import Day, courthouse, wait_until
@@ -92,6 +94,20 @@ def wherever_a_writer_is_cut_off_only_whole_lines_count():
         check_cuts(day, does_unfinished_count=False)
 
 
+def wherever_the_day_stops_a_writer_only_whole_lines_count():
+    with courthouse("badges", *CUTS), Day(*CUTS, "--badges", "badges") as day:
+        writers = [open(name, "wb", buffering=0) for name in CUTS]
+        for writer, text in zip(writers, CUTS.values()):
+            writer.write(text.encode())
+        assert wait_until(lambda: not any(map(has_unread_bytes, writers)))
+        day.stop()
+        check_cuts(day, does_unfinished_count=False)
+
+
+def has_unread_bytes(pipe):
+    return any(fcntl.ioctl(pipe, termios.FIONREAD, bytes(4)))
+
+
 def the_last_line_of_a_file_needs_no_ending():
     with courthouse("badges"):
         for name, text in CUTS.items():
@@ -115,5 +131,6 @@ cr_lf_is_one_ending_even_from_two_writers()
 text_that_a_writer_leaves_unfinished_is_refused()
 unfinished_swipes_in_a_row_are_refused_for_that()
 wherever_a_writer_is_cut_off_only_whole_lines_count()
+wherever_the_day_stops_a_writer_only_whole_lines_count()
 the_last_line_of_a_file_needs_no_ending()
 nor_does_the_last_line_of_a_pipe_that_ends()
