@@ -75,6 +75,30 @@ def say(pipe, line, seconds=PATIENCE):
     assert not writer.is_alive(), f"nobody is reading {pipe}"
 
 
+def swipe(badges, seconds_apart, pipe="badges"):
+    """Swipes these badges, with a pause after each. Returns when each was swiped."""
+    swipes = {}
+    for badge in badges:
+        before = time.time()
+        say(pipe, str(badge))
+        swipes[badge] = (before, time.time())
+        time.sleep(seconds_apart)
+    return swipes
+
+
+def check_times(swipes, log, ending="Juror checks in"):
+    """Checks that the log has each swipe once, timed within a second."""
+    for badge, (before, after) in swipes.items():
+        [line] = [line for line in log if line.endswith(f" {badge} {ending}")]
+        hours, minutes, seconds = line.split()[0].split(":")
+        logged = f"{int(hours) % 24:02}:{minutes}:{seconds}"
+        allowed = [
+            time.strftime("%H:%M:%S", time.localtime(second))
+            for second in range(int(before - 0.01), int(after + 1) + 1)
+        ]
+        assert logged in allowed, f"{badge} was timed at {logged}, and not in {allowed}"
+
+
 def refusal(*arguments, stdin=subprocess.DEVNULL):
     """Returns the one line that a run prints if it's refused."""
     run = subprocess.run(
