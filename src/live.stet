@@ -25,6 +25,10 @@ unique type Listener { source: Feed, input: Input, line_number: Int = 0, is_clea
 // Runs until every feed has finished or a signal arrives, and then closes the day. Returns whether
 // every line was accepted.
 pub fn run(feeds: [Feed], edit locks: [NameLocks]) -> Bool {
+  // Nothing here prints, which would hold up a feed for as long as nobody reads the output.
+  claim never uses Stdout
+  claim never uses Stderr
+
   locations = Frozen.of(feeds.map(source => source.location()))
   var listeners = feed.opening_order(feeds).map(at => Listener {
     source: feeds[at],

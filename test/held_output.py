@@ -1,7 +1,9 @@
 #!/usr/bin/env python3
 """Checks that output which nobody reads delays no feed, and all appears once it's read."""
+import contextlib
 import os
 import pty
+import socket
 import subprocess
 import threading
 import time
@@ -11,21 +13,42 @@ from live_day import COMMAND, PATIENCE, check_times, courthouse, say, swipe, wai
 FEEDS = ["d1", "d2", "--badges", "badges"]
 
 
-class Terminal:
-    """Where a run's output goes, with the lines that have been shown."""
+class Output:
+    """Where a run's output goes, with the lines that have been read from there."""
 
-    def __init__(self):
-        self.ours, self.theirs = pty.openpty()
-        self.lines = []
+    def __init__(self, ours, theirs):
+        self.ours, self.theirs, self.lines = ours, theirs, []
         self.reader = threading.Thread(target=self.collect, daemon=True)
-        self.reader.start()
 
     def collect(self):
         try:
-            for line in open(self.ours, closefd=False):
+            for line in open(self.ours):
                 self.lines.append(line.rstrip("\n"))
         except OSError:  # This is how a terminal ends.
             pass
+
+    def hold(self):
+        """Leaves no room, by filling it with blank lines."""
+        os.set_blocking(self.theirs, False)
+        with contextlib.suppress(BlockingIOError):
+            while True:
+                os.write(self.theirs, b"\n" * 4096)
+        os.set_blocking(self.theirs, True)
+
+    def resume(self):
+        self.reader.start()
+
+    def all_lines(self):
+        """Waits for the last of them, once the run has ended."""
+        os.close(self.theirs)
+        self.reader.join()
+        return [line for line in self.lines if line]
+
+
+class Terminal(Output):
+    def __init__(self):
+        super().__init__(*pty.openpty())
+        self.reader.start()
 
     def hold(self):
         os.write(self.ours, b"\x13")  # Ctrl-S
@@ -34,11 +57,13 @@ class Terminal:
     def resume(self):
         os.write(self.ours, b"\x11")  # Ctrl-Q
 
-    def all_lines(self):
-        """Waits for the last of them, once the run has ended."""
-        os.close(self.theirs)
-        self.reader.join()
-        return self.lines
+
+def pipe():
+    return Output(*os.pipe())
+
+
+def socket_pair():
+    return Output(*[end.detach() for end in socket.socketpair()])
 
 
 def start(arguments, log, errors, **options):
@@ -71,4 +96,57 @@ def a_paused_terminal_lets_no_later_juror_go_first():
         check_times(swipes, lines)
 
 
+def no_message_delays_a_feed(make_output, is_stopped):
+    """Holds up both streams, and brings about every kind of message."""
+    repeats = 5000
+    with courthouse("badges", "d1", "d2", "gone"):
+        os.mkdir("folder")
+        open("ended", "w").close()
+        log, errors = make_output(), make_output()
+        log.hold()
+        errors.hold()
+        day = start([*FEEDS, "gone", "folder", "ended"], log, errors)
+        try:
+            say("gone", "done")
+            os.remove("gone")
+            say("badges", "\n".join(["104"] * (1 + repeats)))
+            say("d1", "reqest 2")
+            with open("d2", "w") as writer:
+                writer.write("request 1")
+            swipes = swipe([108, 105, 101], seconds_apart=1)
+            requests = swipe(["request 5"], seconds_apart=1.5, pipe="d1")
+            if is_stopped:
+                day.terminate()
+            else:
+                for feed in ["badges", "d1", "d2"]:
+                    say(feed, "done")
+
+            # The summary doesn't wait for the messages, and they're kept for as long as it takes.
+            log.resume()
+            assert wait_until(lambda: "Summary" in log.lines), log.lines[-5:]
+            time.sleep(6 if is_stopped else 0)
+            errors.resume()
+            assert day.wait(PATIENCE) == 1
+        finally:
+            day.kill()
+
+        lines = log.all_lines()
+        check_times(swipes, lines)
+        check_times({5: requests["request 5"]}, [line for line in lines if "asks" in line], "jurors")
+        expected = [
+            'panels: "folder": it\'s a folder',
+            "panels: ended has ended without `done`, so nothing more is read from it",
+            'panels: gone ("gone") is missing, so it can\'t be read for now',
+            "panels: d1, line 1: expected",
+            "panels: d2, line 1: no line ending",
+        ] + [
+            f"panels: badge reader, line {2 + count}: badge 104 has already checked in"
+            for count in range(repeats)
+        ]
+        assert sorted(line.split(" `request")[0] for line in errors.all_lines()) == sorted(expected)
+
+
 a_paused_terminal_lets_no_later_juror_go_first()
+no_message_delays_a_feed(Terminal, is_stopped=True)
+no_message_delays_a_feed(pipe, is_stopped=False)
+no_message_delays_a_feed(socket_pair, is_stopped=False)
