@@ -2,7 +2,10 @@
 
 ## Open questions about the spec
 
-None.
+- May a courtroom that floods us with mistakes be kept waiting while nobody reads standard error?
+  Held output is to delay no feed, but its messages would fill the memory and end the day, against
+  rule 16. So a courtroom isn't read while over a million messages about it are unprinted. No other
+  feed waits for that, and the badge reader never does.
 
 ## Rules that must always hold
 
@@ -24,6 +27,8 @@ None.
 14. If I'm recalled and then returned again, I keep my original check-in time.
 15. Every line that's read, unless blank or a comment, is either carried out once or reported,
     however it ends.
+16. While the command runs and isn't suspended, my swipe is timed within a second, whatever the
+    courtrooms send and whether or not anybody reads the output.
 
 ## Other rules
 
@@ -85,4 +90,5 @@ None.
 - Once a live day has closed, nothing more is read. So a line after the last `done` is refused if it
   was read along with it, and otherwise gets no answer. Text that has been read but has no ending by
   the close is reported as having none, whatever kind of feed it's on.
+- A replay waits for whoever reads its messages, since its lines bring their own times.
 - Blank lines in a feed, and those that begin with `#`, are ignored.

@@ -55,6 +55,9 @@ can't show where a writer stopped, so such text may still be joined to the next 
 In a live day, use named pipes. A plain file is read once, at the start, and lines that are added
 later aren't seen. If a feed ends without `done`, a warning says so on standard error.
 
+A live day goes on while its output is held up, as on a paused terminal. The log and each message
+appear once when it resumes, and the command doesn't exit until they have.
+
 A named pipe is followed by its name. If it's replaced, the new one is read within two seconds as
 the same feed, and so is any writer that still has the old one open. If the name stays missing, or
 isn't a pipe, a warning says so within two seconds, and the day waits for its `done` or Ctrl-C. If

@@ -115,13 +115,11 @@ pub fn Feed.open_live(self, edit locks: NameLocks, all_feeds: Frozen<List<Path>>
 }
 
 // Reads the next lines, or returns none at the feed's end.
-pub fn Feed.next_live_lines(self, edit input: Input) -> List<Line>? {
+pub fn Feed.next_live_lines(self, edit input: Input, warn: fn(Text)) -> List<Line>? {
   match edit input {
     :once(stream) => stream.read_lines()
     :named(pipe) => pipe.read_lines(
-      trouble => io.print_error(
-        "panels: {@name_and_path()} {trouble.message}, so it can't be read for now"
-      )
+      trouble => warn("{@name_and_path()} {trouble.message}, so it can't be read for now")
     )
   }
 }
@@ -139,6 +137,6 @@ pub fn Feed.name_and_path(self) -> Text {
 }
 
 // Says why a line was left out.
-pub fn Feed.complain(self, line_number: Int, message: Str) {
-  io.print_error("panels: {@name()}, line {line_number}: {message}")
+pub fn Feed.complaint(self, line_number: Int, why: Str) -> Text {
+  "{@name()}, line {line_number}: {why}"
 }

@@ -1,11 +1,11 @@
 // Runs the day as it happens, with a task for each feed.
-import io
 import sockets
 import tasks
 import ./day_clock { DayClock, Today }
 import ./desk
 import ./feed { Feed, Input }
 import ./feed_lines
+import ./messages { Messages, Outbox, Printer }
 import ./pipe_lock { NameLocks }
 import ./splitter { Line }
 
@@ -25,9 +25,19 @@ unique type Listener { source: Feed, input: Input, line_number: Int = 0, is_clea
 // Runs until every feed has finished or a signal arrives, and then closes the day. Returns whether
 // every line was accepted.
 pub fn run(feeds: [Feed], edit locks: [NameLocks]) -> Bool {
+  printer = Printer.open()
+  with Messages = Outbox.new() {
+    is_clean = tasks.cancel_when(() => run_feeds(feeds, edit locks), () => printer.keep_printing())
+    printer.print_all()
+    is_clean
+  }
+}
+
+fn run_feeds(feeds: [Feed], edit locks: [NameLocks]) -> Bool {
   // Nothing here prints, which would hold up a feed for as long as nobody reads the output.
   claim never uses Stdout
   claim never uses Stderr
+  claim never uses network.io
 
   locations = Frozen.of(feeds.map(source => source.location()))
   var listeners = feed.opening_order(feeds).map(at => Listener {
@@ -62,9 +72,10 @@ fn Listener.listen(edit self, position: Int) {
 }
 
 fn Listener.next_lines(edit self, position: Int) -> List<Line>? {
-  lines = @source.next_live_lines(edit @input) catch e {
+  if @source.sender is :courtroom(_) { messages.wait_for_room(position) }
+  lines = @source.next_live_lines(edit @input, warning => Messages.add(position, warning)) catch e {
     if e.reason is not :canceled {
-      io.print_error("panels: {e}")
+      Messages.add(position, "{e}")
       @is_clean = false
     }
 
@@ -72,8 +83,9 @@ fn Listener.next_lines(edit self, position: Int) -> List<Line>? {
   }
 
   if lines is none and Unfinished.has(position) and not tasks.is_canceled() {
-    io.print_error(
-      "panels: {@source.name()} has ended without `done`, so nothing more is read from it"
+    Messages.add(
+      position,
+      "{@source.name()} has ended without `done`, so nothing more is read from it",
     )
   }
 
@@ -83,16 +95,16 @@ fn Listener.next_lines(edit self, position: Int) -> List<Line>? {
 fn Listener.handle(edit self, position: Int, line: Line) {
   @line_number += 1
   if feed_lines.is_blank_or_comment(line.text) { return }
-  if line.is_cut_off { return @leave_out("no line ending") }
+  if line.is_cut_off { return @leave_out(position, "no line ending") }
   event = feed_lines.parse_live(@source.sender, line.text) catch mistake {
-    return @leave_out(mistake.message)
+    return @leave_out(position, mistake.message)
   }
 
-  desk.submit(Today.now(), event) catch refusal { return @leave_out(refusal.message()) }
+  desk.submit(Today.now(), event) catch refusal { return @leave_out(position, refusal.message()) }
   if event is :close_check_in | :close_courtroom(_) { Unfinished.remove(position) }
 }
 
-fn Listener.leave_out(edit self, why: Str) {
-  @source.complain(@line_number, why)
+fn Listener.leave_out(edit self, position: Int, why: Str) {
+  Messages.add(position, @source.complaint(@line_number, why))
   @is_clean = false
 }

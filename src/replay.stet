@@ -1,4 +1,5 @@
 // Runs a recorded day, in which every line begins with its time.
+import io
 import ./clerk { Event }
 import ./desk
 import ./feed { Feed }
@@ -17,7 +18,7 @@ pub fn run(feeds: [Feed]) -> Bool {
         number += 1
         if feed_lines.is_blank_or_comment(line.text) { continue }
         (time, event) = feed_lines.parse_timed(source.sender, line.text) catch mistake {
-          source.complain(number, mistake.message)
+          complain(source, number, mistake.message)
           is_clean = false
           continue
         }
@@ -31,7 +32,7 @@ pub fn run(feeds: [Feed]) -> Bool {
   var last_accepted: Time = 0
   for line in lines {
     desk.submit(line.time, line.event) catch refusal {
-      feeds[line.feed].complain(line.number, refusal.message())
+      complain(feeds[line.feed], line.number, refusal.message())
       is_clean = false
       continue
     }
@@ -41,6 +42,11 @@ pub fn run(feeds: [Feed]) -> Bool {
 
   desk.close_day(last_accepted)
   is_clean
+}
+
+// A recorded line brings its own time, so it does no harm if this has to wait.
+fn complain(source: Feed, line_number: Int, why: Str) {
+  io.print_error("panels: {source.complaint(line_number, why)}")
 }
 
 // Check-ins come first in their second, by badge number, so that a pending request breaks their tie

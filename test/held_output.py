@@ -8,7 +8,9 @@ import subprocess
 import threading
 import time
 
-from live_day import COMMAND, PATIENCE, check_times, courthouse, say, swipe, wait_until
+from live_day import (
+    COMMAND, PATIENCE, check_times, courthouse, say, start_saying, swipe, wait_until,
+)
 
 FEEDS = ["d1", "d2", "--badges", "badges"]
 
@@ -66,10 +68,8 @@ def socket_pair():
     return Output(*[end.detach() for end in socket.socketpair()])
 
 
-def start(arguments, log, errors, **options):
-    return subprocess.Popen(
-        [*COMMAND, *arguments], stdout=log.theirs, stderr=errors.theirs, **options
-    )
+def start(arguments, log, errors):
+    return subprocess.Popen([*COMMAND, *arguments], stdout=log.theirs, stderr=errors.theirs)
 
 
 def a_paused_terminal_lets_no_later_juror_go_first():
@@ -146,7 +146,52 @@ def no_message_delays_a_feed(make_output, is_stopped):
         assert sorted(line.split(" `request")[0] for line in errors.all_lines()) == sorted(expected)
 
 
+def only_a_courtroom_with_a_million_unread_messages_waits():
+    count = 1_200_000
+    with courthouse("badges", "d1", "d2"):
+        log, errors = Terminal(), pipe()
+        day = start(FEEDS, log, errors)
+        try:
+            say("d2", "cancel\n" * 999_999 + "request 2")
+            assert wait_until(lambda: log.lines)
+            flood = start_saying("d2", "\n".join(["return 1"] * (count - 1_000_000)))
+            flood.join(2)
+            say("d1", "reqest 1\nrequest 1")
+            swipes = swipe([101], seconds_apart=0)
+            assert wait_until(lambda: any("goes to d1" in line for line in log.lines))
+            assert flood.is_alive()
+            errors.resume()
+            flood.join(PATIENCE)
+            for feed in ["badges", "d1", "d2"]:
+                say(feed, "done")
+            assert day.wait(PATIENCE) == 1
+        finally:
+            day.kill()
+
+        check_times(swipes, log.all_lines())
+        lines = errors.all_lines()
+        assert len(lines) == len(set(lines)) == count
+
+
+def the_day_goes_on_if_standard_error_is_closed():
+    with courthouse("badges", "d1", "d2"):
+        log, errors = Terminal(), pipe()
+        os.close(errors.ours)
+        day = start(FEEDS, log, errors)
+        try:
+            swipes = swipe(["oops", 101, "again", 102], seconds_apart=0.1)
+            for feed in ["badges", "d1", "d2"]:
+                say(feed, "done")
+            assert day.wait(PATIENCE) == 1
+        finally:
+            day.kill()
+
+        check_times({badge: swipes[badge] for badge in [101, 102]}, log.all_lines())
+
+
 a_paused_terminal_lets_no_later_juror_go_first()
 no_message_delays_a_feed(Terminal, is_stopped=True)
 no_message_delays_a_feed(pipe, is_stopped=False)
 no_message_delays_a_feed(socket_pair, is_stopped=False)
+only_a_courtroom_with_a_million_unread_messages_waits()
+the_day_goes_on_if_standard_error_is_closed()
