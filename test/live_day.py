@@ -1,6 +1,7 @@
 """Helpers for the scripts that run live days through the built program, $PROGRAM."""
 import contextlib
 import os
+import signal
 import subprocess
 import tempfile
 import threading
@@ -73,6 +74,16 @@ def say(pipe, line, seconds=PATIENCE):
     writer = start_saying(pipe, line)
     writer.join(seconds)
     assert not writer.is_alive(), f"nobody is reading {pipe}"
+
+
+@contextlib.contextmanager
+def in_background(command):
+    shell = subprocess.Popen(command, shell=True, stderr=subprocess.DEVNULL, start_new_session=True)
+    try:
+        yield
+    finally:
+        os.killpg(shell.pid, signal.SIGKILL)
+        shell.wait()
 
 
 def swipe(badges, seconds_apart, pipe="badges"):
