@@ -22,13 +22,13 @@ def wait_until(is_true, seconds=PATIENCE):
 
 
 @contextlib.contextmanager
-def courthouse(*pipes):
-    """Works in a new folder, which has these pipes and a summons list for badges 0 to 999."""
+def courthouse(*pipes, jurors=1000):
+    """Works in a new folder, which has these pipes and a summons list with badges from 0 up."""
     before = os.getcwd()
     with tempfile.TemporaryDirectory(dir=before) as folder:
         os.chdir(folder)
         with open("summons.csv", "w") as summons:
-            summons.write("badge,name\n" + "".join(f"{n},Juror\n" for n in range(1000)))
+            summons.write("badge,name\n" + "".join(f"{n},Juror\n" for n in range(jurors)))
         for pipe in pipes:
             os.mkfifo(pipe)
         try:
