@@ -6,6 +6,9 @@
   Held output is to delay no feed, but its messages would fill the memory and end the day, against
   rule 16. So a courtroom isn't read while over a million messages about it are unprinted. No other
   feed waits for that, and the badge reader never does.
+- Is it enough that a flood keeps other courtrooms waiting for one line at a time? A line is carried
+  out as one step, so one that fills thousands of requests holds up their lines, and the log, for
+  seconds. Swipes are still timed at once.
 
 ## Rules that must always hold
 
@@ -44,6 +47,11 @@
 - Nothing is saved for a restart. Everybody swipes again, and the new day knows of no earlier panel.
 - A live line's time is when it's read. So swipes that pile up before the command starts, or while
   it's suspended, tie and go by badge number.
+- Live lines are carried out in the order they're read, but a courtroom that sends more at once than
+  takes 10 ms has to let the other feeds go first. The rest of its lines keep their order, and get
+  their times as their turns come.
+- At a signal, every swipe that has been read counts. The courtrooms' lines that have been read get
+  three more seconds, and any that are left then are reported and left out.
 - A request is turned down once it's larger than the jurors in the room, in open courtrooms and yet
   to check in, taken together. So one that counts on absentees waits until check-in closes. Seated
   jurors don't count, and for a `more`, nor do those whom its trial has seen. So a courtroom's own

@@ -55,6 +55,10 @@ can't show where a writer stopped, so such text may still be joined to the next 
 In a live day, use named pipes. A plain file is read once, at the start, and lines that are added
 later aren't seen. If a feed ends without `done`, a warning says so on standard error.
 
+A swipe is timed within a second, whatever the courtrooms send. One that floods its feed is kept
+waiting while the others' lines go ahead. At a signal, swipes over a second old count and the summary
+is printed, though the last lines of a flood may be reported and left out.
+
 A live day goes on while its output is held up, as on a paused terminal. The log and each message
 appear once when it resumes, and the command doesn't exit until they have.
 

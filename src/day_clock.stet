@@ -3,8 +3,6 @@ import system
 import zone
 import ./waiting_order { Time }
 
-pub shared port Today = DayClock { now }
-
 pub type DayClock {
   started: Moment,
   started_steady: MonotonicTime,
@@ -25,7 +23,7 @@ pub fn DayClock.start() -> DayClock {
 // The system's clock can be set back, which would let a newcomer jump the line, and the monotonic
 // one stops while the machine sleeps. So this runs with the monotonic one, and skips ahead to the
 // system's whenever it's behind that.
-fn DayClock.now(edit self) -> Time {
+pub fn DayClock.now(edit self) -> Time {
   steady = Clock.monotonic() - @started_steady
   @lead = max(@lead, Clock.now() - @started - steady)
   (@started_ms_of_day + (steady + @lead).ms()) / 1000

@@ -1,7 +1,6 @@
 // Keeps a live day's refusals and warnings until standard error takes them, so that no feed has to
 // wait for whoever reads it.
 import exec
-import io
 import net
 import printf
 import tasks
@@ -9,30 +8,43 @@ import tasks
 // Messages are kept in memory, which a flood of mistakes could otherwise use up.
 const most_per_courtroom = 1_000_000
 
+// A pipe takes this much in one piece, so the log can't land in the middle of a message.
+const bytes_per_write = 4096
+
 const message_added = tasks.Notify.new()
 const room_made = tasks.Notify.new()
 
-pub shared port Messages = Outbox { add, take_next, is_empty, count_about }
+pub locked port Messages = Outbox { add, take_some, is_empty, count_about }
 
 // A feed is known by its position in the day's list.
-data Message { feed: Int, text: Text }
+data Message { feed: Int, line: Text }
 
 pub type Outbox { waiting: Deque<Message> = Deque(), counts: Map<Int, Int> = Map() }
 
 pub fn Outbox.new() -> Outbox { Outbox {} }
 
-fn Outbox.add(edit self, feed: Int, take text: Text) {
-  @waiting.push_back(Message { feed, text })
+fn Outbox.add(edit self, feed: Int, text: Str) {
+  @waiting.push_back(Message { feed, line: "panels: {printf.replace_control_chars(text)}\n" })
   @counts.increment(feed)
   message_added.wake_all()
 }
 
-fn Outbox.take_next(edit self) -> Text? {
-  Message { feed, text } = try @waiting.pop_front()
+// Returns the oldest messages, as many as fit in one write, and at least one.
+fn Outbox.take_some(edit self) -> Text? {
+  var lines = try @take_one()
+  while @waiting.first() is some(next) and lines.size + next.line.size <= bytes_per_write {
+    lines.add(@take_one() else panic("there's a first"))
+  }
+
+  lines
+}
+
+fn Outbox.take_one(edit self) -> Text? {
+  Message { feed, line } = try @waiting.pop_front()
   edit count = @counts.get(feed) else panic("it was counted as it was added")
   count -= 1
   if count == most_per_courtroom { room_made.wake_all() }
-  text
+  line
 }
 
 fn Outbox.is_empty(self) -> Bool { @waiting.is_empty() }
@@ -61,9 +73,8 @@ pub fn Printer.keep_printing(self) {
 // since there's nowhere left to say so.
 pub fn Printer.print_all(self) {
   tasks.uncanceled(forever, () => {
-    while Messages.take_next() is some(text) {
-      line = "panels: {printf.replace_control_chars(text)}"
-      if @stream is some(stream) { _ = Net.write(stream, "{line}\n") } else { io.print_error(line) }
+    while Messages.take_some() is some(lines) {
+      if @stream is some(stream) { _ = Net.write(stream, lines) } else { _ = Stderr.write(lines) }
     }
   })
 }

@@ -42,23 +42,28 @@ def one_line_that_takes_seconds_delays_no_swipe():
         check_swipes_and_stop(day, swipe(SWIPES, seconds_apart=0.3))
 
 
-def every_line_in_hand_at_a_signal_is_carried_out_or_reported():
-    """The flood comes from a file, so it's known how its lines are numbered."""
+def every_line_in_hand_at_a_signal_is_carried_out_or_reported(flooders):
+    """Each flood comes from a file, so it's known how its lines are numbered."""
+    sizes = [str(2 + number % 900) for number in range(300_000)]
     with courthouse("badges"):
-        with open("flood", "w") as flood:
-            flood.writelines(f"request {2 + number % 900}\n" for number in range(1_000_000))
-        with Day("flood", "--badges", "badges") as day:
+        for name in flooders:
+            with open(name, "w") as flood:
+                flood.writelines(f"request {size}\n" for size in sizes)
+        with Day(*flooders, "--badges", "badges") as day:
             swipes = swipe([1], seconds_apart=2)
             assert day.stop() == min(len(day.errors), 1)
             check_times(swipes, day.log)
-            sizes = [int(line.split()[4]) for line in day.log if "asks for" in line]
-            assert sizes == [2 + number % 900 for number in range(len(sizes))]
-            for number, error in enumerate(day.errors, start=len(sizes) + 1):
-                assert error.startswith(f"panels: flood, line {number}: "), error
+            for name in flooders:
+                asked = [line.split()[4] for line in day.log if f" {name} asks for" in line]
+                assert asked == sizes[: len(asked)]
+                reported = [error for error in day.errors if f" {name}, " in error]
+                for number, error in enumerate(reported, start=len(asked) + 1):
+                    assert error.startswith(f"panels: {name}, line {number}: "), error
 
 
 for line in ["request 8", "more 8", "cancel", "# busy"]:
     only_those_who_flood_wait(line, CROWD[:1])
 only_those_who_flood_wait("request 8", CROWD)
 one_line_that_takes_seconds_delays_no_swipe()
-every_line_in_hand_at_a_signal_is_carried_out_or_reported()
+every_line_in_hand_at_a_signal_is_carried_out_or_reported(CROWD[:1])
+every_line_in_hand_at_a_signal_is_carried_out_or_reported(CROWD)

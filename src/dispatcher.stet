@@ -1,0 +1,123 @@
+// Takes the inbox's lines to the desk in the order they were read, except that a courtroom which
+// has sent more than fits in one turn has to wait for the others.
+import tasks
+import ./desk
+import ./feed { Feed }
+import ./feed_lines
+import ./inbox { Ending, Inbox, Item }
+import ./messages { Messages }
+import ./splitter { Line }
+import ./waiting_order { Time }
+
+const courtroom_turn = 10ms
+
+// After a signal, how long the summary waits for the courtrooms' lines that have been read.
+const time_to_catch_up = 3s
+
+type Dispatcher {
+  feeds: [Feed],
+  backlogs: List<Deque<Item>>,
+  behind: Deque<Size> = Deque(),  // the feeds that have a backlog, in the order of their next turns
+  unfinished: Set<Int>,           // those that haven't yet said `done` or come to their end
+  still_read: Set<Int>,           // those that haven't come to their end
+  deadline: MonotonicTime? = none,
+  is_clean: Bool = true,
+}
+
+// Runs until every feed has finished or the task is canceled. It then calls `stop_reading`, and
+// answers all that had been read. Returns whether every line was accepted.
+pub fn run(feeds: [Feed], stop_reading: fn()) -> Bool {
+  positions = Set.of(List.filled_by(feeds.size, at => at))
+  var day = Dispatcher {
+    feeds,
+    backlogs: feeds.map(_ => Deque<Item>()),
+    unfinished: positions,
+    still_read: positions,
+  }
+
+  while not day.unfinished.is_empty() and not tasks.is_canceled() { day.do_round() }
+  stop_reading()
+  day.deadline = Clock.monotonic() + time_to_catch_up
+  tasks.uncanceled(forever, () => {
+    while not day.still_read.is_empty() { day.do_round() }
+  })
+
+  day.is_clean
+}
+
+// Gives a turn to each batch that's new, and then to one feed that's behind. No line gets a later
+// time than a swipe that has yet to be carried out, which would make the desk move that one too.
+fn Dispatcher.do_round(edit self) {
+  if @behind.is_empty() { inbox.wait_for_batch() }
+  tasks.uncanceled(forever, () => {
+    (batches, now) = Inbox.take_all()
+    for batch in take batches {
+      was_behind = not @backlogs[batch.feed].is_empty()
+      for item in take batch.items { @backlogs[batch.feed].push_back(item) }
+      if not was_behind { @take_turn(batch.feed, batch.time) }
+    }
+
+    if @behind.pop_front() is some(position) { @take_turn(position, now) }
+  })
+}
+
+// The badge reader's turn has no limit, so that its swipes keep the time when they were read.
+fn Dispatcher.take_turn(edit self, position: Size, time: Time) {
+  turn_ends = Clock.monotonic() + courtroom_turn
+  var count = 0
+  while @backlogs[position].pop_front() is some(item) {
+    match item {
+      :line(number, line) => @handle(position, time, number, line)
+      :warning(text) => Messages.add(position, text)
+      :end(ending) => @note_end(position, ending)
+    }
+
+    count += 1
+    _ = tasks.yield_now()  // for the printers, and for a signal
+    if @is_courtroom(position) and Clock.monotonic() >= turn_ends { break }
+  }
+
+  Inbox.settle(position, count)
+  if not @backlogs[position].is_empty() { @behind.push_back(position) }
+}
+
+fn Dispatcher.is_courtroom(self, position: Size) -> Bool {
+  @feeds[position].sender is :courtroom(_)
+}
+
+fn Dispatcher.handle(edit self, position: Size, time: Time, number: Int, line: Line) {
+  if line.is_cut_off { return @leave_out(position, number, "no line ending") }
+  event = feed_lines.parse_live(@feeds[position].sender, line.text) catch mistake {
+    return @leave_out(position, number, mistake.message)
+  }
+
+  if @is_courtroom(position) and @deadline is some(deadline) and Clock.monotonic() > deadline {
+    return @leave_out(position, number, "the day closed before its turn")
+  }
+
+  desk.submit(time, event) catch refusal { return @leave_out(position, number, refusal.message()) }
+  if event is :close_check_in | :close_courtroom(_) { @unfinished.swap_remove(position) }
+}
+
+fn Dispatcher.leave_out(edit self, position: Size, number: Int, why: Str) {
+  Messages.add(position, @feeds[position].complaint(number, why))
+  @is_clean = false
+}
+
+// A feed that ends without `done` may have crashed, so nobody is sent home over it.
+fn Dispatcher.note_end(edit self, position: Size, ending: Ending) {
+  name = @feeds[position].name()
+  match ending {
+    :ran_out => if @unfinished.has(position) {
+      Messages.add(position, "{name} has ended without `done`, so nothing more is read from it")
+    }
+    :failed(why) => {
+      Messages.add(position, why)
+      @is_clean = false
+    }
+    :stopped => {}
+  }
+
+  @unfinished.swap_remove(position)
+  @still_read.swap_remove(position)
+}

@@ -1,0 +1,86 @@
+// Reads the live feeds into the inbox, with a task for each. They have a thread to themselves, so
+// that a swipe is timed at once, however long the clerk takes over another line.
+import cores
+import tasks
+import ./feed { Feed, Input }
+import ./feed_lines
+import ./inbox { Ending, Inbox, Item }
+import ./messages
+import ./splitter { Line }
+
+// A feed isn't read while it's more than this many lines ahead of the clerk. A swipe is only timed
+// once it's read, so the badge reader's lead is more than a day's swipes.
+const courtroom_lead = 100
+const badge_reader_lead = 100_000
+
+pub unique type Listener { position: Size, source: Feed, input: Input, line_number: Int = 0 }
+
+pub fn Listener.new(position: Size, take source: Feed, take input: Input) -> Listener {
+  Listener { position, source, input }
+}
+
+// A thread can't change what it captures, so it takes its listeners from here.
+locked port Handover = Listeners { take_all }
+
+type Listeners { all: List<Listener> }
+
+fn Listeners.take_all(edit self) -> List<Listener> { replace(edit @all, []) }
+
+// Returns once every feed has ended, or soon after the task is canceled.
+pub fn listen_to_all(take all: List<Listener>) {
+  with Handover = Listeners { all } {
+    // Core 0 is the caller's, and is left to its other tasks.
+    cores.each(2, core => {
+      if core == 0 { return }
+      var listeners = Handover.take_all()
+      tasks.each(edit listeners, (_, listener) => listener.listen())
+    })
+  }
+}
+
+// A feed is still read after its `done`, so that a late line gets an answer and doesn't leave its
+// writer hanging.
+fn Listener.listen(edit self) {
+  ending = @read_to_end() catch e {
+    if e.reason is :canceled { Ending.stopped } else { Ending.failed("{e}") }
+  }
+
+  rest = @input.take_rest()
+  Inbox.add(@position, @numbered(rest) + [:end(ending)])
+}
+
+fn Listener.read_to_end(edit self) -> Ending {
+  position = @position
+  while @wait_to_read() {
+    lines =
+      @source.next_live_lines(edit @input, text => Inbox.add(position, [:warning(text)])) else break
+    items = @numbered(lines)
+    if not items.is_empty() { Inbox.add(position, items) }
+  }
+
+  if tasks.is_canceled() { :stopped } else { :ran_out }
+}
+
+// Returns false if the task is canceled.
+fn Listener.wait_to_read(self) -> Bool {
+  match @source.sender {
+    :badge_reader => inbox.wait_for_room(@position, badge_reader_lead)
+    :courtroom(_) => {
+      inbox.wait_for_room(@position, courtroom_lead)
+      messages.wait_for_room(@position)
+    }
+  }
+
+  tasks.yield_now()
+}
+
+// Blank lines and comments are counted, and go no further.
+fn Listener.numbered(edit self, take lines: List<Line>) -> List<Item> {
+  var items = List<Item>()
+  for line in take lines {
+    @line_number += 1
+    if not feed_lines.is_blank_or_comment(line.text) { items.push(:line(@line_number, line)) }
+  }
+
+  items
+}
