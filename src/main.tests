@@ -939,6 +939,22 @@ test "a juror whom another courtroom has, or has seated, can't be recalled" with
   })
 }
 
+test "a juror whom another courtroom has had can be recalled once it returns them" with scenarios {
+  with_jurors(2, () => {
+    write_file("badges", "08:00 101\n08:01 102\n08:30 done\n")
+    write_file(
+      "dept-1",
+      "09:00 request 2\n09:30 return 101\n09:45 recall 101\n10:30 recall 101\n11:00 done\n",
+    )
+    write_file("dept-2", "09:10 request 1\n10:00 return 101\n11:30 done\n")
+    expect replay_day("dept-1 dept-2") == CommandResult {
+      exit_code: 1,
+      stdout: trial_report("recall_twice_returned"),
+      stderr: "panels: dept-1, line 3: badge 101 is in dept-2, so nobody is recalled\n",
+    }
+  })
+}
+
 test "a live day takes `recall`" with scenarios {
   with_jurors(3, () => {
     write_file("badges", "101\n102\n103\ndone\n")
