@@ -20,12 +20,15 @@ class Output:
 
     def __init__(self, ours, theirs):
         self.ours, self.theirs, self.lines = ours, theirs, []
+        self.is_slow = False
         self.reader = threading.Thread(target=self.collect, daemon=True)
 
     def collect(self):
         try:
             for line in open(self.ours):
                 self.lines.append(line.rstrip("\n"))
+                if self.is_slow and len(self.lines) % 50 == 0:
+                    time.sleep(0.001)
         except OSError:  # This is how a terminal ends.
             pass
 
@@ -146,6 +149,32 @@ def no_message_delays_a_feed(make_output, is_stopped):
         assert sorted(line.split(" `request")[0] for line in errors.all_lines()) == sorted(expected)
 
 
+def lines_stay_whole_when_both_streams_go_to_one_place(make_output):
+    repeats = 5000
+    with courthouse("badges", "d1", "d2"):
+        output = make_output()
+        output.is_slow = True
+        output.hold()
+        day = start(FEEDS, output, output)
+        try:
+            say("d1", "request 2\ncancel\ncancel\n" * repeats + "done")
+            say("d2", "done")
+            time.sleep(1)
+            output.resume()
+            assert wait_until(lambda: any("d1 is done" in line for line in output.lines))
+            say("badges", "done")
+            assert day.wait(PATIENCE) == 1
+        finally:
+            day.kill()
+
+        lines = output.all_lines()
+        assert [line for line in lines if "panels:" in line] == [
+            f"panels: d1, line {3 + 3 * count}: this courtroom has no pending request"
+            for count in range(repeats)
+        ], "a message isn't on a line of its own"
+        assert sum(line[8:] == "  d1 asks for 2 jurors" for line in lines) == repeats
+
+
 def only_a_courtroom_with_a_million_unread_messages_waits():
     count = 1_200_000
     with courthouse("badges", "d1", "d2"):
@@ -193,5 +222,7 @@ a_paused_terminal_lets_no_later_juror_go_first()
 no_message_delays_a_feed(Terminal, is_stopped=True)
 no_message_delays_a_feed(pipe, is_stopped=False)
 no_message_delays_a_feed(socket_pair, is_stopped=False)
+for make_output in [Terminal, pipe, socket_pair]:
+    lines_stay_whole_when_both_streams_go_to_one_place(make_output)
 only_a_courtroom_with_a_million_unread_messages_waits()
 the_day_goes_on_if_standard_error_is_closed()
