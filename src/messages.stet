@@ -1,6 +1,7 @@
 // Keeps a live day's refusals and warnings until standard error takes them, so that no feed has to
 // wait for whoever reads it.
 import exec
+import io
 import net
 import printf
 import tasks
@@ -8,7 +9,7 @@ import tasks
 // Messages are kept in memory, which a flood of mistakes could otherwise use up.
 const most_per_courtroom = 1_000_000
 
-// A pipe takes this much in one piece, so the log can't land in the middle of a message.
+// One write for each message would be slower than a flood of mistakes.
 const bytes_per_write = 4096
 
 const message_added = tasks.Notify.new()
@@ -56,12 +57,15 @@ pub fn wait_for_room(feed: Int) {
   _ = room_made.wait_until(forever, () => Messages.count_about(feed) <= most_per_courtroom)
 }
 
-// Standard error, opened so that a write to it holds up only its own task. Where the system won't
-// allow that, a write holds up every task.
-pub data Printer { stream: net.ConnId? }
+// The way to standard error. If the log goes to the same place, the two share standard output,
+// whose writes take turns and so keep their lines whole. Only `blocking` holds up other tasks, and
+// it's for when the system refuses a stream.
+pub type Printer = with_the_log | own_stream(net.ConnId) | blocking
 
 pub fn Printer.open() -> Printer {
-  Printer { stream: if Exec.standard_stream(:error) is :ok(stream) { stream } else { none } }
+  is_shared = io.is_same_file("/dev/stdout", "/dev/stderr") catch _ { false }
+  if is_shared { return :with_the_log }
+  if Exec.standard_stream(:error) is :ok(stream) { :own_stream(stream) } else { :blocking }
 }
 
 // Prints messages as they're added, until the task is canceled.
@@ -69,12 +73,18 @@ pub fn Printer.keep_printing(self) {
   while message_added.wait_until(forever, () => not Messages.is_empty()) { @print_all() }
 }
 
-// Prints every message that's kept, however long that takes. One that can't be written is dropped,
-// since there's nowhere left to say so.
+// Prints every message that's kept, however long that takes.
 pub fn Printer.print_all(self) {
   tasks.uncanceled(forever, () => {
-    while Messages.take_some() is some(lines) {
-      if @stream is some(stream) { _ = Net.write(stream, lines) } else { _ = Stderr.write(lines) }
-    }
+    while Messages.take_some() is some(lines) { @write(lines) }
   })
+}
+
+// What can't be written is dropped, since there's nowhere left to say so.
+fn Printer.write(self, lines: Str) {
+  match self {
+    :with_the_log => io.write_stdout(lines) catch _ {}
+    :own_stream(stream) => _ = Net.write(stream, lines)
+    :blocking => _ = Stderr.write(lines)
+  }
 }
