@@ -22,7 +22,7 @@
 7. A line that I write to my pipe, with its ending, counts once, and as mine.
 8. A run that's refused doesn't disturb the day that's running.
 9. A replay of separate feeds that has no `more`, `excuse`, `next` or `recall` prints the log and
-   the summary that it did before.
+   the summary that it did before, unless it has a CR with no LF after it or repeats an option.
 10. `more` never brings me a juror whom my trial has seen.
 11. Once I'm excused or seated, I'm on no other panel that day.
 12. A recall takes back every juror that it names, or nobody.

@@ -47,20 +47,22 @@ not, so a `more` within the reserve may be turned down. The day closes when ever
 has ended, or at Ctrl-C.
 
 In every feed, a line or a comment ends at LF or CR. CR LF is one ending, even if its halves arrive
-apart. In a replay, a file, or a pipe that ends, the last line needs no ending. On a live day's named
-pipe it does, so use `echo` and not `printf 101`. Text that's left without one when its writers have
-gone is reported as having `no line ending` and left out, unless it's blank or a comment. But a pipe
-can't show where a writer stopped, so such text may still be joined to the next writer's line.
+apart. In a replay, a file, or a pipe that ends, the last line needs no ending. On a live day's
+named pipe it does, so use `echo` and not `printf 101`. Text that's left without one when its
+writers have gone is reported as having `no line ending` and left out, unless it's blank or a
+comment. But a pipe can't show where a writer stopped, so such text may still be joined to the next
+writer's line.
 
 In a live day, use named pipes. A plain file is read once, at the start, and lines that are added
 later aren't seen. If a feed ends without `done`, a warning says so on standard error.
 
-A swipe is timed within a second, whatever the courtrooms send. One that floods its feed is kept
-waiting while the others' lines go ahead. At a signal, swipes over a second old count and the summary
-is printed, though the last lines of a flood may be reported and left out.
+A swipe is timed within a second, whatever the courtrooms send. A courtroom that floods its feed is
+kept waiting while the others' lines go ahead. At a signal, swipes over a second old count and the
+summary is printed, though the last lines of a flood may be reported and left out.
 
 A live day goes on while its output is held up, as on a paused terminal. The log and each message
-appear once when it resumes, and the command doesn't exit until they have.
+appear once when it resumes, and the command doesn't exit until they have. Until then they're kept
+in memory, and a courtroom with over a million unprinted messages has to wait.
 
 A named pipe is followed by its name. If it's replaced, the new one is read within two seconds as
 the same feed, and so is any writer that still has the old one open. If the name stays missing, or
@@ -150,12 +152,14 @@ Mistakes and the log (also src/desk.stet, src/main.stet and src/report.stet):
   the run is stopped.
 - Each panel's entry names its courtroom and just its jurors. The lists of those who are released,
   recalled, excused or seated by `next` name just those jurors too.
+- The code that reads and carries out a live day's lines never writes to standard output or standard
+  error (src/live.stet). That the tasks which do write hold up no feed is only tested.
 
 What the proofs leave out:
 
 - Getting a line to the clerk: reading it, giving it its time, and handing it over once, as the
-  right courtroom's. So "earliest" means by the time that a swipe was given, which can be later than
-  the swipe. REVIEWS.md has a case of that, and one of lost lines.
+  right courtroom's. So "earliest" means by the time that a swipe was given. That it's given within
+  a second is only tested.
 - Reading the summons list and the options, and anything that happened in an earlier run. After a
   restart, a juror who is still in a courtroom can swipe again and be sent to another.
 - A crash or a hang.
@@ -175,7 +179,11 @@ What the proofs leave out:
 - Feeds that act at the same time. A simulation checks at each step that nobody is on two panels,
   and that some sequential order explains the panels. A script does a live day over named pipes.
 - The time that each swipe is given, which the waiting order rests on. Generated live days check
-  that jurors go in the order they swiped, however the machine's clock is changed.
+  that jurors go in the order they swiped, however the machine's clock is changed. Scripts time
+  swipes while a terminal, a pipe or a socket is held up, while courtrooms flood their feeds, and
+  during a line that takes seconds.
+- That each line that's read is carried out once or reported. Generated feeds mix the endings,
+  arrive in pieces and stop anywhere, and a script cuts a named pipe's writer off at every byte.
 - Reading the options, the feeds and the summons list, the order of a recorded day's lines, signals,
   the warning that a feed has ended, and when the day closes.
 - That no file or pipe is read as two feeds, and no pipe by two runs. Scripts try many paths to one.

@@ -1,5 +1,7 @@
 # Reviews
 
+Bugs 1 to 3 and gaps 10 and 11 have been dealt with since. The owner has left the rest as they are.
+
 ## 2027-01-07, after `recall` was added
 
 Two bugs, both in a live day. I found none in the rules for panels, releases or recalls.
