@@ -1,4 +1,5 @@
 // Runs the day as it happens. One thread reads the feeds, and this one acts on their lines.
+import io
 import sockets
 import tasks
 import ./day_clock { DayClock }
@@ -25,6 +26,7 @@ fn run_feeds(feeds: [Feed], edit locks: [NameLocks]) -> Bool {
   // Nothing here prints, which would hold up a feed for as long as nobody reads the output.
   claim never uses Stdout
   claim never uses Stderr
+  claim never uses Log except [io.File.lock]  // That logs only in a wait with no end, unlike ours.
   claim never uses network.io
 
   locations = Frozen.of(feeds.map(source => source.location()))
