@@ -50,8 +50,7 @@ In every feed, a line or a comment ends at LF or CR. CR LF is one ending, even i
 apart. In a replay, a file, or a pipe that ends, the last line needs no ending. On a live day's
 named pipe it does, so use `echo` and not `printf 101`. Text that's left without one when its
 writers have gone is reported as having `no line ending` and left out, unless it's blank or a
-comment. But a pipe can't show where a writer stopped, so such text may still be joined to the next
-writer's line.
+comment.
 
 In a live day, use named pipes. A plain file is read once, at the start, and lines that are added
 later aren't seen. If a feed ends without `done`, a warning says so on standard error.
@@ -61,8 +60,7 @@ kept waiting while the others' lines go ahead. At a signal, swipes over a second
 summary is printed, though the last lines of a flood may be reported and left out.
 
 A live day goes on while its output is held up, as on a paused terminal. The log and each message
-appear once when it resumes, and the command doesn't exit until they have. Until then they're kept
-in memory, and a courtroom with over a million unprinted messages has to wait.
+appear once when it resumes, and the command doesn't exit until they have.
 
 A named pipe is followed by its name. If it's replaced, the new one is read within two seconds as
 the same feed, and so is any writer that still has the old one open. If the name stays missing, or
@@ -74,15 +72,7 @@ standard input, the command names both and reads nothing.
 
 A named pipe belongs to one run at a time. A second run says that it's `in use`, and reads nothing.
 To tell, the command locks each pipe, and an empty file `.NAME.panels-lock` beside each of its
-names. Those files stay, and never block a later run. Where it can't tell, the day runs. The limits:
-
-- It can't tell if either run gets the pipe as standard input or under /dev/fd, and it knows nothing
-  of readers that aren't `panels`.
-- Without a lock file, as in a folder that it can't write, it knows the pipe but not its name. So a
-  pipe that has just been replaced can go to a second run.
-- To find such a pipe in use, or one that has been moved or hard-linked, it has to open the pipes.
-  That can lose a line that was waiting on another of the refused run's pipes.
-- A replay goes only by names, so it misses a hard link.
+names. Those files stay, and never block a later run. Where it can't tell, the day runs.
 
 ## Try it
 
@@ -103,8 +93,47 @@ A live day goes by the clock:
     rm tmp/badges tmp/dept-1
 
 A line that can't be accepted is reported on standard error and left out, and the exit code is then
-1. It's 2 if the day couldn't begin, and 3 if output was lost. Nothing is saved, so a run that's
-killed can't be resumed.
+1. It's 2 if the day couldn't begin, and 3 if output was lost.
+
+## Limits
+
+Everything else on this page holds only within these limits.
+
+Stopping, memory and speed:
+
+- Nothing is saved, so a run that's killed can't be resumed. After a restart everybody swipes again,
+  and the new day knows of no earlier panel. So a juror who is still in a courtroom can be sent to
+  another.
+- Ctrl-C under `| tee` loses the summary, since it stops `tee` too.
+- The day's record stays in memory, which an endless flood of lines can fill. So do messages that
+  nobody has read yet.
+- A courtroom with over a million unprinted messages waits until some are printed. No other feed
+  waits for that, and the badge reader never does.
+- One slow line, such as a `return` that fills thousands of requests, may hold up other courtrooms
+  and the log for seconds. Swipes are still timed at once.
+- A run that's refused for its time zone can lose a line that was waiting on one of its pipes.
+
+Reading a feed:
+
+- A pipe can't show where a writer stopped, so text with no line ending may be joined to the next
+  writer's line.
+- A byte order mark from a later writer on a pipe may get its line refused.
+- A link to an inherited pipe, such as one to /dev/fd/3 or /dev/stdin, never ends and gets no
+  warning.
+- A replay reads its pipes in turn, each to the end of its first writer. So one program that writes
+  them all can hang it.
+- A recorded feed that's cut short looks whole, and a replay can't pass midnight.
+
+Telling that a feed is already in use:
+
+- `/dev/tty` and standard input aren't seen to be one feed, so each takes some of the other's lines.
+- A second run can't tell that a pipe is in use if either run gets it as standard input or under
+  /dev/fd. Nor does it know of readers that aren't `panels`.
+- Without a lock file, as in a folder that it can't write, the command knows a pipe but not its
+  name. So a pipe that has just been replaced can go to a second run.
+- To find such a pipe in use, or one that has been moved or hard-linked, it has to open the pipes.
+  That can lose a line that was waiting on another of the refused run's pipes.
+- A replay goes only by names, so it misses a hard link.
 
 ## What's proved
 
