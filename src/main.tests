@@ -1126,3 +1126,90 @@ test "whenever and however the day closes, each line that was read is carried ou
     }
   })
 }
+
+test "a summons list may have other columns and quotes, and a badge may have leading zeros"
+    with scenarios {
+  with_tool(() => {
+    summons = "name,group,badge\r\nCarla,B,100\r\n\"Okafor, Ada\",A,007\r\nBen Lind ,B, 12\r\n"
+    write_file("summons.csv", summons)
+    write_file("badges", "\u{feff}08:00 0100\n08:00 12\n08:00:30 007\n08:30 done\n")
+    write_file("dept-1", "09:00 request 2\n09:30 return 012\n10:00 done\n")
+    expect replay_day("dept-1") == CommandResult { stdout: trial_report("odd_lists") }
+  })
+}
+
+test "within a second, check-ins go first, and then the courtrooms in the order named"
+    with scenarios {
+  with_jurors(4, () => {
+    write_file("badges", "09:00 104\n09:00 102\n08:00 103\n09:00 101\n")
+    write_file("dept-2", "10:00 done\n09:00 request 1\n09:00 request 2\n")
+    write_file("dept-1", "09:00 request 1\n08:30 request 2\n")
+    expect replay_day("dept-2 dept-1") == CommandResult { stdout: trial_report("one_second") }
+  })
+}
+
+test "a juror who comes after the last `done` goes home at once, until check-in closes"
+    with scenarios {
+  with_jurors(3, () => {
+    write_file("badges", "08:00 101\n10:30 102\n10:45 done\n11:00 103\n23:00 999\n")
+    write_file("dept-1", "09:00 request 1\n09:10 request 2\n10:00 done\n")
+    day = replay_day("dept-1")
+    expect day.stdout == trial_report("late_swipes")
+    expect day.exit_code == 1
+    expect day.stderr.lines() == [
+      "panels: badge reader, line 4: check-in has closed",
+      "panels: badge reader, line 5: check-in has closed",
+    ]
+  })
+}
+
+test "if nobody comes, a request waits until check-in closes" with scenarios {
+  with_jurors(2, () => {
+    write_file("badges", "# Nobody came.\n\n09:30 done\n")
+    write_file("dept-1", "09:00 request 1\n10:00 done\n")
+    expect replay_day("dept-1") == CommandResult { stdout: trial_report("nobody_came") }
+  })
+}
+
+test "a recall is told which courtroom's `done` seated the juror" with scenarios {
+  with_jurors(2, () => {
+    write_file("badges", "08:00 101\n08:01 102\n08:30 done\n")
+    write_file("dept-1", "09:00 request 2\n09:30 return 101\n10:30 recall 101\n11:00 done\n")
+    write_file("dept-2", "09:40 request 1\n10:00 done\n")
+    expect replay_day("dept-1 dept-2") == CommandResult {
+      exit_code: 1,
+      stdout: trial_report("recall_after_done"),
+      stderr: "panels: dept-1, line 3: badge 101 is in dept-2, so nobody is recalled\n",
+    }
+  })
+}
+
+test "a juror whom another trial has recalled and seated can't be recalled" with scenarios {
+  with_jurors(3, () => {
+    write_file("badges", "08:00 101\n08:01 102\n08:02 103\n08:30 done\n")
+    write_file("dept-1", "09:00 request 2\n09:30 return 101\n10:30 recall 101\n11:00 done\n")
+    write_file(
+      "dept-2",
+      "09:40 request 2\n10:00 return 101 103\n10:05 recall 101\n10:10 next\n11:30 done\n",
+    )
+    expect replay_day("dept-1 dept-2") == CommandResult {
+      exit_code: 1,
+      stdout: trial_report("recall_after_next"),
+      stderr: "panels: dept-1, line 3: badge 101 has been seated, so nobody is recalled\n",
+    }
+  })
+}
+
+test "a badge that's summoned twice, or a name that two courtrooms have, stops a replay"
+    with scenarios {
+  with_jurors(1, () => {
+    write_file("badges", "08:00 101\n")
+    write_file("main/dept-1", "09:00 request 1\n")
+    write_file("annex/dept-1", "09:00 done\n")
+    expect replay_day("main/dept-1 annex/dept-1")
+      == refusal("two courtrooms' feeds have the same name")
+
+    write_file("summons.csv", "badge,name\n7,Ada\n07,Ben\n")
+    expect replay_day("main/dept-1") == refusal(`"summons.csv": badge 7 is listed twice`)
+  })
+}
