@@ -10,7 +10,7 @@ pub type Event =
   | request(Courtroom, PanelSize)
   | more(Courtroom, PanelSize)
   | cancel(Courtroom)
-  | give_back(Courtroom, List<Badge>)
+  | return_jurors(Courtroom, List<Badge>)
   | recall(Courtroom, List<Badge>)
   | excuse(Courtroom, List<Badge>)
   | next_trial(Courtroom)
@@ -142,7 +142,7 @@ pub fn Clerk.handle(edit self, now: Time, event: Event) -> List<Notice> fails Re
     every courtroom: Courtroom {
       every badge: Badge {
         if has_returned(@room, courtroom, badge) {
-          (event is :give_back(from, badges) and from == courtroom and badges.has(badge))
+          (event is :return_jurors(from, badges) and from == courtroom and badges.has(badge))
             or (has_returned(old @room, courtroom, badge) and event != :next_trial(courtroom))
         }
       }
@@ -357,7 +357,7 @@ spec fn recalled_by(event: Event) -> [Badge] {
 }
 
 spec fn is_letting_go(event: Event, courtroom: Courtroom) -> Bool {
-  event is :give_back(from, _) | :excuse(from, _) | :next_trial(from) and from == courtroom
+  event is :return_jurors(from, _) | :excuse(from, _) | :next_trial(from) and from == courtroom
 }
 
 // The pending requests once the event has been accepted, before anything follows. A new one is
@@ -385,7 +385,7 @@ spec fn ready_jurors(before: Room, event: Event) -> [Badge] {
 spec fn is_ready(before: Room, event: Event, badge: Badge) -> Bool {
   (before.is_waiting(badge) and not recalled_by(event).has(badge))
     or event == :check_in(badge)
-    or (event is :give_back(_, badges) and badges.has(badge))
+    or (event is :return_jurors(_, badges) and badges.has(badge))
 }
 
 // Where this juror is once the event has been accepted, before anything follows.
@@ -464,7 +464,7 @@ spec fn is_valid(room: Room, event: Event) -> Bool {
       room.open_courtrooms.has(courtroom)
     :cancel(courtroom) => room.open_courtrooms.has(courtroom)
       and room.pending.any(request => request.courtroom == courtroom)
-    :give_back(courtroom, badges) | :excuse(courtroom, badges) => room.open_courtrooms.has(
+    :return_jurors(courtroom, badges) | :excuse(courtroom, badges) => room.open_courtrooms.has(
       courtroom
     )
       and badges.all_distinct(badge => badge)
@@ -671,8 +671,8 @@ fn apply(edit room: Room, now: Time, event: Event) -> List<Notice> {
       [:requested(request)]
     }
     :cancel(courtroom) => withdrawals(room.cancel_requests(courtroom))
-    :give_back(courtroom, badges) => {
-      room.take_back(courtroom, badges)
+    :return_jurors(courtroom, badges) => {
+      room.return_jurors(courtroom, badges)
       [:returned(courtroom, badges)]
     }
     :recall(courtroom, badges) => {

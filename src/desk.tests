@@ -94,7 +94,9 @@ fn act_as_courtroom(courtroom: Text, size: PanelSize) -> List<Visit> {
   for _ in 0..2 {
     visits.push(visit(:request(courtroom, size)))
     held = held_by(courtroom)
-    if held.size > 1 { visits.push(visit(:give_back(courtroom, copy held[1..]))) }
+    if held.size > 1 {
+      visits.push(visit(:return_jurors(courtroom, copy held[1..])))
+    }
   }
 
   visits + [visit(:close_courtroom(courtroom))]
@@ -153,7 +155,7 @@ fn is_anybody_sent_wrongly() -> Bool {
 // Turns a panel away, asks for more, excuses one of those, and goes on to a second trial.
 fn pick_two_juries(courtroom: Text) -> List<Visit> {
   var visits: List<Visit> = [visit(:request(courtroom, 2))]
-  visits.push(visit(:give_back(courtroom, held_by(courtroom))))
+  visits.push(visit(:return_jurors(courtroom, held_by(courtroom))))
   visits.push(visit(:more(courtroom, 2)))
   visits.push(visit(:excuse(courtroom, copy held_by(courtroom).first_items(1))))
   visits + [visit(:next_trial(courtroom)), visit(:more(courtroom, 1))]
@@ -218,7 +220,7 @@ fn is_anybody_recalled_wrongly() -> Bool {
 fn have_second_thoughts(courtroom: Text) -> List<Visit> {
   var visits: List<Visit> = [visit(:request(courtroom, 2))]
   panel = held_by(courtroom)
-  visits.push(visit(:give_back(courtroom, panel)))
+  visits.push(visit(:return_jurors(courtroom, panel)))
   visits + [visit(:recall(courtroom, panel)), visit(:next_trial(courtroom))]
 }
 

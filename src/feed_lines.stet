@@ -29,7 +29,7 @@ fn parse(sender: Sender, line: [u8]) -> Event {
     :courtroom(courtroom) => match words {
       ["request", size] => :request(courtroom, parse_size(size) else fail Mistake.bad_size)
       ["more", size] => :more(courtroom, parse_size(size) else fail Mistake.bad_size)
-      ["return", _, ..] => :give_back(courtroom, parse_badges(words[1..]))
+      ["return", _, ..] => :return_jurors(courtroom, parse_badges(words[1..]))
       ["recall", _, ..] => :recall(courtroom, parse_badges(words[1..]))
       ["excuse", _, ..] => :excuse(courtroom, parse_badges(words[1..]))
       ["cancel"] => :cancel(courtroom)

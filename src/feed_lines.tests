@@ -10,7 +10,7 @@ test "the badge reader's lines" {
 test "a courtroom's lines" {
   expect from_courtroom("request  12") == :request("a", 12)
   expect from_courtroom("more 03") == :more("a", 3)
-  expect from_courtroom("return 7 3") == :give_back("a", [7, 3])
+  expect from_courtroom("return 7 3") == :return_jurors("a", [7, 3])
   expect from_courtroom("recall 07 3") == :recall("a", [7, 3])
   expect from_courtroom("excuse 7 03") == :excuse("a", [7, 3])
   expect from_courtroom("cancel") == :cancel("a")

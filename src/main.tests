@@ -40,7 +40,8 @@ fn feed_line(event: Event) -> (Text, Text) {
     :request(courtroom, size) => (courtroom, "request {size}")
     :more(courtroom, size) => (courtroom, "more {size}")
     :cancel(courtroom) => (courtroom, "cancel")
-    :give_back(courtroom, badges) => (courtroom, "return {badges.map(one => "{one}").join(" ")}")
+    :return_jurors(courtroom, badges) =>
+      (courtroom, "return {badges.map(one => "{one}").join(" ")}")
     :recall(courtroom, badges) => (courtroom, "recall {badges.map(one => "{one}").join(" ")}")
     :excuse(courtroom, badges) => (courtroom, "excuse {badges.map(one => "{one}").join(" ")}")
     :next_trial(courtroom) => (courtroom, "next")
@@ -72,7 +73,7 @@ test "a recorded day prints just what the plain version does" (seed: u32, reserv
     var events = List<Event>()
     while events.is_empty() or rng.below(2) == 0 {
       event = random_event(edit rng, model)
-      if event is not :give_back(_, []) | :recall(_, []) | :excuse(_, []) { events.push(event) }
+      if event is not :return_jurors(_, []) | :recall(_, []) | :excuse(_, []) { events.push(event) }
     }
 
     // Each second's lines go anywhere in their feed.

@@ -35,14 +35,14 @@ pub fn random_event(edit rng: random.Rng, model: Model) -> Event {
     0 => :close_check_in
     1..=2 => :close_courtroom(courtroom)
     3..=5 => :cancel(courtroom)
-    6..=7 => :give_back(courtroom, [rng.below(10), rng.below(10)])
+    6..=7 => :return_jurors(courtroom, [rng.below(10), rng.below(10)])
     8..=17 => {
       var badges = List<Badge>()
       for (at, person) in model.away {
         if at == courtroom and rng.below(4) > 0 { badges.push(person.badge) }
       }
 
-      :give_back(courtroom, badges)
+      :return_jurors(courtroom, badges)
     }
     18..=24 => :request(courtroom, 1 + rng.below(3))
     25 => :request(courtroom, 4 + rng.below(6))
@@ -93,7 +93,7 @@ pub fn random_busy_events(edit rng: random.Rng, model: Model) -> List<Event> {
     7..=9 => [:request(courtroom, 1 + rng.below(14))]
     10..=15 => {
       theirs = model.away.filter(((at, _)) => at == courtroom and rng.below(10) > 0)
-      [:give_back(courtroom, theirs.map(((_, person)) => person.badge))]
+      [:return_jurors(courtroom, theirs.map(((_, person)) => person.badge))]
     }
     16..=18 => [:cancel(courtroom)]
     19 => [:excuse(courtroom, model.some_held_by(courtroom, 3, edit rng))]
@@ -190,7 +190,7 @@ fn Model.accept(edit self, now: Size, event: Event) -> List<Notice>? {
       notices = @withdraw(courtroom)
       if notices.is_empty() { return none }
     }
-    :give_back(courtroom, badges) => {
+    :return_jurors(courtroom, badges) => {
       back = @away.filter(((at, person)) => at == courtroom and badges.any(b => b == person.badge))
       if not @courtrooms.has(courtroom) or back.size != badges.size { return none }
       @away.retain(each => not back.has(each))

@@ -32,11 +32,10 @@ pub data Request {
 // The jurors are in the order in which they were picked.
 pub data Panel { request: Request, jurors: List<Badge> }
 
-// The ways in which a courtroom moves the jurors that it names.
-pub table Move | words: Str {
-  give_back    | "taken back"
-  excuse       | "excused"
-  recall       | "recalled"
+// How the jurors that a line names leave their courtroom.
+pub table Departure | words: Str {
+  returned          | "taken back"
+  excused           | "excused"
 }
 
 pub type Refusal =
@@ -44,10 +43,11 @@ pub type Refusal =
   | courtroom_done
   | not_summoned(Badge)
   | already_checked_in(Badge)
-  | not_in_this_courtroom(Badge, Move)
+  | not_in_this_courtroom(Badge, Departure)
+  | listed_twice(Badge, Departure)
   | not_returned(Badge)
   | not_in_room(Badge, Place)
-  | listed_twice(Badge, Move)
+  | recalled_twice(Badge)
   | nothing_to_cancel
   | no_panel_yet
 
@@ -57,11 +57,13 @@ pub fn Refusal.message(self) -> Text {
     :courtroom_done => "this courtroom is done for the day"
     :not_summoned(badge) => "badge {badge} isn't on the summons list"
     :already_checked_in(badge) => "badge {badge} has already checked in"
-    :not_in_this_courtroom(badge, move) =>
-      "badge {badge} isn't in this courtroom, so nobody is {move.words}"
+    :not_in_this_courtroom(badge, departure) =>
+      "badge {badge} isn't in this courtroom, so nobody is {departure.words}"
+    :listed_twice(badge, departure) =>
+      "badge {badge} is listed twice, so nobody is {departure.words}"
     :not_returned(badge) => "badge {badge} wasn't returned by this trial, so nobody is recalled"
     :not_in_room(badge, place) => "badge {badge} {place.words()}, so nobody is recalled"
-    :listed_twice(badge, move) => "badge {badge} is listed twice, so nobody is {move.words}"
+    :recalled_twice(badge) => "badge {badge} is listed twice, so nobody is recalled"
     :nothing_to_cancel => "this courtroom has no pending request"
     :no_panel_yet => "this trial has had no panel"
   }
@@ -115,7 +117,7 @@ pub type Room {
   claim every method except [
     check_in,
     send_next_panel,
-    take_back,
+    return_jurors,
     recall,
     excuse,
     end_trial,
@@ -591,9 +593,10 @@ pub fn Room.send_next_panel(edit self) -> Panel? {
   Panel { request, jurors: picked }
 }
 
-// Takes back jurors that a courtroom didn't seat: all of them, or none if the list has a mistake.
-pub fn Room.take_back(edit self, courtroom: Str, badges: [Badge]) fails Refusal {
-  claim succeeds == (old self).may_dismiss(courtroom, badges)
+// Returns to the room jurors that a courtroom didn't seat: all of them, or none if the list has a
+// mistake.
+pub fn Room.return_jurors(edit self, courtroom: Str, badges: [Badge]) fails Refusal {
+  claim succeeds == (old self).may_depart(courtroom, badges)
   claim if fails { identical(self, old self) }
   claim if succeeds { @waiting_count() == (old self).waiting_count() + badges.size }
   claim if succeeds {
@@ -606,13 +609,13 @@ pub fn Room.take_back(edit self, courtroom: Str, badges: [Badge]) fails Refusal 
     }
   }
 
-  @check_dismissal(courtroom, badges, :give_back)
+  @check_departure(courtroom, badges, :returned)
   move_jurors(edit @jurors, badges, :waiting)
 }
 
 // Sends jurors home from a courtroom for good: all of them, or none if the list has a mistake.
 pub fn Room.excuse(edit self, courtroom: Str, badges: [Badge]) fails Refusal {
-  claim succeeds == (old self).may_dismiss(courtroom, badges)
+  claim succeeds == (old self).may_depart(courtroom, badges)
   claim if fails { identical(self, old self) }
   claim if succeeds {
     every badge: Badge {
@@ -624,23 +627,23 @@ pub fn Room.excuse(edit self, courtroom: Str, badges: [Badge]) fails Refusal {
     }
   }
 
-  @check_dismissal(courtroom, badges, :excuse)
+  @check_departure(courtroom, badges, :excused)
   move_jurors(edit @jurors, badges, :excused)
 }
 
-spec fn Room.may_dismiss(self, courtroom: Str, badges: [Badge]) -> Bool {
+spec fn Room.may_depart(self, courtroom: Str, badges: [Badge]) -> Bool {
   @open_courtrooms.has(courtroom)
     and badges.all_distinct(badge => badge)
     and every badge in badges { @place(badge) == :in_courtroom(courtroom) }
 }
 
-fn Room.check_dismissal(self, courtroom: Str, badges: [Badge], move: Move) {
-  claim succeeds == @may_dismiss(courtroom, badges)
+fn Room.check_departure(self, courtroom: Str, badges: [Badge], departure: Departure) {
+  claim succeeds == @may_depart(courtroom, badges)
 
   @check_open(courtroom)
   for at, badge in badges {
-    if not @is_in(courtroom, badge) { fail Refusal.not_in_this_courtroom(badge, move) }
-    if badges[..at].has(badge) { fail Refusal.listed_twice(badge, move) }
+    if not @is_in(courtroom, badge) { fail Refusal.not_in_this_courtroom(badge, departure) }
+    if badges[..at].has(badge) { fail Refusal.listed_twice(badge, departure) }
   }
 }
 
@@ -669,7 +672,7 @@ pub fn Room.recall(edit self, courtroom: Str, badges: [Badge]) fails Refusal {
     if not is_seen { fail Refusal.not_returned(badge) }
     juror = @jurors.get(badge) else panic("a trial only sees jurors who have checked in")
     if juror.place is not :waiting { fail Refusal.not_in_room(badge, juror.place) }
-    if badges[..at].has(badge) { fail Refusal.listed_twice(badge, :recall) }
+    if badges[..at].has(badge) { fail Refusal.recalled_twice(badge) }
   }
 
   move_jurors(edit @jurors, badges, :in_courtroom(courtroom))

@@ -50,19 +50,19 @@ test "a juror who comes back unseated goes ahead of later arrivals" {
   var room = room_with([7, 8, 1, 2])
   room.ask("a", 2)
   expect room.next_panel() == "a [7, 8]"
-  room.take_back("a", [8])
+  room.return_jurors("a", [8])
   room.ask("b", 2)
   expect room.next_panel() == "b [8, 1]"
 }
 
-test "a return with a mistake in it takes nobody back" {
+test "a return with a mistake in it returns nobody" {
   var room = room_with([1, 2, 3])
   room.ask("a", 2)
   expect room.next_panel() == "a [1, 2]"
-  expect room.take_back("b", [1]) fails :not_in_this_courtroom(1, :give_back)
-  expect room.take_back("a", [1, 3]) fails :not_in_this_courtroom(3, :give_back)
-  expect room.take_back("a", [1, 9]) fails :not_in_this_courtroom(9, :give_back)
-  expect room.take_back("a", [1, 2, 1]) fails :listed_twice(1, :give_back)
+  expect room.return_jurors("b", [1]) fails :not_in_this_courtroom(1, :returned)
+  expect room.return_jurors("a", [1, 3]) fails :not_in_this_courtroom(3, :returned)
+  expect room.return_jurors("a", [1, 9]) fails :not_in_this_courtroom(9, :returned)
+  expect room.return_jurors("a", [1, 2, 1]) fails :listed_twice(1, :returned)
   expect room.waiting_count() == 1
 }
 
@@ -71,7 +71,7 @@ fn room_after_return(reserve: Size? = none) -> Room {
   var room = room_with([1, 2, 3, 4], reserve)
   room.ask("a", 3)
   expect room.next_panel() == "a [1, 2, 3]"
-  room.take_back("a", [2, 3])
+  room.return_jurors("a", [2, 3])
   room
 }
 
@@ -80,7 +80,7 @@ test "a recalled juror leaves the line, and gets their place back if they're ret
   room.recall("a", [2])
   room.ask("b", 1)
   expect room.next_panel() == "b [3]"
-  room.take_back("a", [2])
+  room.return_jurors("a", [2])
   room.ask("b", 2)
   expect room.next_panel() == "b [2, 4]"
 }
@@ -91,7 +91,7 @@ test "a recall with a mistake in it takes nobody" {
   expect room.recall("a", [2, 4]) fails :not_returned(4)
   expect room.recall("a", [2, 9]) fails :not_returned(9)
   expect room.recall("a", [2, 1]) fails :not_in_room(1, :in_courtroom("a"))
-  expect room.recall("a", [2, 3, 2]) fails :listed_twice(2, :recall)
+  expect room.recall("a", [2, 3, 2]) fails :recalled_twice(2)
   expect room.waiting_count() == 3
 }
 
@@ -112,7 +112,7 @@ test "of two trials that have returned a juror, the first to recall them gets th
   var room = room_after_return()
   room.ask("b", 1)
   expect room.next_panel() == "b [2]"
-  room.take_back("b", [2])
+  room.return_jurors("b", [2])
   (first, second) = each(("a", "b"), ("b", "a"))
   room.recall(first, [2])
   expect room.recall(second, [2]) fails :not_in_room(2, :in_courtroom(_))
@@ -156,7 +156,7 @@ test "a courtroom that's done has no requests left, and can do nothing more" {
   expect room.close_courtroom("a").map(request => request.size) == [2]
   expect room.pending.is_empty()
   expect room.ask("a", 1) fails :courtroom_done
-  expect room.take_back("a", [1]) fails :courtroom_done
+  expect room.return_jurors("a", [1]) fails :courtroom_done
   expect room.cancel_requests("a") fails :courtroom_done
   expect room.close_courtroom("a") fails :courtroom_done
 }
@@ -172,7 +172,7 @@ test "with no reserve set, everybody stays until the last courtroom is done" {
   var room = room_with([3, 2, 1])
   room.ask("a", 2)
   expect room.next_panel() == "a [3, 2]"
-  room.take_back("a", [2])
+  room.return_jurors("a", [2])
   expect room.close_courtroom("a").is_empty() and room.release_jurors().is_empty()
   expect room.close_courtroom("b").is_empty() and room.release_jurors() == [2, 1]
   room.check_in(9, 60)
@@ -183,7 +183,7 @@ test "beyond the reserve, only jurors who have been on a panel leave early" (res
   var room = room_with([5, 4, 3, 2, 1], reserve)
   room.ask("a", 3)
   expect room.next_panel() == "a [5, 4, 3]"
-  room.take_back("a", [3, 4, 5])
+  room.return_jurors("a", [3, 4, 5])
   expect room.release_jurors() == [5, 4, 3].first_items(5 - reserve)
 }
 
@@ -194,7 +194,7 @@ test "nobody leaves while a request is pending" {
   room.ask("a", 2)
   expect room.next_panel() == "a [1, 2]"
   room.ask("b", 3)
-  room.take_back("a", [1, 2])
+  room.return_jurors("a", [1, 2])
   expect room.release_jurors().is_empty()
   expect room.cancel_requests("b").size == 1 and room.release_jurors() == [1, 2]
 }
