@@ -41,8 +41,12 @@ pub type Clerk { room: Room }
   claim every method { @room.reserve == (old @room).reserve }
   claim every method { identical(@room.summoned, (old @room).summoned) }
 
-  // Nobody is kept for a courtroom that's done.
+  // A courtroom that has closed has no request and no juror, and nobody is kept for it.
   claim is_asked_by_open_courtrooms(@room)
+  claim every badge: Badge {
+    if @room.place(badge) is some(:in_courtroom(courtroom)) { @room.open_courtrooms.has(courtroom) }
+  }
+
   claim if @room.open_courtrooms.is_empty() {
     every badge: Badge { not @room.is_waiting(badge) }
   }
@@ -85,19 +89,19 @@ pub fn Clerk.handle(edit self, now: Time, event: Event) -> List<Notice> fails Re
   // Those who are said to be recalled are just the ones whom the line names.
   claim if succeeds { recalled_in(result) == recalled_by(event) }
 
-  // Those who are said to be excused or seated are just the ones who were.
+  // Those who are said to be excused, or seated by `next`, are just the ones who were.
   claim if succeeds {
     every badge: Badge {
       excused_in(result).has(badge) == is_newly(:excused, badge, old @room, @room)
-        and seated_in(result).has(badge) == is_newly(:seated, badge, old @room, @room)
+        and seated_in(result).has(badge) == is_newly(:seated(:by_next), badge, old @room, @room)
     }
   }
 
   // Once a juror is excused or seated, they stay so, and are on no other panel.
   claim if succeeds {
     every badge: Badge {
-      if is_excused_or_seated(old @room, badge) {
-        is_excused_or_seated(@room, badge) and not is_on_any(panels_in(result), badge)
+      if (old @room).place(badge) is some(:excused | :seated(_)) {
+        @room.place(badge) == (old @room).place(badge) and not is_on_any(panels_in(result), badge)
       }
     }
   }
@@ -149,11 +153,15 @@ pub fn Clerk.handle(edit self, now: Time, event: Event) -> List<Notice> fails Re
     }
   }
 
-  // No courtroom loses a juror but by its own line.
+  // No courtroom loses a juror but by its own line, and it seats those whom it has when it closes.
   claim if succeeds {
     every badge: Badge {
       if (old @room).place(badge) is some(:in_courtroom(courtroom)) {
-        @room.place(badge) == :in_courtroom(courtroom) or is_letting_go(event, courtroom)
+        if is_closing(event, courtroom) {
+          @room.place(badge) == :seated(:by_closing(courtroom))
+        } else {
+          @room.place(badge) == :in_courtroom(courtroom) or is_letting_go(event, courtroom)
+        }
       }
     }
   }
@@ -258,9 +266,9 @@ pub fn Clerk.handle(edit self, now: Time, event: Event) -> List<Notice> fails Re
 
   var notices = apply(edit @room, now, event)
   spec accepted = @room
-  proof if event is :recall(_, _) { no_easier_to_fill(old @room, accepted) }
+  proof if event is :recall(_, _) | :close_day { no_easier_to_fill(old @room, accepted) }
   panels = send_panels(edit @room)
-  prove if event is :recall(_, _) { panels.is_empty() }
+  prove if event is :recall(_, _) | :close_day { panels.is_empty() }
 
   // Only `next` changes who had been seen, and it leaves its courtroom no request.
   proof request_order.same_order(
@@ -271,6 +279,11 @@ pub fn Clerk.handle(edit self, now: Time, event: Event) -> List<Notice> fails Re
     old @room,
   )
 
+  prove every badge: Badge {
+    if @room.place(badge) is some(:in_courtroom(courtroom)) { @room.open_courtrooms.has(courtroom) }
+  }
+
+  prove if event is :close_day { @room.has_all_in_reach() }
   turned_down = @room.turn_down_requests()
   prove if event is :close_day { @room.pending.is_empty() }
   prove every request in @room.pending { @room.open_courtrooms.has(request.courtroom) }
@@ -360,6 +373,10 @@ spec fn is_letting_go(event: Event, courtroom: Courtroom) -> Bool {
   event is :return_jurors(from, _) | :excuse(from, _) | :next_trial(from) and from == courtroom
 }
 
+spec fn is_closing(event: Event, courtroom: Courtroom) -> Bool {
+  event == :close_courtroom(courtroom) or event == :close_day
+}
+
 // The pending requests once the event has been accepted, before anything follows. A new one is
 // last.
 spec fn requests_after(event: Event, now: Time, before: Room) -> [Request] {
@@ -393,32 +410,25 @@ spec fn place_after(before: Room, event: Event, badge: Badge) -> Place? {
   if is_ready(before, event, badge) { return :waiting }
   if event is :recall(courtroom, badges) and badges.has(badge) { return :in_courtroom(courtroom) }
   if event is :excuse(_, badges) and badges.has(badge) { return :excused }
-  if event is :next_trial(courtroom) and before.place(badge) == :in_courtroom(courtroom) {
-    return :seated
+  if before.place(badge) is some(:in_courtroom(courtroom)) {
+    if event == :next_trial(courtroom) { return :seated(:by_next) }
+    if is_closing(event, courtroom) { return :seated(:by_closing(courtroom)) }
   }
 
   before.place(badge)
 }
 
-// The room keeps no list of returns. They're those whom the trial has seen, and has neither kept
-// nor excused.
+// The room keeps no list of returns. They're those whom the trial has seen, and has neither kept,
+// seated nor excused.
 spec fn has_returned(room: Room, courtroom: Courtroom, badge: Badge) -> Bool {
   room.has_seen(courtroom, badge)
     and room.place(badge) != :in_courtroom(courtroom)
+    and room.place(badge) != :seated(:by_closing(courtroom))
     and room.place(badge) != :excused
 }
 
 spec fn is_newly(place: Place, badge: Badge, before: Room, after: Room) -> Bool {
   after.place(badge) == place and before.place(badge) != place
-}
-
-// Those whom a courtroom has when it closes are seated too.
-spec fn is_excused_or_seated(room: Room, badge: Badge) -> Bool {
-  match room.place(badge) {
-    some(:excused | :seated) => true
-    some(:in_courtroom(courtroom)) => not room.open_courtrooms.has(courtroom)
-    else => false
-  }
 }
 
 spec fn is_whole(panel: Panel) -> Bool {
@@ -481,9 +491,7 @@ spec fn closes_just(event: Event, before: Room, after: Room) -> Bool {
   after.is_check_in_open == (before.is_check_in_open and event is not :close_check_in | :close_day)
     and every name: Courtroom {
       after.open_courtrooms.has(name)
-        == (before.open_courtrooms.has(name)
-          and event != :close_courtroom(name)
-          and event != :close_day)
+        == (before.open_courtrooms.has(name) and not is_closing(event, name))
     }
 }
 
@@ -636,7 +644,7 @@ fn apply(edit room: Room, now: Time, event: Event) -> List<Notice> {
   claim if succeeds {
     every badge: Badge {
       excused_in(result).has(badge) == is_newly(:excused, badge, old room, room)
-        and seated_in(result).has(badge) == is_newly(:seated, badge, old room, room)
+        and seated_in(result).has(badge) == is_newly(:seated(:by_next), badge, old room, room)
     }
   }
 

@@ -6,17 +6,21 @@ part proofs/room
 pub type Courtroom = Text
 pub type PanelSize = Int where it >= 1
 
-// A juror is in one place at a time, and stays in a courtroom until it returns them, excuses them
-// or seats them to begin its next trial. Those whom it has when it closes are left there.
-pub type Place = waiting | in_courtroom(Courtroom) | released | excused | seated
+// A juror is in one place at a time, and stays in a courtroom until it returns, excuses or seats
+// them.
+pub type Place = waiting | in_courtroom(Courtroom) | released | excused | seated(Seating)
+
+// A courtroom seats the jurors that it still has when it says `next`, and when it closes, by its
+// own `done` or with the day.
+pub type Seating = by_next | by_closing(Courtroom)
 
 fn Place.words(self) -> Text {
   match self {
     :waiting => "is in the assembly room"
-    :in_courtroom(courtroom) => "is in {courtroom}"
+    :in_courtroom(courtroom) | :seated(:by_closing(courtroom)) => "is in {courtroom}"
     :released => "has been released"
     :excused => "has been excused"
-    :seated => "has been seated"
+    :seated(:by_next) => "has been seated"
   }
 }
 
@@ -89,6 +93,11 @@ pub type Room {
     }
   }
 
+  // A courtroom has only jurors whom its trial has seen.
+  claim every badge: Badge {
+    if @place(badge) is some(:in_courtroom(courtroom)) { @has_seen(courtroom, badge) }
+  }
+
   // No step loses a juror, or changes their check-in time.
   claim every method {
     every badge, juror in old @jurors { @jurors.get(badge)?.checked_in == juror.checked_in }
@@ -101,7 +110,7 @@ pub type Room {
       juror.place is :waiting
         or @jurors.get(badge)?.place == juror.place
         or (juror.place is :in_courtroom(_)
-          and @place(badge) is some(:waiting | :excused | :seated))
+          and @place(badge) is some(:waiting | :excused | :seated(_)))
     }
   }
 
@@ -121,6 +130,8 @@ pub type Room {
     recall,
     excuse,
     end_trial,
+    close_courtroom,
+    close_day,
     release_jurors,
   ] { identical(@jurors, old @jurors) }
 
@@ -263,12 +274,11 @@ spec fn Room.is_among(self, supply: Supply, badge: Badge) -> Bool {
   }
 }
 
-// This runs for every juror after each line. A large day takes 40% longer if it isn't inline.
-inline fn Room.is_counted(self, place: Place, supply: Supply) -> Bool {
-  match place {
+fn Place.is_counted(self, supply: Supply) -> Bool {
+  match self {
     :waiting => true
-    :in_courtroom(courtroom) => supply is :within_reach and @open_courtrooms.has(courtroom)
-    :released | :excused | :seated => false
+    :in_courtroom(_) => supply is :within_reach
+    :released | :excused | :seated(_) => false
   }
 }
 
@@ -286,7 +296,7 @@ fn Room.has_enough(self, request: Request, supply: Supply, total: Int) -> Bool {
   // This is asked of each pending request after each line, so it only counts if it has to.
   spare = total - request.size
   seen.size <= spare
-    or seen.count(badge => @jurors.get(badge) is some(juror) and @is_counted(juror.place, supply))
+    or seen.count(badge => @jurors.get(badge) is some(juror) and juror.place.is_counted(supply))
       <= spare
 }
 
@@ -353,7 +363,7 @@ pub fn Room.end_trial(edit self, courtroom: Str) -> (List<Request>, List<Badge>)
     every badge: Badge {
       result.1.has(badge) == ((old self).place(badge) == :in_courtroom(courtroom))
         and if result.1.has(badge) {
-          @place(badge) == :seated
+          @place(badge) == :seated(:by_next)
         } else {
           @jurors.get(badge) == (old @jurors).get(badge)
         }
@@ -376,7 +386,7 @@ pub fn Room.end_trial(edit self, courtroom: Str) -> (List<Request>, List<Badge>)
   held = @held_by(courtroom)
   jury = waiting_order.longest_waiting(held, held.size).map(ticket => ticket.badge)
   _ = @seen.swap_remove(courtroom)
-  move_jurors(edit @jurors, jury, :seated)
+  move_jurors(edit @jurors, jury, :seated(:by_next))
   (withdraw(edit @pending, courtroom), jury)
 }
 
@@ -396,7 +406,7 @@ fn Room.held_by(self, courtroom: Str) -> List<Ticket> {
   })
 }
 
-// The courtroom needs nobody else today, and has seated the jurors that it still has. Returns the
+// The courtroom needs nobody else today, and seats the jurors that it still has. Returns the
 // requests that this withdraws.
 pub fn Room.close_courtroom(edit self, courtroom: Str) -> List<Request> fails Refusal {
   claim succeeds == (old @open_courtrooms).has(courtroom)
@@ -408,8 +418,29 @@ pub fn Room.close_courtroom(edit self, courtroom: Str) -> List<Request> fails Re
     @open_courtrooms.has(name) == ((old @open_courtrooms).has(name) and name != courtroom)
   }
 
+  // It seats just those whom it had. Nobody else moves.
+  claim if succeeds {
+    every badge: Badge {
+      if (old self).place(badge) == :in_courtroom(courtroom) {
+        @place(badge) == :seated(:by_closing(courtroom))
+      } else {
+        @jurors.get(badge) == (old @jurors).get(badge)
+      }
+    }
+  }
+
   @check_open(courtroom)
   @open_courtrooms.swap_remove(courtroom)
+
+  // A trial that has had no panel has nobody to look for.
+  if @seen.has(courtroom) {
+    for _, edit juror in @jurors {
+      if juror.place is :in_courtroom(name) and name == courtroom {
+        juror.place = :seated(:by_closing(name))
+      }
+    }
+  }
+
   withdraw(edit @pending, courtroom)
 }
 
@@ -429,17 +460,32 @@ fn withdraw(edit pending: List<Request>, courtroom: Str) -> List<Request> {
 pub fn Room.close_day(edit self) {
   claim not @is_check_in_open and @open_courtrooms.is_empty()
 
+  // Each courtroom seats just those whom it had. Nobody else moves.
+  claim every badge: Badge {
+    if (old self).place(badge) is some(:in_courtroom(courtroom)) {
+      @place(badge) == :seated(:by_closing(courtroom))
+    } else {
+      @jurors.get(badge) == (old @jurors).get(badge)
+    }
+  }
+
   @is_check_in_open = false
   @open_courtrooms = Set()
+  for _, edit juror in @jurors {
+    if juror.place is :in_courtroom(courtroom) { juror.place = :seated(:by_closing(courtroom)) }
+  }
 }
 
 // Whether this juror is in the room, or may yet arrive or come back.
 pub spec fn Room.is_within_reach(self, badge: Badge) -> Bool {
   match @jurors.get(badge) {
     none => @is_check_in_open and @summoned.has(badge)
-    some(juror) => juror.place is :waiting
-      or (juror.place is :in_courtroom(courtroom) and @open_courtrooms.has(courtroom))
+    some(juror) => juror.place is :waiting | :in_courtroom(_)
   }
+}
+
+pub spec fn Room.has_all_in_reach(self) -> Bool {
+  every badge: Badge { @is_within_reach(badge) == @is_waiting(badge) }
 }
 
 spec fn Room.could_gather(self, panel: [Badge], request: Request) -> Bool {
@@ -463,7 +509,7 @@ fn Room.largest_possible_panel(self) -> Int {
 
   proof reach_adds_up(self)
   not_arrived = if @is_check_in_open { @summoned.size - @jurors.size } else { 0 }
-  not_arrived + @jurors.count((_, juror) => @is_counted(juror.place, :within_reach))
+  not_arrived + @jurors.count((_, juror) => juror.place.is_counted(:within_reach))
 }
 
 pub spec fn all_but(requests: [Request], dropped: [Request]) -> [Request] {
@@ -485,8 +531,8 @@ pub fn Room.turn_down_requests(edit self) -> List<Request> {
     }
   }
 
-  // Once the day has closed, only those who are in the room count.
-  claim if not @is_check_in_open and @open_courtrooms.is_empty() {
+  // Once nobody can arrive or come back, as when the day has closed, only those in the room count.
+  claim if (old self).has_all_in_reach() {
     every request in @pending { (old self).can_fill_now(request) }
   }
 

@@ -14,6 +14,8 @@ fn Room.next_panel(edit self) -> Text {
   "{panel.request.courtroom} {panel.jurors}"
 }
 
+fn Room.places(self) -> List<Place> { @jurors.values().map(juror => juror.place) }
+
 test "only a summoned juror checks in, and a second swipe keeps the first time" {
   var room = room_with([4])
   expect room.check_in(10, 5) fails :not_summoned(10)
@@ -101,7 +103,7 @@ test "a recall takes nobody from another courtroom, from its jury or from home" 
   expect room.next_panel() == "b [2]"
   expect room.recall("a", [2]) fails :not_in_room(2, :in_courtroom("b"))
   expect room.end_trial("b").1 == [2]
-  expect room.recall("a", [2]) fails :not_in_room(2, :seated)
+  expect room.recall("a", [2]) fails :not_in_room(2, :seated(:by_next))
   expect room.release_jurors() == [3]
   expect room.recall("a", [3]) fails :not_in_room(3, :released)
   room.excuse("a", [1])
@@ -159,6 +161,16 @@ test "a courtroom that's done has no requests left, and can do nothing more" {
   expect room.return_jurors("a", [1]) fails :courtroom_done
   expect room.cancel_requests("a") fails :courtroom_done
   expect room.close_courtroom("a") fails :courtroom_done
+}
+
+test "a courtroom that closes seats the jurors that it still has, as `next` does" {
+  var room = room_after_return()
+  room.ask("b", 1)
+  expect room.next_panel() == "b [2]"
+  expect room.close_courtroom("b").is_empty()
+  expect room.places() == [:in_courtroom("a"), :seated(:by_closing("b")), :waiting, :waiting]
+  room.close_day()
+  expect room.places() == [:seated(:by_closing("a")), :seated(:by_closing("b")), :waiting, :waiting]
 }
 
 test "nobody checks in once check-in has closed" {
