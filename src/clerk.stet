@@ -1,8 +1,11 @@
 // The clerk carries out each line, and all that follows from it, in the room. It uses no ports, so
 // that its claims can compare the room before and after a line with the notices about it.
-import ./request_order { go_oldest_first, is_on_any, passed_over }
+import ./rules/request_order { go_oldest_first, is_on_any, passed_over }
 import ./room { Courtroom, Panel, PanelSize, Place, Refusal, Request, Room, all_but }
 import ./waiting_order { Badge, Time, is_ahead }
+
+part rules/terms, rules/lines, rules/panels, rules/requests
+part rules/trials, rules/recalls, rules/releases
 
 pub type Event =
   | check_in(Badge)
@@ -63,206 +66,44 @@ pub fn Clerk.new(
 
 // Returns what happened, in order. An event that's refused changes nothing.
 pub fn Clerk.handle(edit self, now: Time, event: Event) -> List<Notice> fails Refusal {
+  // Any line, in rules/lines.stet.
   claim succeeds == is_valid(old @room, event)
   claim if fails { identical(self, old self) }
-
-  // A courtroom closes only at its own word or the day's, and so does check-in.
   claim if succeeds { closes_just(event, old @room, @room) }
+  claim if succeeds { moves_nobody_else(event, result, old @room, @room) }
+  claim if succeeds { takes_nobody_from_a_courtroom(event, old @room, @room) }
+  claim if succeeds { keeps_check_in_times(now, event, old @room, @room) }
 
-  // The panels in the notices are the ones that were taken: whole, and from the room.
-  claim if succeeds {
-    every panel in panels_in(result) {
-      is_whole(panel) and every badge in panel.jurors {
-        is_ready(old @room, event, badge)
-          and @room.place(badge) == :in_courtroom(panel.request.courtroom)
-      }
-    }
-  }
-
-  // Those who are said to go home were in the room, and have gone.
-  claim if succeeds {
-    every badge in released_in(result) {
-      is_ready(old @room, event, badge) and @room.place(badge) == :released
-    }
-  }
-
-  // Those who are said to be recalled are just the ones whom the line names.
-  claim if succeeds { recalled_in(result) == recalled_by(event) }
-
-  // Those who are said to be excused, or seated by `next`, are just the ones who were.
-  claim if succeeds {
-    every badge: Badge {
-      excused_in(result).has(badge) == is_newly(:excused, badge, old @room, @room)
-        and seated_in(result).has(badge) == is_newly(:seated(:by_next), badge, old @room, @room)
-    }
-  }
-
-  // Once a juror is excused or seated, they stay so, and are on no other panel.
-  claim if succeeds {
-    every badge: Badge {
-      if (old @room).place(badge) is some(:excused | :seated(_)) {
-        @room.place(badge) == (old @room).place(badge) and not is_on_any(panels_in(result), badge)
-      }
-    }
-  }
-
-  // `more` never brings a juror whom its trial has seen. Nor do two panels of one line share one.
-  claim if succeeds {
-    every panel in panels_in(result) {
-      if panel.request.is_more {
-        every badge in panel.jurors { not (old @room).has_seen(panel.request.courtroom, badge) }
-      }
-    }
-  }
-
+  // Panels, in rules/panels.stet.
+  claim if succeeds { sends_whole_panels(event, result, old @room, @room) }
   claim if succeeds { share_nobody(panels_in(result)) }
-
-  // A trial has seen just those who were sent on its panels, and only its own `next` ends it.
-  claim if succeeds {
-    every courtroom: Courtroom {
-      @room.seen.has(courtroom)
-          == (((old @room).seen.has(courtroom) and event != :next_trial(courtroom))
-            or goes_to(panels_in(result), courtroom))
-        and every badge: Badge {
-          @room.has_seen(courtroom, badge)
-            == (((old @room).has_seen(courtroom, badge) and event != :next_trial(courtroom))
-              or takes_to(panels_in(result), courtroom, badge))
-        }
-    }
-  }
-
-  // A recall takes back every juror that it names. Each was in the room, and so on no other panel,
-  // and had been returned by this trial.
-  claim if succeeds and event is :recall(courtroom, badges) {
-    every badge in badges {
-      (old @room).is_waiting(badge)
-        and has_returned(old @room, courtroom, badge)
-        and @room.place(badge) == :in_courtroom(courtroom)
-    }
-  }
-
-  // A juror counts as returned by a trial only from its own `return`, and no longer than it lasts.
-  claim if succeeds {
-    every courtroom: Courtroom {
-      every badge: Badge {
-        if has_returned(@room, courtroom, badge) {
-          (event is :return_jurors(from, badges) and from == courtroom and badges.has(badge))
-            or (has_returned(old @room, courtroom, badge) and event != :next_trial(courtroom))
-        }
-      }
-    }
-  }
-
-  // No courtroom loses a juror but by its own line, and it seats those whom it has when it closes.
-  claim if succeeds {
-    every badge: Badge {
-      if (old @room).place(badge) is some(:in_courtroom(courtroom)) {
-        if is_closing(event, courtroom) {
-          @room.place(badge) == :seated(:by_closing(courtroom))
-        } else {
-          @room.place(badge) == :in_courtroom(courtroom) or is_letting_go(event, courtroom)
-        }
-      }
-    }
-  }
-
-  // A recall fills no request.
-  claim if succeeds and event is :recall(_, _) { panels_in(result).is_empty() }
-
-  // Nobody else leaves the room, or moves at all, unless the line itself moves them.
-  claim if succeeds {
-    every badge: Badge {
-      is_on_any(panels_in(result), badge)
-        or released_in(result).has(badge)
-        or @room.place(badge) == place_after(old @room, event, badge)
-    }
-  }
-
-  // A juror's time is that of the line that checked them in, and no other line changes it.
-  claim if succeeds {
-    every badge: Badge {
-      @room.ticket(badge).checked_in
-        == if event == :check_in(badge) { now } else { (old @room).ticket(badge).checked_in }
-    }
-  }
-
-  // Each panel's jurors are ahead of a later panel's, but for any that its `more` passed over.
   claim if succeeds { are_in_order(panels_in(result), old @room, @room) }
+  claim if succeeds { leaves_nobody_who_was_ahead(result, old @room, @room) }
 
-  // They're also ahead of everybody who was in the room and wasn't sent, with the same exception.
-  claim if succeeds {
-    every left: Badge {
-      if @room.is_waiting(left) or released_in(result).has(left) {
-        are_ahead_of(panels_in(result), left, old @room, @room)
-      }
-    }
-  }
+  // Requests, in rules/requests.stet.
+  claim if succeeds { loses_no_request(now, event, result, old @room, @room) }
+  claim if succeeds { fills_the_oldest_first(now, event, result, old @room) }
+  claim if succeeds { keeps_their_order(now, event, result, old @room, @room) }
+  claim if succeeds { withdraws_just_its_own(event, result, old @room) }
+  claim if succeeds { turns_down_only_the_hopeless(result, @room) }
 
-  // Nobody is released while a request is pending, or while they're owed a chance to serve.
-  claim if succeeds {
-    every badge in released_in(result) {
-      @room.pending.is_empty()
-        and ((old @room).has_had_chance(badge) or @room.open_courtrooms.is_empty())
-    }
-  }
+  // `more`, `excuse` and `next`, in rules/trials.stet.
+  claim if succeeds { tracks_who_is_seen(event, result, old @room, @room) }
+  claim if succeeds { more_brings_nobody_seen(result, old @room) }
+  claim if succeeds { names_the_excused_and_seated(result, old @room, @room) }
+  claim if succeeds { excused_and_seated_stay_so(result, old @room, @room) }
 
-  // Only a panel counts as that chance.
-  claim if succeeds {
-    every badge: Badge {
-      if @room.has_had_chance(badge) {
-        (old @room).has_had_chance(badge) or is_on_any(panels_in(result), badge)
-      }
-    }
-  }
+  // Recalls, in rules/recalls.stet.
+  claim if succeeds { recalls_its_own_returns(event, old @room, @room) }
+  claim if succeeds { only_a_return_counts_as_one(event, old @room, @room) }
+  claim if succeeds { names_the_recalled(event, result) }
+  claim if succeeds { recall_fills_no_request(event, result) }
 
-  // While a courtroom is open, jurors go home only under a reserve, and at least that many stay.
-  claim if succeeds
-      and not @room.open_courtrooms.is_empty()
-      and not released_in(result).is_empty() {
-    (old @room).reserve is some(reserve) and @room.waiting_count() >= reserve
-  }
-
-  // Each request is still pending, or has one notice that says what became of it.
-  claim if succeeds {
-    every request: Request {
-      (old @room).pending.count_of(request) + Int(asks_for(event, now, request))
-        == @room.pending.count_of(request)
-          + panels_in(result).count(panel => panel.request == request)
-          + turned_down_in(result).count_of(request)
-          + withdrawn_in(result).count_of(request)
-    }
-  }
-
-  // Of the requests that fit, the oldest goes first.
-  claim if succeeds {
-    go_oldest_first(
-      panels_in(result),
-      requests_after(event, now, old @room),
-      ready_jurors(old @room, event),
-      old @room,
-    )
-  }
-
-  // The others keep their order, so that holds for later lines too.
-  claim if succeeds {
-    @room.pending == all_but(
-      passed_over(requests_after(event, now, old @room), panels_in(result)),
-      turned_down_in(result),
-    )
-  }
-
-  // Only its own courtroom withdraws a request.
-  claim if succeeds { withdrawn_in(result) == withdrawn_by(event, old @room) }
-
-  // A request that's turned down couldn't be filled, even with those whom this line releases.
-  claim if succeeds {
-    every request in turned_down_in(result) {
-      request.size > @room.summoned.keys().count(
-        badge => (@room.is_within_reach(badge) or released_in(result).has(badge))
-          and @room.suits(request, badge)
-      )
-    }
-  }
+  // Going home, in rules/releases.stet.
+  claim if succeeds { releases_from_the_room(event, result, old @room, @room) }
+  claim if succeeds { releases_nobody_needed(result, old @room, @room) }
+  claim if succeeds { only_a_panel_is_a_chance(result, old @room, @room) }
+  claim if succeeds { keeps_the_reserve(result, old @room, @room) }
 
   var notices = apply(edit @room, now, event)
   spec accepted = @room
@@ -315,184 +156,8 @@ fn follow_up_notices(panels: [Panel], turned_down: [Request], leaving: [Badge]) 
   notices
 }
 
-spec fn panels_in(notices: [Notice]) -> [Panel] {
-  notices.flat_map(notice => if notice is :sent(panel) { [panel] } else { [] })
-}
-
-spec fn released_in(notices: [Notice]) -> [Badge] {
-  notices.flat_map(notice => if notice is :released(badges) { badges } else { [] })
-}
-
-spec fn recalled_in(notices: [Notice]) -> [Badge] {
-  notices.flat_map(notice => if notice is :recalled(_, badges) { badges } else { [] })
-}
-
-spec fn excused_in(notices: [Notice]) -> [Badge] {
-  notices.flat_map(notice => if notice is :excused(_, badges) { badges } else { [] })
-}
-
-spec fn seated_in(notices: [Notice]) -> [Badge] {
-  notices.flat_map(notice => if notice is :seated(_, jury) { jury } else { [] })
-}
-
-spec fn turned_down_in(notices: [Notice]) -> [Request] {
-  notices.flat_map(notice => if notice is :turned_down(request) { [request] } else { [] })
-}
-
-spec fn withdrawn_in(notices: [Notice]) -> [Request] {
-  notices.flat_map(notice => if notice is :withdrawn(request) { [request] } else { [] })
-}
-
-spec fn is_asked_by_open_courtrooms(room: Room) -> Bool {
-  every request in room.pending { room.open_courtrooms.has(request.courtroom) }
-}
-
-spec fn asks_for(event: Event, now: Time, request: Request) -> Bool {
-  request.made == now
-    and event
-      == if request.is_more {
-        Event.more(request.courtroom, request.size)
-      } else {
-        Event.request(request.courtroom, request.size)
-      }
-}
-
-spec fn withdrawn_by(event: Event, before: Room) -> [Request] {
-  match event {
-    :cancel(courtroom) | :next_trial(courtroom) | :close_courtroom(courtroom) =>
-      before.pending.filter(request => request.courtroom == courtroom)
-    else => []
-  }
-}
-
-spec fn recalled_by(event: Event) -> [Badge] {
-  if event is :recall(_, badges) { badges } else { [] }
-}
-
-spec fn is_letting_go(event: Event, courtroom: Courtroom) -> Bool {
-  event is :return_jurors(from, _) | :excuse(from, _) | :next_trial(from) and from == courtroom
-}
-
-spec fn is_closing(event: Event, courtroom: Courtroom) -> Bool {
-  event == :close_courtroom(courtroom) or event == :close_day
-}
-
-// The pending requests once the event has been accepted, before anything follows. A new one is
-// last.
-spec fn requests_after(event: Event, now: Time, before: Room) -> [Request] {
-  match event {
-    :request(courtroom, size) => before.pending + [Request { courtroom, size, made: now }]
-    :more(courtroom, size) =>
-      before.pending + [Request { courtroom, size, made: now, is_more: true }]
-    :cancel(courtroom) | :next_trial(courtroom) | :close_courtroom(courtroom) =>
-      before.pending.filter(request => request.courtroom != courtroom)
-    else => before.pending
-  }
-}
-
 spec fn waiting_jurors(room: Room) -> [Badge] {
   room.summoned.keys().filter(badge => room.is_waiting(badge))
-}
-
-spec fn ready_jurors(before: Room, event: Event) -> [Badge] {
-  before.summoned.keys().filter(badge => is_ready(before, event, badge))
-}
-
-// Whether this juror is in the room once the event has been accepted, before anything follows.
-spec fn is_ready(before: Room, event: Event, badge: Badge) -> Bool {
-  (before.is_waiting(badge) and not recalled_by(event).has(badge))
-    or event == :check_in(badge)
-    or (event is :return_jurors(_, badges) and badges.has(badge))
-}
-
-// Where this juror is once the event has been accepted, before anything follows.
-spec fn place_after(before: Room, event: Event, badge: Badge) -> Place? {
-  if is_ready(before, event, badge) { return :waiting }
-  if event is :recall(courtroom, badges) and badges.has(badge) { return :in_courtroom(courtroom) }
-  if event is :excuse(_, badges) and badges.has(badge) { return :excused }
-  if before.place(badge) is some(:in_courtroom(courtroom)) {
-    if event == :next_trial(courtroom) { return :seated(:by_next) }
-    if is_closing(event, courtroom) { return :seated(:by_closing(courtroom)) }
-  }
-
-  before.place(badge)
-}
-
-// The room keeps no list of returns. They're those whom the trial has seen, and has neither kept,
-// seated nor excused.
-spec fn has_returned(room: Room, courtroom: Courtroom, badge: Badge) -> Bool {
-  room.has_seen(courtroom, badge)
-    and room.place(badge) != :in_courtroom(courtroom)
-    and room.place(badge) != :seated(:by_closing(courtroom))
-    and room.place(badge) != :excused
-}
-
-spec fn is_newly(place: Place, badge: Badge, before: Room, after: Room) -> Bool {
-  after.place(badge) == place and before.place(badge) != place
-}
-
-spec fn is_whole(panel: Panel) -> Bool {
-  panel.jurors.size == panel.request.size and panel.jurors.all_distinct(badge => badge)
-}
-
-spec fn goes_to(panels: [Panel], courtroom: Courtroom) -> Bool {
-  any panel in panels { panel.request.courtroom == courtroom }
-}
-
-spec fn takes_to(panels: [Panel], courtroom: Courtroom, badge: Badge) -> Bool {
-  any panel in panels {
-    panel.request.courtroom == courtroom and panel.jurors.has(badge)
-  }
-}
-
-spec fn share_nobody(panels: [Panel]) -> Bool {
-  every at, panel in panels {
-    every badge in panel.jurors { not is_on_any(panels[..at], badge) }
-  }
-}
-
-// Only a `more` passes a juror over, and only if its trial had seen them before these panels.
-spec fn are_ahead_of(panels: [Panel], other: Badge, before: Room, after: Room) -> Bool {
-  every panel in panels {
-    (panel.request.is_more and before.has_seen(panel.request.courtroom, other))
-      or every sent in panel.jurors { is_ahead(after.ticket(sent), after.ticket(other)) }
-  }
-}
-
-spec fn are_in_order(panels: [Panel], before: Room, after: Room) -> Bool {
-  every at, panel in panels {
-    every later in panel.jurors { are_ahead_of(panels[..at], later, before, after) }
-  }
-}
-
-spec fn is_valid(room: Room, event: Event) -> Bool {
-  match event {
-    :check_in(badge) =>
-      room.is_check_in_open and room.summoned.has(badge) and not room.jurors.has(badge)
-    :close_check_in => room.is_check_in_open
-    :request(courtroom, _) | :more(courtroom, _) | :close_courtroom(courtroom) =>
-      room.open_courtrooms.has(courtroom)
-    :cancel(courtroom) => room.open_courtrooms.has(courtroom)
-      and room.pending.any(request => request.courtroom == courtroom)
-    :return_jurors(courtroom, badges) | :excuse(courtroom, badges) => room.open_courtrooms.has(
-      courtroom
-    )
-      and badges.all_distinct(badge => badge)
-      and badges.all(badge => room.place(badge) == :in_courtroom(courtroom))
-    :recall(courtroom, badges) => room.open_courtrooms.has(courtroom)
-      and badges.all_distinct(badge => badge)
-      and badges.all(badge => room.has_seen(courtroom, badge) and room.is_waiting(badge))
-    :next_trial(courtroom) => room.open_courtrooms.has(courtroom) and room.seen.has(courtroom)
-    :close_day => true
-  }
-}
-
-spec fn closes_just(event: Event, before: Room, after: Room) -> Bool {
-  after.is_check_in_open == (before.is_check_in_open and event is not :close_check_in | :close_day)
-    and every name: Courtroom {
-      after.open_courtrooms.has(name)
-        == (before.open_courtrooms.has(name) and not is_closing(event, name))
-    }
 }
 
 // Sends panels until the room can fill no more.

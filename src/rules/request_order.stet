@@ -1,7 +1,7 @@
 // Which requests go next, as the claims state it: each panel is for the oldest request that can be
 // filled from the jurors whom the panels before it left.
-import ./room { Panel, Request, Room }
-import ./waiting_order { Badge }
+import ../room { Panel, Request, Room }
+import ../waiting_order { Badge }
 
 pub spec fn is_on_any(panels: [Panel], badge: Badge) -> Bool {
   any panel in panels { panel.jurors.has(badge) }
