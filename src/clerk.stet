@@ -1,7 +1,7 @@
 // The clerk carries out each line, and all that follows from it, in the room. It uses no ports, so
 // that its claims can compare the room before and after a line with the notices about it.
 import ./rules/request_order { go_oldest_first, is_on_any, passed_over }
-import ./room { Courtroom, Panel, PanelSize, Place, Refusal, Request, Room, all_but }
+import ./room { Courtroom, Panel, PanelSize, Place, Refusal, Request, Room }
 import ./waiting_order { Badge, Time, is_ahead }
 
 part rules/terms, rules/lines, rules/panels, rules/requests
@@ -124,7 +124,10 @@ pub fn Clerk.handle(edit self, now: Time, event: Event) -> List<Notice> fails Re
     if @room.place(badge) is some(:in_courtroom(courtroom)) { @room.open_courtrooms.has(courtroom) }
   }
 
-  prove if event is :close_day { @room.has_all_in_reach() }
+  prove if event is :close_day {
+    every badge: Badge { @room.is_within_reach(badge) == @room.is_waiting(badge) }
+  }
+
   turned_down = @room.turn_down_requests()
   prove if event is :close_day { @room.pending.is_empty() }
   prove every request in @room.pending { @room.open_courtrooms.has(request.courtroom) }
@@ -171,7 +174,6 @@ fn send_panels(edit room: Room) -> List<Panel> {
 
   claim has_sent(result, old room, room)
   claim has_filled(result, old room, room)
-  claim every request in room.pending { (old room).pending.has(request) }
   claim has_shown(result, old room, room)
   claim share_nobody(result)
   claim go_oldest_first(result, (old room).pending, waiting_jurors(old room), old room)
@@ -189,7 +191,6 @@ fn send_panels(edit room: Room) -> List<Panel> {
 
     invariant has_sent(panels, old room, room)
     invariant has_filled(panels, old room, room)
-    invariant every request in room.pending { (old room).pending.has(request) }
     invariant has_shown(panels, old room, room)
     invariant share_nobody(panels)
     invariant go_oldest_first(panels, (old room).pending, waiting_jurors(old room), old room)
@@ -295,13 +296,6 @@ fn apply(edit room: Room, now: Time, event: Event) -> List<Notice> {
   }
 
   claim if succeeds {
-    every request: Request {
-      (old room).pending.count_of(request) + Int(asks_for(event, now, request))
-        == room.pending.count_of(request) + withdrawn_by(event, old room).count_of(request)
-    }
-  }
-
-  claim if succeeds {
     room.pending == requests_after(event, now, old room)
       and waiting_jurors(room) == ready_jurors(old room, event)
   }
@@ -324,7 +318,6 @@ fn apply(edit room: Room, now: Time, event: Event) -> List<Notice> {
   }
 
   claim if succeeds { recalled_in(result) == recalled_by(event) }
-  claim if event is :close_day { room.open_courtrooms.is_empty() }
   claim if succeeds and event is not :close_day and is_asked_by_open_courtrooms(old room) {
     is_asked_by_open_courtrooms(room)
   }

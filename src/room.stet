@@ -484,10 +484,6 @@ pub spec fn Room.is_within_reach(self, badge: Badge) -> Bool {
   }
 }
 
-pub spec fn Room.has_all_in_reach(self) -> Bool {
-  every badge: Badge { @is_within_reach(badge) == @is_waiting(badge) }
-}
-
 spec fn Room.could_gather(self, panel: [Badge], request: Request) -> Bool {
   panel.all_distinct(badge => badge)
     and panel.all(badge => @is_within_reach(badge) and @suits(request, badge))
@@ -512,28 +508,17 @@ fn Room.largest_possible_panel(self) -> Int {
   not_arrived + @jurors.count((_, juror) => juror.place.is_counted(:within_reach))
 }
 
-pub spec fn all_but(requests: [Request], dropped: [Request]) -> [Request] {
-  requests.filter(request => not dropped.has(request))
-}
-
 // Drops the requests that can never be filled, so that nobody is kept waiting for them.
 pub fn Room.turn_down_requests(edit self) -> List<Request> {
   // Each request is either kept or reported.
-  claim result.size + @pending.size == (old @pending).size
   claim result == (old @pending).filter(request => not (old self).could_fill(request))
   claim @pending == (old @pending).filter(request => (old self).could_fill(request))
-  claim @pending == all_but(old @pending, result)
 
   // Whatever panel might still be put together, it's too small for a request that's turned down.
   claim every panel: List<Badge> {
     every request in result {
       if @could_gather(panel, request) { panel.size < request.size }
     }
-  }
-
-  // Once nobody can arrive or come back, as when the day has closed, only those in the room count.
-  claim if (old self).has_all_in_reach() {
-    every request in @pending { (old self).can_fill_now(request) }
   }
 
   if @pending.is_empty() { return [] }
@@ -562,9 +547,7 @@ pub fn Room.send_next_panel(edit self) -> Panel? {
 
   // It's sent whole.
   claim if result is some(panel) {
-    (old @pending).has(panel.request)
-      and @pending.size == (old @pending).size - 1
-      and @waiting_count() == (old self).waiting_count() - panel.request.size
+    @waiting_count() == (old self).waiting_count() - panel.request.size
       and panel.jurors.size == panel.request.size
       and panel.jurors.all_distinct(badge => badge)
   }

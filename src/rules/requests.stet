@@ -47,10 +47,8 @@ spec fn keeps_their_order(
   before: Room,
   after: Room,
 ) -> Bool {
-  after.pending == all_but(
-    passed_over(requests_after(event, now, before), panels_in(notices)),
-    turned_down_in(notices),
-  )
+  after.pending == passed_over(requests_after(event, now, before), panels_in(notices))
+    .filter(request => not turned_down_in(notices).has(request))
 }
 
 // The pending requests once the event has been accepted, before anything follows. A new one is
