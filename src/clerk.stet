@@ -4,8 +4,9 @@ import ./rules/request_order { go_oldest_first, is_on_any, passed_over }
 import ./room { Courtroom, Panel, PanelSize, Place, Refusal, Request, Room }
 import ./waiting_order { Badge, Time, is_ahead }
 
+// What's claimed of each line, by subject, and what it takes to prove that.
 part rules/terms, rules/lines, rules/panels, rules/requests
-part rules/trials, rules/recalls, rules/releases
+part rules/trials, rules/recalls, rules/releases, proofs/clerk
 
 pub type Event =
   | check_in(Badge)
@@ -107,6 +108,7 @@ pub fn Clerk.handle(edit self, now: Time, event: Event) -> List<Notice> fails Re
 
   var notices = apply(edit @room, now, event)
   spec accepted = @room
+  proof the_ready_are_waiting(old @room, event, accepted)
   proof if event is :recall(_, _) | :close_day { no_easier_to_fill(old @room, accepted) }
   panels = send_panels(edit @room)
   prove if event is :recall(_, _) | :close_day { panels.is_empty() }
@@ -146,181 +148,18 @@ pub fn Clerk.handle(edit self, now: Time, event: Event) -> List<Notice> fails Re
   notices
 }
 
-fn follow_up_notices(panels: [Panel], turned_down: [Request], leaving: [Badge]) -> List<Notice> {
-  claim panels_in(result) == panels
-  claim released_in(result) == leaving
-  claim turned_down_in(result) == turned_down
-  claim withdrawn_in(result).is_empty() and recalled_in(result).is_empty()
-  claim excused_in(result).is_empty() and seated_in(result).is_empty()
-
-  var notices = panels.map(panel => Notice.sent(panel))
-  notices.append(turned_down.map(request => :turned_down(request)))
-  if not leaving.is_empty() { notices.push(:released(leaving)) }
-  notices
-}
-
-spec fn waiting_jurors(room: Room) -> [Badge] {
-  room.summoned.keys().filter(badge => room.is_waiting(badge))
-}
-
-// Sends panels until the room can fill no more.
-fn send_panels(edit room: Room) -> List<Panel> {
-  claim every request in room.pending { not room.can_fill_now(request) }
-  claim identical(room.open_courtrooms, (old room).open_courtrooms)
-    and room.is_check_in_open == (old room).is_check_in_open
-  claim if (old room).pending.all(request => not (old room).can_fill_now(request)) {
-    result.is_empty()
-  }
-
-  claim has_sent(result, old room, room)
-  claim has_filled(result, old room, room)
-  claim has_shown(result, old room, room)
-  claim share_nobody(result)
-  claim go_oldest_first(result, (old room).pending, waiting_jurors(old room), old room)
-  claim room.pending == passed_over((old room).pending, result)
-  claim are_in_order(result, old room, old room)
-  claim every left: Badge {
-    if room.is_waiting(left) { are_ahead_of(result, left, old room, old room) }
-  }
-
-  var panels = List<Panel>()
-  loop {
-    invariant if (old room).pending.all(request => not (old room).can_fill_now(request)) {
-      panels.is_empty() and identical(room, old room)
-    }
-
-    invariant has_sent(panels, old room, room)
-    invariant has_filled(panels, old room, room)
-    invariant has_shown(panels, old room, room)
-    invariant share_nobody(panels)
-    invariant go_oldest_first(panels, (old room).pending, waiting_jurors(old room), old room)
-    invariant room.pending == passed_over((old room).pending, panels)
-    invariant are_in_order(panels, old room, old room)
-    invariant every left: Badge {
-      if room.is_waiting(left) { are_ahead_of(panels, left, old room, old room) }
-    }
-
-    proof fits_as_before(panels, old room, room)
-    panels.push(room.send_next_panel() else return panels)
-  }
-}
-
-// What the room can fill after these panels is what they left enough jurors for.
-proof fn fits_as_before(panels: [Panel], before: Room, after: Room) {
-  require identical(after.summoned, before.summoned)
-  require has_sent(panels, before, after), has_shown(panels, before, after)
-  claim every request: Request {
-    after.can_fill_now(request)
-      == request_order.fits(request, waiting_jurors(before), panels, before)
-  } by {
-    count_same(
-      before.summoned.keys(),
-      badge => after.is_waiting(badge) and after.suits(request, badge),
-      badge => before.is_waiting(badge)
-        and not is_on_any(panels, badge)
-        and before.suits(request, badge),
-    )
-  }
-}
-
-// A room that has only lost jurors can fill no request that it couldn't before.
-proof fn no_easier_to_fill(before: Room, after: Room) {
-  require identical(after.summoned, before.summoned)
-  require every courtroom: Courtroom {
-    identical(after.seen.get(courtroom), before.seen.get(courtroom))
-  }
-
-  require every badge: Badge {
-    if after.is_waiting(badge) { before.is_waiting(badge) }
-  }
-
-  claim every request: Request {
-    if after.can_fill_now(request) { before.can_fill_now(request) }
-  }
-}
-
-// These panels' jurors suited their requests, and their trials have now seen them, and nobody else.
-spec fn has_shown(panels: [Panel], before: Room, after: Room) -> Bool {
-  (every panel in panels {
-    before.pending.has(panel.request)
-      and every badge in panel.jurors { before.suits(panel.request, badge) }
-  })
-    and every courtroom: Courtroom {
-      after.seen.has(courtroom) == (before.seen.has(courtroom) or goes_to(panels, courtroom))
-        and every badge: Badge {
-          after.has_seen(courtroom, badge)
-            == (before.has_seen(courtroom, badge) or takes_to(panels, courtroom, badge))
-        }
-    }
-}
-
-// These panels' requests have left the list, and no others have.
-spec fn has_filled(panels: [Panel], before: Room, after: Room) -> Bool {
-  every request: Request {
-    before.pending.count_of(request)
-      == after.pending.count_of(request) + panels.count(panel => panel.request == request)
-  }
-}
-
-// These panels have gone whole from the room to their courtrooms, and nobody else has moved.
-spec fn has_sent(panels: [Panel], before: Room, after: Room) -> Bool {
-  (every panel in panels {
-    is_whole(panel) and every badge in panel.jurors {
-      before.is_waiting(badge) and after.place(badge) == :in_courtroom(panel.request.courtroom)
-    }
-  })
-    and every badge: Badge {
-      after.ticket(badge) == before.ticket(badge)
-        and (is_on_any(panels, badge) or after.jurors.get(badge) == before.jurors.get(badge))
-    }
-}
-
+// Does what the event itself says, and nothing that follows from it.
 fn apply(edit room: Room, now: Time, event: Event) -> List<Notice> {
   claim succeeds == is_valid(old room, event)
-  claim if fails { identical(room, old room) } else { closes_just(event, old room, room) }
-  claim if succeeds {
-    panels_in(result).is_empty() and released_in(result).is_empty()
-  }
-
-  claim if succeeds {
-    every badge: Badge {
-      room.place(badge) == place_after(old room, event, badge)
-        and room.ticket(badge).checked_in
-          == (if event == :check_in(badge) { now } else { (old room).ticket(badge).checked_in })
-        and (not room.has_had_chance(badge) or (old room).has_had_chance(badge))
-    }
-  }
-
-  claim if succeeds {
-    turned_down_in(result).is_empty() and withdrawn_in(result) == withdrawn_by(event, old room)
-  }
-
-  claim if succeeds {
-    room.pending == requests_after(event, now, old room)
-      and waiting_jurors(room) == ready_jurors(old room, event)
-  }
-
-  claim if succeeds {
-    every badge: Badge {
-      excused_in(result).has(badge) == is_newly(:excused, badge, old room, room)
-        and seated_in(result).has(badge) == is_newly(:seated(:by_next), badge, old room, room)
-    }
-  }
-
-  claim if succeeds {
-    every courtroom: Courtroom {
-      if event == :next_trial(courtroom) {
-        not room.seen.has(courtroom)
-      } else {
-        identical(room.seen.get(courtroom), (old room).seen.get(courtroom))
-      }
-    }
-  }
-
-  claim if succeeds { recalled_in(result) == recalled_by(event) }
-  claim if succeeds and event is not :close_day and is_asked_by_open_courtrooms(old room) {
-    is_asked_by_open_courtrooms(room)
-  }
+  claim if fails { identical(room, old room) }
+  claim if succeeds { closes_just(event, old room, room) }
+  claim if succeeds { has_moved_jurors(now, event, old room, room) }
+  claim if succeeds { has_kept_trials(event, old room, room) }
+  claim if succeeds { has_updated_requests(now, event, old room, room) }
+  claim if succeeds { has_no_follow_up(result) }
+  claim if succeeds { withdraws_just_its_own(event, result, old room) }
+  claim if succeeds { names_the_recalled(event, result) }
+  claim if succeeds { names_the_excused_and_seated(result, old room, room) }
 
   match event {
     :check_in(badge) => {
@@ -363,4 +202,38 @@ fn apply(edit room: Room, now: Time, event: Event) -> List<Notice> {
   }
 }
 
-fn withdrawals(requests: [Request]) -> List<Notice> { requests.map(request => :withdrawn(request)) }
+fn withdrawals(requests: [Request]) -> List<Notice> {
+  claim withdrawn_in(result) == requests and has_no_follow_up(result) and names_no_move(result)
+
+  requests.map(request => :withdrawn(request))
+}
+
+// Sends panels until the room can fill no more.
+fn send_panels(edit room: Room) -> List<Panel> {
+  claim can_fill_none(room)
+  claim if can_fill_none(old room) { result.is_empty() }
+  claim has_sent_in_turn(result, old room, room)
+  claim identical(room.open_courtrooms, (old room).open_courtrooms)
+    and room.is_check_in_open == (old room).is_check_in_open
+
+  var panels = List<Panel>()
+  loop {
+    invariant if can_fill_none(old room) { panels.is_empty() and identical(room, old room) }
+    invariant has_sent_in_turn(panels, old room, room)
+
+    proof fits_as_before(panels, old room, room)
+    panels.push(room.send_next_panel() else return panels)
+  }
+}
+
+fn follow_up_notices(panels: [Panel], turned_down: [Request], leaving: [Badge]) -> List<Notice> {
+  claim panels_in(result) == panels
+  claim released_in(result) == leaving
+  claim turned_down_in(result) == turned_down
+  claim withdrawn_in(result).is_empty() and names_no_move(result)
+
+  var notices = panels.map(panel => Notice.sent(panel))
+  notices.append(turned_down.map(request => :turned_down(request)))
+  if not leaving.is_empty() { notices.push(:released(leaving)) }
+  notices
+}
