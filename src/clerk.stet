@@ -1,6 +1,6 @@
 // The clerk carries out each line, and all that follows from it, in the room. It uses no ports, so
 // that its claims can compare the room before and after a line with the notices about it.
-import ./rules/request_order { go_oldest_first, is_on_any, passed_over }
+import ./rules/request_order { go_oldest_first, is_on_any, passed_over, same_order }
 import ./room { Courtroom, Panel, PanelSize, Place, Refusal, Request, Room }
 import ./waiting_order { Badge, Time, is_ahead }
 
@@ -47,10 +47,7 @@ pub type Clerk { room: Room }
 
   // A courtroom that has closed has no request and no juror, and nobody is kept for it.
   claim is_asked_by_open_courtrooms(@room)
-  claim every badge: Badge {
-    if @room.place(badge) is some(:in_courtroom(courtroom)) { @room.open_courtrooms.has(courtroom) }
-  }
-
+  claim is_held_by_open_courtrooms(@room)
   claim if @room.open_courtrooms.is_empty() {
     every badge: Badge { not @room.is_waiting(badge) }
   }
@@ -108,43 +105,38 @@ pub fn Clerk.handle(edit self, now: Time, event: Event) -> List<Notice> fails Re
 
   var notices = apply(edit @room, now, event)
   spec accepted = @room
-  proof the_ready_are_waiting(old @room, event, accepted)
-  proof if event is :recall(_, _) | :close_day { no_easier_to_fill(old @room, accepted) }
   panels = send_panels(edit @room)
-  prove if event is :recall(_, _) | :close_day { panels.is_empty() }
-
-  // Only `next` changes who had been seen, and it leaves its courtroom no request.
-  proof request_order.same_order(
-    panels,
-    accepted.pending,
-    waiting_jurors(accepted),
-    accepted,
-    old @room,
-  )
-
-  prove every badge: Badge {
-    if @room.place(badge) is some(:in_courtroom(courtroom)) { @room.open_courtrooms.has(courtroom) }
-  }
-
-  prove if event is :close_day {
-    every badge: Badge { @room.is_within_reach(badge) == @room.is_waiting(badge) }
-  }
-
+  spec after_panels = @room
   turned_down = @room.turn_down_requests()
-  prove if event is :close_day { @room.pending.is_empty() }
-  prove every request in @room.pending { @room.open_courtrooms.has(request.courtroom) }
-  prove if @room.open_courtrooms.is_empty() { @room.pending.is_empty() }
   spec before_release = @room
   leaving = @room.release_jurors()
-  prove every badge: Badge {
-    before_release.is_within_reach(badge) == (@room.is_within_reach(badge) or leaving.has(badge))
+  notices.append(follow_up_notices(panels, turned_down, leaving))
+
+  proof {
+    // The panels. Only `next` changes who had been seen, and it leaves its courtroom no request.
+    the_ready_are_waiting(old @room, event, accepted)
+    if event is :recall(_, _) | :close_day { no_easier_to_fill(old @room, accepted) }
+    prove if event is :recall(_, _) | :close_day { panels.is_empty() }
+    same_order(panels, accepted.pending, waiting_jurors(accepted), accepted, old @room)
+    prove is_held_by_open_courtrooms(after_panels)
+
+    // The requests that are left.
+    prove if event is :close_day { has_nobody_to_come(after_panels) }
+    prove if event is :close_day { before_release.pending.is_empty() }
+    prove is_asked_by_open_courtrooms(before_release)
+    prove if before_release.open_courtrooms.is_empty() { before_release.pending.is_empty() }
+    prove every badge: Badge {
+      before_release.is_within_reach(badge) == (@room.is_within_reach(badge) or leaving.has(badge))
+    }
+
+    prove every request in turned_down { not before_release.could_fill(request) }
+
+    // The notices.
+    prove panels_in(notices) == panels
+    prove released_in(notices) == leaving
+    prove turned_down_in(notices) == turned_down
   }
 
-  prove every request in turned_down { not before_release.could_fill(request) }
-  notices.append(follow_up_notices(panels, turned_down, leaving))
-  prove panels_in(notices) == panels
-  prove released_in(notices) == leaving
-  prove turned_down_in(notices) == turned_down
   notices
 }
 

@@ -41,6 +41,10 @@ spec fn names_no_move(notices: [Notice]) -> Bool {
     and seated_in(notices).is_empty()
 }
 
+spec fn has_nobody_to_come(room: Room) -> Bool {
+  every badge: Badge { room.is_within_reach(badge) == room.is_waiting(badge) }
+}
+
 spec fn can_fill_none(room: Room) -> Bool {
   every request in room.pending { not room.can_fill_now(request) }
 }

@@ -72,6 +72,12 @@ spec fn is_letting_go(event: Event, courtroom: Courtroom) -> Bool {
   event is :return_jurors(from, _) | :excuse(from, _) | :next_trial(from) and from == courtroom
 }
 
+spec fn is_held_by_open_courtrooms(room: Room) -> Bool {
+  every badge: Badge {
+    if room.place(badge) is some(:in_courtroom(courtroom)) { room.open_courtrooms.has(courtroom) }
+  }
+}
+
 // A juror's time is that of the line that checked them in, and no other line changes it.
 spec fn keeps_check_in_times(now: Time, event: Event, before: Room, after: Room) -> Bool {
   every badge: Badge {
