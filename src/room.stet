@@ -1,7 +1,7 @@
 // The assembly room: where each juror is, and which requests are pending. It uses no ports.
 import ./waiting_order { Badge, Ticket, Time, is_ahead }
 
-part proofs/room
+part room/terms, proofs/room
 
 pub type Courtroom = Text
 pub type PanelSize = Int where it >= 1
@@ -198,32 +198,8 @@ pub fn Room.new(
   Room { summoned, open_courtrooms: courtrooms, reserve }
 }
 
-// It's none if they haven't checked in.
-pub spec fn Room.place(self, badge: Badge) -> Place? { @jurors.get(badge)?.place }
-
-pub spec fn Room.has_had_chance(self, badge: Badge) -> Bool {
-  @jurors.get(badge)?.has_been_on_panel == true
-}
-
-pub spec fn Room.is_waiting(self, badge: Badge) -> Bool {
-  @jurors.get(badge) is some(juror) and juror.place is :waiting
-}
-
 fn Room.is_in(self, courtroom: Str, badge: Badge) -> Bool {
   @jurors.get(badge) is some(juror) and juror.place is :in_courtroom(name) and name == courtroom
-}
-
-pub spec fn Room.ticket(self, badge: Badge) -> Ticket {
-  Ticket { checked_in: @jurors.get(badge)?.checked_in else 0, badge }
-}
-
-pub spec fn Room.has_seen(self, courtroom: Str, badge: Badge) -> Bool {
-  @seen.get(courtroom) is some(seen) and seen.has(badge)
-}
-
-// Whether this request would take this juror.
-pub spec fn Room.suits(self, request: Request, badge: Badge) -> Bool {
-  not (request.is_more and @has_seen(request.courtroom, badge))
 }
 
 pub fn Room.waiting_count(self) -> Int { @jurors.count((_, juror) => juror.place is :waiting) }
@@ -266,13 +242,6 @@ fn Room.pool_for(self, request: Request) -> List<Ticket> {
 
 // The jurors to count for a request: those who could go now, or at any time today.
 type Supply = in_room | within_reach
-
-spec fn Room.is_among(self, supply: Supply, badge: Badge) -> Bool {
-  match supply {
-    :in_room => @is_waiting(badge)
-    :within_reach => @is_within_reach(badge)
-  }
-}
 
 fn Place.is_counted(self, supply: Supply) -> Bool {
   match self {
@@ -444,12 +413,6 @@ pub fn Room.close_courtroom(edit self, courtroom: Str) -> List<Request> fails Re
   withdraw(edit @pending, courtroom)
 }
 
-// This courtroom's requests have left the list, and the others' are still on it, in the same order.
-spec fn has_withdrawn(before: Room, after: Room, courtroom: Str, withdrawn: [Request]) -> Bool {
-  withdrawn == before.pending.filter(request => request.courtroom == courtroom)
-    and after.pending == before.pending.filter(request => request.courtroom != courtroom)
-}
-
 fn withdraw(edit pending: List<Request>, courtroom: Str) -> List<Request> {
   withdrawn = pending.filter(request => request.courtroom == courtroom)
   pending.retain(request => request.courtroom != courtroom)
@@ -474,28 +437,6 @@ pub fn Room.close_day(edit self) {
   for _, edit juror in @jurors {
     if juror.place is :in_courtroom(courtroom) { juror.place = :seated(:by_closing(courtroom)) }
   }
-}
-
-// Whether this juror is in the room, or may yet arrive or come back.
-pub spec fn Room.is_within_reach(self, badge: Badge) -> Bool {
-  match @jurors.get(badge) {
-    none => @is_check_in_open and @summoned.has(badge)
-    some(juror) => juror.place is :waiting | :in_courtroom(_)
-  }
-}
-
-spec fn Room.could_gather(self, panel: [Badge], request: Request) -> Bool {
-  panel.all_distinct(badge => badge)
-    and panel.all(badge => @is_within_reach(badge) and @suits(request, badge))
-}
-
-pub spec fn Room.could_fill(self, request: Request) -> Bool {
-  request.size
-    <= @summoned.keys().count(badge => @is_within_reach(badge) and @suits(request, badge))
-}
-
-pub spec fn Room.can_fill_now(self, request: Request) -> Bool {
-  request.size <= @summoned.keys().count(badge => @is_waiting(badge) and @suits(request, badge))
 }
 
 // The largest panel that could still be sent today, if everybody who may yet arrive or come back
@@ -660,12 +601,6 @@ pub fn Room.excuse(edit self, courtroom: Str, badges: [Badge]) fails Refusal {
   move_jurors(edit @jurors, badges, :excused)
 }
 
-spec fn Room.may_depart(self, courtroom: Str, badges: [Badge]) -> Bool {
-  @open_courtrooms.has(courtroom)
-    and badges.all_distinct(badge => badge)
-    and every badge in badges { @place(badge) == :in_courtroom(courtroom) }
-}
-
 fn Room.check_departure(self, courtroom: Str, badges: [Badge], departure: Departure) {
   claim succeeds == @may_depart(courtroom, badges)
 
@@ -759,20 +694,6 @@ fn Room.free_to_leave(self) -> List<Ticket> {
   if pool.size <= reserve { return [] }
   returned = pool.filter(ticket => @has_been_on_panel(ticket.badge))
   waiting_order.longest_waiting(returned, min(pool.size - reserve, returned.size))
-}
-
-spec fn moved(juror: Juror, to: Place) -> Juror {
-  Juror { ..juror, place: to, has_been_on_panel: juror.has_been_on_panel or to is :in_courtroom(_) }
-}
-
-spec fn count_waiting(jurors: Map<Badge, Juror>) -> Int {
-  jurors.count((_, juror) => juror.place is :waiting)
-}
-
-// Whether these jurors are all different, and each of them goes into the room or out of it.
-spec fn all_pass_the_door(badges: [Badge], jurors: Map<Badge, Juror>, to: Place) -> Bool {
-  badges.all_distinct(badge => badge)
-    and every badge in badges { (jurors.get(badge)?.place == :waiting) != (to is :waiting) }
 }
 
 fn move_jurors(edit jurors: Map<Badge, Juror>, badges: [Badge], to: Place) {

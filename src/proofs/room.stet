@@ -1,4 +1,26 @@
+// What the room's helpers tell its proofs, and the lemmas that those need.
 part of room
+
+spec fn Room.is_among(self, supply: Supply, badge: Badge) -> Bool {
+  match supply {
+    :in_room => @is_waiting(badge)
+    :within_reach => @is_within_reach(badge)
+  }
+}
+
+spec fn moved(juror: Juror, to: Place) -> Juror {
+  Juror { ..juror, place: to, has_been_on_panel: juror.has_been_on_panel or to is :in_courtroom(_) }
+}
+
+spec fn count_waiting(jurors: Map<Badge, Juror>) -> Int {
+  jurors.count((_, juror) => juror.place is :waiting)
+}
+
+// Whether these jurors are all different, and each of them goes into the room or out of it.
+spec fn all_pass_the_door(badges: [Badge], jurors: Map<Badge, Juror>, to: Place) -> Bool {
+  badges.all_distinct(badge => badge)
+    and every badge in badges { (jurors.get(badge)?.place == :waiting) != (to is :waiting) }
+}
 
 // Jurors who are all different, and all pass a test, are no more than those in the pool who pass
 // it.
