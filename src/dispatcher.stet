@@ -2,9 +2,9 @@
 // has sent more than fits in one turn has to wait for the others.
 import tasks
 import ./desk
-import ./feed { Feed }
+import ./feed { Feed, FeedIndex }
 import ./feed_lines
-import ./inbox { Ending, Inbox, Item }
+import ./inbox { FeedEnd, Inbox, Item }
 import ./messages { Messages }
 import ./splitter { Line }
 import ./waiting_order { Time }
@@ -17,9 +17,10 @@ const time_to_catch_up = 3s
 type Dispatcher {
   feeds: [Feed],
   backlogs: List<Deque<Item>>,
-  behind: Deque<Size> = Deque(),  // the feeds that have a backlog, in the order of their next turns
-  unfinished: Set<Int>,           // those that haven't yet said `done` or come to their end
-  still_read: Set<Int>,           // those that haven't come to their end
+  // the feeds that have a backlog, in the order of their next turns
+  behind: Deque<FeedIndex> = Deque(),
+  unfinished: Set<FeedIndex>,  // those that haven't yet said `done` or come to their end
+  still_read: Set<FeedIndex>,  // those that haven't come to their end
   deadline: MonotonicTime? = none,
   is_clean: Bool = true,
 }
@@ -27,12 +28,12 @@ type Dispatcher {
 // Runs until every feed has finished or the task is canceled. It then calls `stop_reading`, and
 // answers all that had been read. Returns whether every line was accepted.
 pub fn run(feeds: [Feed], stop_reading: fn()) -> Bool {
-  positions = Set.of(List.filled_by(feeds.size, at => at))
+  all_feeds = Set.of(feed.indexes(feeds))
   var day = Dispatcher {
     feeds,
     backlogs: feeds.map(_ => Deque<Item>()),
-    unfinished: positions,
-    still_read: positions,
+    unfinished: all_feeds,
+    still_read: all_feeds,
   }
 
   while not day.unfinished.is_empty() and not tasks.is_canceled() { day.do_round() }
@@ -52,72 +53,75 @@ fn Dispatcher.do_round(edit self) {
   tasks.uncanceled(forever, () => {
     (batches, now) = Inbox.take_all()
     for batch in take batches {
-      was_behind = not @backlogs[batch.feed].is_empty()
-      for item in take batch.items { @backlogs[batch.feed].push_back(item) }
-      if not was_behind { @take_turn(batch.feed, batch.time) }
+      was_behind = not @backlogs[batch.feed_index].is_empty()
+      for item in take batch.items { @backlogs[batch.feed_index].push_back(item) }
+      if not was_behind { @take_turn(batch.feed_index, batch.time) }
     }
 
-    if @behind.pop_front() is some(position) { @take_turn(position, now) }
+    if @behind.pop_front() is some(feed_index) { @take_turn(feed_index, now) }
   })
 }
 
 // The badge reader's turn has no limit, so that its swipes keep the time when they were read.
-fn Dispatcher.take_turn(edit self, position: Size, time: Time) {
+fn Dispatcher.take_turn(edit self, feed_index: FeedIndex, time: Time) {
   turn_ends = Clock.monotonic() + courtroom_turn
   var count = 0
-  while @backlogs[position].pop_front() is some(item) {
+  while @backlogs[feed_index].pop_front() is some(item) {
     match item {
-      :line(number, line) => @handle(position, time, number, line)
-      :warning(text) => Messages.add(position, text)
-      :end(ending) => @note_end(position, ending)
+      :line(number, line) => @handle(feed_index, time, number, line)
+      :warning(text) => Messages.add(feed_index, text)
+      :end(end) => @note_end(feed_index, end)
     }
 
     count += 1
     _ = tasks.yield_now()  // for the printers, and for a signal
-    if @is_courtroom(position) and Clock.monotonic() >= turn_ends { break }
+    if @is_courtroom(feed_index) and Clock.monotonic() >= turn_ends { break }
   }
 
-  Inbox.settle(position, count)
-  if not @backlogs[position].is_empty() { @behind.push_back(position) }
+  Inbox.settle(feed_index, count)
+  if not @backlogs[feed_index].is_empty() { @behind.push_back(feed_index) }
 }
 
-fn Dispatcher.is_courtroom(self, position: Size) -> Bool {
-  @feeds[position].sender is :courtroom(_)
+fn Dispatcher.is_courtroom(self, feed_index: FeedIndex) -> Bool {
+  @feeds[feed_index].sender is :courtroom(_)
 }
 
-fn Dispatcher.handle(edit self, position: Size, time: Time, number: Int, line: Line) {
-  if line.is_cut_off { return @leave_out(position, number, "no line ending") }
-  event = feed_lines.parse_live(@feeds[position].sender, line.text) catch mistake {
-    return @leave_out(position, number, mistake.message)
+fn Dispatcher.handle(edit self, feed_index: FeedIndex, time: Time, number: Int, line: Line) {
+  if line.is_cut_off { return @leave_out(feed_index, number, "no line ending") }
+  event = feed_lines.parse_live(@feeds[feed_index].sender, line.text) catch mistake {
+    return @leave_out(feed_index, number, mistake.message)
   }
 
-  if @is_courtroom(position) and @deadline is some(deadline) and Clock.monotonic() > deadline {
-    return @leave_out(position, number, "the day closed before its turn")
+  if @is_courtroom(feed_index) and @deadline is some(deadline) and Clock.monotonic() > deadline {
+    return @leave_out(feed_index, number, "the day closed before its turn")
   }
 
-  desk.submit(time, event) catch refusal { return @leave_out(position, number, refusal.message()) }
-  if event is :close_check_in | :close_courtroom(_) { @unfinished.swap_remove(position) }
+  desk.submit(time, event) catch refusal {
+    return @leave_out(feed_index, number, refusal.message())
+  }
+
+  if event is :close_check_in | :close_courtroom(_) { @unfinished.swap_remove(feed_index) }
 }
 
-fn Dispatcher.leave_out(edit self, position: Size, number: Int, why: Str) {
-  Messages.add(position, @feeds[position].complaint(number, why))
+fn Dispatcher.leave_out(edit self, feed_index: FeedIndex, number: Int, why: Str) {
+  Messages.add(feed_index, @feeds[feed_index].complaint(number, why))
   @is_clean = false
 }
 
 // A feed that ends without `done` may have crashed, so nobody is sent home over it.
-fn Dispatcher.note_end(edit self, position: Size, ending: Ending) {
-  name = @feeds[position].name()
-  match ending {
-    :ran_out => if @unfinished.has(position) {
-      Messages.add(position, "{name} has ended without `done`, so nothing more is read from it")
+fn Dispatcher.note_end(edit self, feed_index: FeedIndex, end: FeedEnd) {
+  name = @feeds[feed_index].name()
+  match end {
+    :ran_out => if @unfinished.has(feed_index) {
+      Messages.add(feed_index, "{name} has ended without `done`, so nothing more is read from it")
     }
     :failed(why) => {
-      Messages.add(position, why)
+      Messages.add(feed_index, why)
       @is_clean = false
     }
     :stopped => {}
   }
 
-  @unfinished.swap_remove(position)
-  @still_read.swap_remove(position)
+  @unfinished.swap_remove(feed_index)
+  @still_read.swap_remove(feed_index)
 }

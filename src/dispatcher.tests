@@ -27,18 +27,18 @@ const lines_per_feed = 60
 
 // Adds a feed's lines in batches of any size. Returns the times just before and after each was
 // added.
-fn send(position: Size, seed: u32, prefix: Str) -> List<(Time, Time)> {
-  var rng = random.new(Int(seed) + position), times = List<(Time, Time)>()
+fn send(feed_index: FeedIndex, seed: u32, prefix: Str) -> List<(Time, Time)> {
+  var rng = random.new(Int(seed) + feed_index), times = List<(Time, Time)>()
   while times.size < lines_per_feed {
     count = min(1 + rng.below(20), lines_per_feed - times.size)
     numbers = List.filled_by(count, at => times.size + at + 1)
     before = Inbox.now()
-    Inbox.add(position, numbers.map(n => :line(n, Line { text: "{prefix}{n}".into_bytes() })))
+    Inbox.add(feed_index, numbers.map(n => :line(n, Line { text: "{prefix}{n}".into_bytes() })))
     times.grow_by(count, (before, Inbox.now()))
     _ = tasks.sleep(Duration.from_ms(rng.below(3)))
   }
 
-  Inbox.add(position, [:end(:stopped)])
+  Inbox.add(feed_index, [:end(:stopped)])
   times
 }
 
@@ -59,7 +59,10 @@ test "feeds that send at once have each line answered once, and swipes keep thei
         only: [],
         () => tasks.all(
           () => run(feeds, () => {}),
-          () => tasks.map_index(3, at => send(at, seed, if at == 0 { "" } else { "request " })),
+          () => tasks.map_index(
+            3,
+            feed_index => send(feed_index, seed, if feed_index == 0 { "" } else { "request " }),
+          ),
         ),
       )
 

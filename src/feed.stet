@@ -10,6 +10,11 @@ import ./splitter { Line, Splitter }
 // With no file, it's standard input.
 pub data Feed { sender: Sender, file: cli.File? }
 
+// A feed's position in the day's list, which begins with the badge reader.
+pub type FeedIndex = Size
+
+pub fn indexes(feeds: [Feed]) -> List<FeedIndex> { List.filled_by(feeds.size, index => index) }
+
 pub fn Feed.path(self) -> Path? { @file?.path() }
 
 // A path that leads to the feed, even if it's standard input.
@@ -48,10 +53,10 @@ pub fn lock_names(feeds: [Feed]) -> List<NameLocks> {
 
   // Every run goes in this order, so of two that start together, one gets all that it needs.
   real_paths = feeds.map(source => source.real_path() else "")
-  for at in List.filled_by(feeds.size, at => at).sorted_by(at => real_paths[at][..]) {
-    source = feeds[at]
+  for feed_index in indexes(feeds).sorted_by(feed_index => real_paths[feed_index][..]) {
+    source = feeds[feed_index]
     path = source.path() else continue
-    if source.stat()?.kind == :pipe and not locks[at].try_lock(path, lock_wait) {
+    if source.stat()?.kind == :pipe and not locks[feed_index].try_lock(path, lock_wait) {
       fail InUse { source: source.name_and_path() }
     }
   }
@@ -65,9 +70,9 @@ fn Feed.real_path(self) -> Text? {
 
 // Opening a pipe lets a waiting writer go ahead, and its line is lost if the run then stops. So the
 // feeds that might stop it go first: any that isn't a pipe, and then pipes that have other names.
-pub fn opening_order(feeds: [Feed]) -> List<Int> {
+pub fn opening_order(feeds: [Feed]) -> List<FeedIndex> {
   turns = feeds.map(source => source.turn_to_open())
-  List.filled_by(feeds.size, at => at).sorted_by(at => turns[at])
+  indexes(feeds).sorted_by(feed_index => turns[feed_index])
 }
 
 fn Feed.turn_to_open(self) -> Int {

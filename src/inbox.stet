@@ -2,16 +2,17 @@
 // and gives it its time on the way in.
 import tasks
 import ./day_clock { DayClock }
+import ./feed { FeedIndex }
 import ./splitter { Line }
 import ./waiting_order { Time }
 
 // A feed's last item is its `end`.
-pub type Item = line(Int, Line) | warning(Text) | end(Ending)
+pub type Item = line(Int, Line) | warning(Text) | end(FeedEnd)
 
-pub type Ending = ran_out | stopped | failed(Text)
+pub type FeedEnd = ran_out | stopped | failed(Text)
 
-// What was read from one feed at one time. A feed is known by its position in the day's list.
-pub data Batch { feed: Size, time: Time, items: List<Item> }
+// What was read from one feed at one time.
+pub data Batch { feed_index: FeedIndex, time: Time, items: List<Item> }
 
 const batch_added = tasks.Notify.new()
 const caught_up = tasks.Notify.new()
@@ -29,9 +30,9 @@ pub fn Tray.new(take clock: DayClock, feed_count: Size) -> Tray {
   Tray { clock, unsettled_items: List.filled(feed_count, 0) }
 }
 
-fn Tray.add(edit self, feed: Size, take items: List<Item>) {
-  @unsettled_items[feed] += items.size
-  @batches.push(Batch { feed, time: @now(), items })
+fn Tray.add(edit self, feed_index: FeedIndex, take items: List<Item>) {
+  @unsettled_items[feed_index] += items.size
+  @batches.push(Batch { feed_index, time: @now(), items })
   batch_added.wake_all()
 }
 
@@ -43,18 +44,20 @@ fn Tray.now(edit self) -> Time { @clock.now() }
 fn Tray.is_empty(self) -> Bool { @batches.is_empty() }
 
 // Notes that this many more of a feed's items have been acted on.
-fn Tray.settle(edit self, feed: Size, count: Int) {
-  @unsettled_items[feed] -= count
-  caught_up.derive(feed).wake_all()
+fn Tray.settle(edit self, feed_index: FeedIndex, count: Int) {
+  @unsettled_items[feed_index] -= count
+  caught_up.derive(feed_index).wake_all()
 }
 
-fn Tray.unsettled(self, feed: Size) -> Int { @unsettled_items[feed] }
+fn Tray.unsettled(self, feed_index: FeedIndex) -> Int { @unsettled_items[feed_index] }
 
-// These two also return if the task is canceled.
+// Waits until there's a batch to take, or the task is canceled.
 pub fn wait_for_batch() {
   _ = batch_added.wait_until(forever, () => not Inbox.is_empty())
 }
 
-pub fn wait_for_room(feed: Size, most_items: Int) {
-  _ = caught_up.derive(feed).wait_until(forever, () => Inbox.unsettled(feed) <= most_items)
+// Waits until the feed is at most this many items ahead of the clerk, or the task is canceled.
+pub fn wait_for_clerk(feed_index: FeedIndex, most_items: Int) {
+  _ = caught_up.derive(feed_index)
+    .wait_until(forever, () => Inbox.unsettled(feed_index) <= most_items)
 }

@@ -2,9 +2,9 @@
 // that a swipe is timed at once, however long the clerk takes over another line.
 import cores
 import tasks
-import ./feed { Feed, Input }
+import ./feed { Feed, FeedIndex, Input }
 import ./feed_lines
-import ./inbox { Ending, Inbox, Item }
+import ./inbox { FeedEnd, Inbox, Item }
 import ./messages
 import ./splitter { Line }
 
@@ -13,10 +13,10 @@ import ./splitter { Line }
 const courtroom_lead = 100
 const badge_reader_lead = 100_000
 
-pub unique type Listener { position: Size, source: Feed, input: Input, line_number: Int = 0 }
+pub unique type Listener { feed_index: FeedIndex, source: Feed, input: Input, line_number: Int = 0 }
 
-pub fn Listener.new(position: Size, take source: Feed, take input: Input) -> Listener {
-  Listener { position, source, input }
+pub fn Listener.new(feed_index: FeedIndex, take source: Feed, take input: Input) -> Listener {
+  Listener { feed_index, source, input }
 }
 
 // A thread can't change what it captures, so it takes its listeners from here.
@@ -41,21 +41,21 @@ pub fn listen_to_all(take all: List<Listener>) {
 // A feed is still read after its `done`, so that a late line gets an answer and doesn't leave its
 // writer hanging.
 fn Listener.listen(edit self) {
-  ending = @read_to_end() catch e {
-    if e.reason is :canceled { Ending.stopped } else { Ending.failed("{e}") }
+  end = @read_to_end() catch e {
+    if e.reason is :canceled { FeedEnd.stopped } else { FeedEnd.failed("{e}") }
   }
 
   rest = @input.take_rest()
-  Inbox.add(@position, @numbered(rest) + [:end(ending)])
+  Inbox.add(@feed_index, @numbered(rest) + [:end(end)])
 }
 
-fn Listener.read_to_end(edit self) -> Ending {
-  position = @position
+fn Listener.read_to_end(edit self) -> FeedEnd {
+  feed_index = @feed_index
   while @wait_to_read() {
-    lines =
-      @source.next_live_lines(edit @input, text => Inbox.add(position, [:warning(text)])) else break
+    lines = @source.next_live_lines(edit @input, text => Inbox.add(feed_index, [:warning(text)]))
+      else break
     items = @numbered(lines)
-    if not items.is_empty() { Inbox.add(position, items) }
+    if not items.is_empty() { Inbox.add(feed_index, items) }
   }
 
   if tasks.is_canceled() { :stopped } else { :ran_out }
@@ -64,10 +64,10 @@ fn Listener.read_to_end(edit self) -> Ending {
 // Returns false if the task is canceled.
 fn Listener.wait_to_read(self) -> Bool {
   match @source.sender {
-    :badge_reader => inbox.wait_for_room(@position, badge_reader_lead)
+    :badge_reader => inbox.wait_for_clerk(@feed_index, badge_reader_lead)
     :courtroom(_) => {
-      inbox.wait_for_room(@position, courtroom_lead)
-      messages.wait_for_room(@position)
+      inbox.wait_for_clerk(@feed_index, courtroom_lead)
+      messages.wait_for_printer(@feed_index)
     }
   }
 

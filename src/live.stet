@@ -30,8 +30,12 @@ fn run_feeds(feeds: [Feed], edit locks: [NameLocks]) -> Bool {
   claim never uses network.io
 
   locations = Frozen.of(feeds.map(source => source.location()))
-  var listeners = feed.opening_order(feeds).map(at => {
-    Listener.new(at, feeds[at], feeds[at].open_live(edit locks[at], locations))
+  var listeners = feed.opening_order(feeds).map(feed_index => {
+    Listener.new(
+      feed_index,
+      feeds[feed_index],
+      feeds[feed_index].open_live(edit locks[feed_index], locations),
+    )
   })
 
   with Inbox = Tray.new(DayClock.start(), feeds.size) {

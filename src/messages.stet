@@ -5,6 +5,7 @@ import io
 import net
 import printf
 import tasks
+import ./feed { FeedIndex }
 
 // Messages are kept in memory, which a flood of mistakes could otherwise use up.
 const most_per_courtroom = 1_000_000
@@ -13,20 +14,19 @@ const most_per_courtroom = 1_000_000
 const bytes_per_write = 4096
 
 const message_added = tasks.Notify.new()
-const room_made = tasks.Notify.new()
+const printer_caught_up = tasks.Notify.new()
 
 pub locked port Messages = Outbox { add, take_some, is_empty, count_about }
 
-// A feed is known by its position in the day's list.
-data Message { feed: Int, line: Text }
+data Message { feed_index: FeedIndex, line: Text }
 
-pub type Outbox { waiting: Deque<Message> = Deque(), counts: Map<Int, Int> = Map() }
+pub type Outbox { waiting: Deque<Message> = Deque(), counts: Map<FeedIndex, Int> = Map() }
 
 pub fn Outbox.new() -> Outbox { Outbox {} }
 
-fn Outbox.add(edit self, feed: Int, text: Str) {
-  @waiting.push_back(Message { feed, line: "panels: {printf.replace_control_chars(text)}\n" })
-  @counts.increment(feed)
+fn Outbox.add(edit self, feed_index: FeedIndex, text: Str) {
+  @waiting.push_back(Message { feed_index, line: "panels: {printf.replace_control_chars(text)}\n" })
+  @counts.increment(feed_index)
   message_added.wake_all()
 }
 
@@ -41,20 +41,23 @@ fn Outbox.take_some(edit self) -> Text? {
 }
 
 fn Outbox.take_one(edit self) -> Text? {
-  Message { feed, line } = try @waiting.pop_front()
-  edit count = @counts.get(feed) else panic("it was counted as it was added")
+  Message { feed_index, line } = try @waiting.pop_front()
+  edit count = @counts.get(feed_index) else panic("it was counted as it was added")
   count -= 1
-  if count == most_per_courtroom { room_made.wake_all() }
+  if count == most_per_courtroom { printer_caught_up.wake_all() }
   line
 }
 
 fn Outbox.is_empty(self) -> Bool { @waiting.is_empty() }
 
-fn Outbox.count_about(self, feed: Int) -> Int { @counts.get(feed) else 0 }
+fn Outbox.count_about(self, feed_index: FeedIndex) -> Int { @counts.get(feed_index) else 0 }
 
 // Waits while too many of the messages that are kept are about this courtroom's feed.
-pub fn wait_for_room(feed: Int) {
-  _ = room_made.wait_until(forever, () => Messages.count_about(feed) <= most_per_courtroom)
+pub fn wait_for_printer(feed_index: FeedIndex) {
+  _ = printer_caught_up.wait_until(
+    forever,
+    () => Messages.count_about(feed_index) <= most_per_courtroom,
+  )
 }
 
 // The way to standard error. If the log goes to the same place, the two share standard output,

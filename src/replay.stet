@@ -2,16 +2,16 @@
 import io
 import ./clerk { Event }
 import ./desk
-import ./feed { Feed }
+import ./feed { Feed, FeedIndex }
 import ./feed_lines
 import ./waiting_order { Time }
 
-data Line { time: Time, feed: Size, number: Int, event: Event }
+data TimedEvent { time: Time, feed_index: FeedIndex, number: Int, event: Event }
 
 // Returns whether every line was accepted.
 pub fn run(feeds: [Feed]) -> Bool {
-  var lines = List<Line>(), is_clean = true
-  for at, source in feeds {
+  var events = List<TimedEvent>(), is_clean = true
+  for feed_index, source in feeds {
     var stream = source.open(), number = 0
     while stream.read_lines() is some(more) {
       for line in more {
@@ -23,21 +23,21 @@ pub fn run(feeds: [Feed]) -> Bool {
           continue
         }
 
-        lines.push(Line { time, feed: at, number, event })
+        events.push(TimedEvent { time, feed_index, number, event })
       }
     }
   }
 
-  lines.sort_by(line => line.turn())
+  events.sort_by(timed => timed.turn())
   var last_accepted: Time = 0
-  for line in lines {
-    desk.submit(line.time, line.event) catch refusal {
-      complain(feeds[line.feed], line.number, refusal.message())
+  for timed in events {
+    desk.submit(timed.time, timed.event) catch refusal {
+      complain(feeds[timed.feed_index], timed.number, refusal.message())
       is_clean = false
       continue
     }
 
-    last_accepted = line.time
+    last_accepted = timed.time
   }
 
   desk.close_day(last_accepted)
@@ -51,6 +51,6 @@ fn complain(source: Feed, line_number: Int, why: Str) {
 
 // Check-ins come first in their second, by badge number, so that a pending request breaks their tie
 // as a later one would. Other lines keep the order in which they were read.
-fn Line.turn(self) -> (Time, Int, Int) {
+fn TimedEvent.turn(self) -> (Time, Int, Int) {
   if @event is :check_in(badge) { (@time, 0, badge) } else { (@time, 1, 0) }
 }
