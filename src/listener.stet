@@ -2,10 +2,12 @@
 // that a swipe is timed at once, however long the clerk takes over another line.
 import cores
 import tasks
-import ./feed { Feed, FeedIndex, Input }
+import ./feed { Feed, FeedIndex }
 import ./feed_lines
 import ./inbox { FeedEnd, Inbox, Item }
+import ./live_input { Input }
 import ./messages
+import ./named_pipe { Trouble }
 import ./splitter { Line }
 
 // A feed isn't read while it's more than this many lines ahead of the clerk. A swipe is only timed
@@ -51,14 +53,18 @@ fn Listener.listen(edit self) {
 
 fn Listener.read_to_end(edit self) -> FeedEnd {
   feed_index = @feed_index
+  name = @source.name_and_path()
   while @wait_to_read() {
-    lines = @source.next_live_lines(edit @input, text => Inbox.add(feed_index, [:warning(text)]))
-      else break
+    lines = @input.read_lines(trouble => warn(feed_index, name, trouble)) else break
     items = @numbered(lines)
     if not items.is_empty() { Inbox.add(feed_index, items) }
   }
 
   if tasks.is_canceled() { :stopped } else { :ran_out }
+}
+
+fn warn(feed_index: FeedIndex, name: Str, trouble: Trouble) {
+  Inbox.add(feed_index, [:warning("{name} {trouble.message}, so it can't be read for now")])
 }
 
 // Returns false if the task is canceled.

@@ -8,6 +8,7 @@ import ./dispatcher
 import ./feed { Feed }
 import ./inbox { Inbox, Tray }
 import ./listener { Listener }
+import ./live_input { Input }
 import ./messages { Messages, Outbox, Printer }
 import ./pipe_lock { NameLocks }
 
@@ -30,12 +31,9 @@ fn run_feeds(feeds: [Feed], edit locks: [NameLocks]) -> Bool {
   claim never uses network.io
 
   locations = Frozen.of(feeds.map(source => source.location()))
-  var listeners = feed.opening_order(feeds).map(feed_index => {
-    Listener.new(
-      feed_index,
-      feeds[feed_index],
-      feeds[feed_index].open_live(edit locks[feed_index], locations),
-    )
+  var listeners = live_input.opening_order(feeds).map(feed_index => {
+    source = feeds[feed_index]
+    Listener.new(feed_index, source, Input.open(source, edit locks[feed_index], locations))
   })
 
   with Inbox = Tray.new(DayClock.start(), feeds.size) {

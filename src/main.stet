@@ -6,6 +6,7 @@ import tasks
 import ./clerk { Clerk }
 import ./desk { Assembly, Entries, Journal }
 import ./feed { Feed }
+import ./feed_locks
 import ./live
 import ./pipe_lock { NameLocks }
 import ./replay
@@ -121,7 +122,10 @@ fn run(options: Options) -> Exit {
     fail Stop { exit: :bad_input, message: "two courtrooms' feeds have the same name" }
   }
 
-  var locks = feed.lock_names(feeds) catch e { fail Stop { exit: :bad_input, message: "{e}" } }
+  var locks = feed_locks.lock_names(feeds) catch e {
+    fail Stop { exit: :bad_input, message: "{e}" }
+  }
+
   names = read_summons(options.summons)
   assembly = Clerk.new(Set.of(names.keys()), courtrooms, options.reserve)
   with Assembly = assembly, Journal = Entries.new() {

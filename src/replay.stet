@@ -4,6 +4,7 @@ import ./clerk { Event }
 import ./desk
 import ./feed { Feed, FeedIndex }
 import ./feed_lines
+import ./stream { Stream }
 import ./waiting_order { Time }
 
 data TimedEvent { time: Time, feed_index: FeedIndex, number: Int, event: Event }
@@ -12,8 +13,8 @@ data TimedEvent { time: Time, feed_index: FeedIndex, number: Int, event: Event }
 pub fn run(feeds: [Feed]) -> Bool {
   var events = List<TimedEvent>(), is_clean = true
   for feed_index, source in feeds {
-    var stream = source.open(), number = 0
-    while stream.read_lines() is some(more) {
+    var reader = Stream.open(source), number = 0
+    while reader.read_lines() is some(more) {
       for line in more {
         number += 1
         if feed_lines.is_blank_or_comment(line.text) { continue }
