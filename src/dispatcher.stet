@@ -1,10 +1,10 @@
 // Takes the inbox's lines to the desk in the order they were read, except that a courtroom which
 // has sent more than fits in one turn has to wait for the others.
 import tasks
-import ./desk
 import ./feed { Feed, FeedIndex }
 import ./feed_lines
 import ./inbox { FeedEnd, Inbox, Item }
+import ./intake { Complaints, Intake, Origin }
 import ./messages { Messages }
 import ./splitter { Line }
 import ./waiting_order { Time }
@@ -16,13 +16,13 @@ const time_to_catch_up = 3s
 
 type Dispatcher {
   feeds: [Feed],
+  intake: Intake,
   backlogs: List<Deque<Item>>,
   // the feeds that have a backlog, in the order of their next turns
   behind: Deque<FeedIndex> = Deque(),
   unfinished: Set<FeedIndex>,  // those that haven't yet said `done` or come to their end
   still_read: Set<FeedIndex>,  // those that haven't come to their end
   deadline: MonotonicTime? = none,
-  is_clean: Bool = true,
 }
 
 // Runs until every feed has finished or the task is canceled. It then calls `stop_reading`, and
@@ -31,19 +31,28 @@ pub fn run(feeds: [Feed], stop_reading: fn()) -> Bool {
   all_feeds = Set.of(feed.indexes(feeds))
   var day = Dispatcher {
     feeds,
+    intake: Intake.new(feeds),
     backlogs: feeds.map(_ => Deque<Item>()),
     unfinished: all_feeds,
     still_read: all_feeds,
   }
 
-  while not day.unfinished.is_empty() and not tasks.is_canceled() { day.do_round() }
-  stop_reading()
-  day.deadline = Clock.monotonic() + time_to_catch_up
-  tasks.uncanceled(forever, () => {
-    while not day.still_read.is_empty() { day.do_round() }
-  })
+  with Complaints = Queued {} {
+    while not day.unfinished.is_empty() and not tasks.is_canceled() { day.do_round() }
+    stop_reading()
+    day.deadline = Clock.monotonic() + time_to_catch_up
+    tasks.uncanceled(forever, () => {
+      while not day.still_read.is_empty() { day.do_round() }
+    })
+  }
 
-  day.is_clean
+  day.intake.is_clean
+}
+
+type Queued {}
+
+Queued is Complaints {
+  fn add(self, feed_index: FeedIndex, text: Str) { Messages.add(feed_index, text) }
 }
 
 // Gives a turn to each batch that's new, and then to one feed that's behind. No line gets a later
@@ -68,7 +77,7 @@ fn Dispatcher.take_turn(edit self, feed_index: FeedIndex, time: Time) {
   var count = 0
   while @backlogs[feed_index].pop_front() is some(item) {
     match item {
-      :line(number, line) => @handle(feed_index, time, number, line)
+      :line(origin, line) => @handle(origin, time, line)
       :warning(text) => Messages.add(feed_index, text)
       :end(end) => @note_end(feed_index, end)
     }
@@ -86,26 +95,20 @@ fn Dispatcher.is_courtroom(self, feed_index: FeedIndex) -> Bool {
   @feeds[feed_index].sender is :courtroom(_)
 }
 
-fn Dispatcher.handle(edit self, feed_index: FeedIndex, time: Time, number: Int, line: Line) {
-  if line.is_cut_off { return @leave_out(feed_index, number, "no line ending") }
+fn Dispatcher.handle(edit self, origin: Origin, time: Time, line: Line) {
+  feed_index = origin.feed_index
+  if line.is_cut_off { return @intake.leave_out(origin, "no line ending") }
   event = feed_lines.parse_live(@feeds[feed_index].sender, line.text) catch mistake {
-    return @leave_out(feed_index, number, mistake.message)
+    return @intake.leave_out(origin, mistake.message)
   }
 
   if @is_courtroom(feed_index) and @deadline is some(deadline) and Clock.monotonic() > deadline {
-    return @leave_out(feed_index, number, "the day closed before its turn")
+    return @intake.leave_out(origin, "the day closed before its turn")
   }
 
-  desk.submit(time, event) catch refusal {
-    return @leave_out(feed_index, number, refusal.message())
+  if @intake.submit(origin, time, event) and event is :close_check_in | :close_courtroom(_) {
+    @unfinished.swap_remove(feed_index)
   }
-
-  if event is :close_check_in | :close_courtroom(_) { @unfinished.swap_remove(feed_index) }
-}
-
-fn Dispatcher.leave_out(edit self, feed_index: FeedIndex, number: Int, why: Str) {
-  Messages.add(feed_index, @feeds[feed_index].complaint(number, why))
-  @is_clean = false
 }
 
 // A feed that ends without `done` may have crashed, so nobody is sent home over it.
@@ -115,10 +118,7 @@ fn Dispatcher.note_end(edit self, feed_index: FeedIndex, end: FeedEnd) {
     :ran_out => if @unfinished.has(feed_index) {
       Messages.add(feed_index, "{name} has ended without `done`, so nothing more is read from it")
     }
-    :failed(why) => {
-      Messages.add(feed_index, why)
-      @is_clean = false
-    }
+    :failed(why) => @intake.complain(feed_index, why)
     :stopped => {}
   }
 

@@ -31,9 +31,14 @@ fn send(feed_index: FeedIndex, seed: u32, prefix: Str) -> List<(Time, Time)> {
   var rng = random.new(Int(seed) + feed_index), times = List<(Time, Time)>()
   while times.size < lines_per_feed {
     count = min(1 + rng.below(20), lines_per_feed - times.size)
-    numbers = List.filled_by(count, at => times.size + at + 1)
+    items = List.filled_by(count, at => {
+      line_number = times.size + at + 1
+      line = Line { text: "{prefix}{line_number}".into_bytes() }
+      Item.line(Origin { feed_index, line_number }, line)
+    })
+
     before = Inbox.now()
-    Inbox.add(feed_index, numbers.map(n => :line(n, Line { text: "{prefix}{n}".into_bytes() })))
+    Inbox.add(feed_index, items)
     times.grow_by(count, (before, Inbox.now()))
     _ = tasks.sleep(Duration.from_ms(rng.below(3)))
   }

@@ -45,8 +45,3 @@ pub fn find_same(feeds: [Feed]) -> (Feed, Feed)? {
 pub fn Feed.stat(self) -> io.Stat? {
   io.stat(@location()) catch _ { none }
 }
-
-// Says why a line was left out.
-pub fn Feed.complaint(self, line_number: Int, why: Str) -> Text {
-  "{@name()}, line {line_number}: {why}"
-}

@@ -3,11 +3,12 @@
 import tasks
 import ./day_clock { DayClock }
 import ./feed { FeedIndex }
+import ./intake { Origin }
 import ./splitter { Line }
 import ./waiting_order { Time }
 
 // A feed's last item is its `end`.
-pub type Item = line(Int, Line) | warning(Text) | end(FeedEnd)
+pub type Item = line(Origin, Line) | warning(Text) | end(FeedEnd)
 
 pub type FeedEnd = ran_out | stopped | failed(Text)
 

@@ -3,8 +3,8 @@
 import cores
 import tasks
 import ./feed { Feed, FeedIndex }
-import ./feed_lines
 import ./inbox { FeedEnd, Inbox, Item }
+import ./intake { LineCounter }
 import ./live_input { Input }
 import ./messages
 import ./named_pipe { Trouble }
@@ -15,10 +15,10 @@ import ./splitter { Line }
 const courtroom_lead = 100
 const badge_reader_lead = 100_000
 
-pub unique type Listener { feed_index: FeedIndex, source: Feed, input: Input, line_number: Int = 0 }
+pub unique type Listener { feed_index: FeedIndex, source: Feed, input: Input, counter: LineCounter }
 
 pub fn Listener.new(feed_index: FeedIndex, take source: Feed, take input: Input) -> Listener {
-  Listener { feed_index, source, input }
+  Listener { feed_index, source, input, counter: LineCounter.new(feed_index) }
 }
 
 // A thread can't change what it captures, so it takes its listeners from here.
@@ -48,7 +48,7 @@ fn Listener.listen(edit self) {
   }
 
   rest = @input.take_rest()
-  Inbox.add(@feed_index, @numbered(rest) + [:end(end)])
+  Inbox.add(@feed_index, @to_items(rest) + [:end(end)])
 }
 
 fn Listener.read_to_end(edit self) -> FeedEnd {
@@ -56,7 +56,7 @@ fn Listener.read_to_end(edit self) -> FeedEnd {
   name = @source.name_and_path()
   while @wait_to_read() {
     lines = @input.read_lines(trouble => warn(feed_index, name, trouble)) else break
-    items = @numbered(lines)
+    items = @to_items(lines)
     if not items.is_empty() { Inbox.add(feed_index, items) }
   }
 
@@ -80,12 +80,10 @@ fn Listener.wait_to_read(self) -> Bool {
   tasks.yield_now()
 }
 
-// Blank lines and comments are counted, and go no further.
-fn Listener.numbered(edit self, take lines: List<Line>) -> List<Item> {
+fn Listener.to_items(edit self, take lines: List<Line>) -> List<Item> {
   var items = List<Item>()
   for line in take lines {
-    @line_number += 1
-    if not feed_lines.is_blank_or_comment(line.text) { items.push(:line(@line_number, line)) }
+    if @counter.add(line) is some(origin) { items.push(:line(origin, line)) }
   }
 
   items

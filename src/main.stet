@@ -8,6 +8,7 @@ import ./desk { Assembly, Entries, Journal }
 import ./feed { Feed }
 import ./feed_locks
 import ./live
+import ./messages
 import ./pipe_lock { NameLocks }
 import ./replay
 import ./report { Report }
@@ -141,9 +142,12 @@ fn run(options: Options) -> Exit {
 }
 
 fn main() -> u8 {
-  options = cli.read<Options>("panels", reject_repeats: true) catch e { return cli.report(e) }
+  options = cli.read<Options>(messages.command_name, reject_repeats: true) catch e {
+    return cli.report(e)
+  }
+
   exit = run(options) catch stop {
-    io.print_error("panels: {stop.message}")
+    messages.print_now(stop.message)
     stop.exit
   }
 

@@ -1,11 +1,18 @@
-// Keeps a live day's refusals and warnings until standard error takes them, so that no feed has to
-// wait for whoever reads it.
+// What the command says on standard error. A live day's refusals and warnings are kept until that
+// takes them, so that no feed has to wait for whoever reads it.
 import exec
 import io
 import net
 import printf
 import tasks
 import ./feed { FeedIndex }
+
+pub const command_name = "panels"
+
+fn signed(text: Str) -> Text { "{command_name}: {text}" }
+
+// This holds up every task until standard error takes the message.
+pub fn print_now(text: Str) { io.print_error(signed(text)) }
 
 // Messages are kept in memory, which a flood of mistakes could otherwise use up.
 const most_per_courtroom = 1_000_000
@@ -25,7 +32,8 @@ pub type Outbox { waiting: Deque<Message> = Deque(), counts: Map<FeedIndex, Int>
 pub fn Outbox.new() -> Outbox { Outbox {} }
 
 fn Outbox.add(edit self, feed_index: FeedIndex, text: Str) {
-  @waiting.push_back(Message { feed_index, line: "panels: {printf.replace_control_chars(text)}\n" })
+  line = signed(printf.replace_control_chars(text)) + "\n"
+  @waiting.push_back(Message { feed_index, line })
   @counts.increment(feed_index)
   message_added.wake_all()
 }
