@@ -1,7 +1,8 @@
 // These tests run the real main on a simulated machine.
 import random
 import server/scenarios {
-  CommandResult, becomes_true, move_clock, run_command, start_command, wait, write_file,
+  CommandResult, becomes_true, move_clock, read_file_bytes, run_command, start_command, wait,
+  write_file,
 }
 import ./clerk { Event }
 import ./desk { Entry }
@@ -14,19 +15,44 @@ const example_report: Str = embed "../test/example.out"
 const not_a_command: Str = "expected `request SIZE`, `more SIZE`, `return BADGE...`, `recall BADGE...`, `excuse BADGE...`, `cancel`, `next` or `done`"
 
 // Runs a test's commands beside the files in example/.
-fn with_tool(scene: fn()) { scenarios.run(main, autostart: false, files: example, scene) }
+fn with_example(scene: fn()) { scenarios.run(main, autostart: false, files: example, scene) }
 
-// Returns the running log of a recorded day with two courtrooms.
-fn log_of(badges: Str, a: Str, b: Str = "", options: Str = "") -> CommandResult {
-  write_file("a", a)
-  write_file("b", b)
-  result = run_command("summons.csv a b --replay {options}", input: badges)
-  log = result.stdout.cut_text("\nTime in the room").0
-  CommandResult { ..result, stdout: log.words().list().join(" ") }
+const first_names = ["Ada", "Ben", "Carla", "Dev", "Elif", "Frank", "Grace", "Hugo"]
+
+// Runs a test's commands beside a summons.csv for this many jurors, from badge 101 up.
+fn with_jurors(count: Size, scene: fn()) {
+  with_example(() => {
+    rows = List.filled_by(count, at => "{101 + at},{first_names.get(at) else "Juror"}\n")
+    write_file("summons.csv", "badge,name\n{rows.join("")}")
+    scene()
+  })
+}
+
+// Writes a recorded badge feed, in which the first `count` jurors check in a minute apart.
+fn write_swipes(count: Size) {
+  swipes = List.filled_by(count, at => "08:{at.zero_pad(2)} {101 + at}\n")
+  write_file("badges", "{swipes.join("")}08:45 done\n")
+}
+
+// Replays the file `badges` with these courtrooms and options. It has to make no difference whether
+// that comes by name or on standard input.
+fn replay_day(arguments: Str) -> CommandResult {
+  day = run_command("--replay summons.csv {arguments} --badges badges")
+  badges = read_file_bytes("badges") else panic("the test wrote it")
+  expect run_command("--replay summons.csv {arguments}", input: badges) == day
+  day
+}
+
+// The same words on one line, with a single space between them.
+fn squeezed(text: Str) -> Text { text.words().list().join(" ") }
+
+// A day's log, squeezed, without the summary that follows it.
+fn squeezed_log(day: CommandResult) -> Text {
+  squeezed(day.stdout.cut_text("\nTime in the room").0)
 }
 
 test "the example day" with scenarios {
-  with_tool(() => {
+  with_example(() => {
     expect run_command("summons.csv dept-4 dept-7 --badges badges --replay")
       == CommandResult { stdout: example_report }
   })
@@ -97,63 +123,48 @@ test "a recorded day prints just what the plain version does" (seed: u32, reserv
   closing = model.step(end, :close_day) else panic("that's never refused")
   entries.extend(closing.map(notice => Entry { time: end, notice }))
 
-  with_tool(() => {
+  with_example(() => {
     rows = summoned.reversed().map(badge => "{badge},{model_report.name(badge)}\n")
-    write_file("day.csv", "badge,name\n{rows.join("")}")
+    write_file("summons.csv", "badge,name\n{rows.join("")}")
     for name, seconds in feeds { write_file(name, seconds.join("")) }
     option = reserve.map(size => "--reserve {size}") else ""
-    result = run_command("day.csv {courtrooms.join(" ")} --badges badges --replay {option}")
-    printed = result.stdout.lines().map(line => line.words().list().join(" "))
-    expect printed == model_report.lines(entries)
-    expect result.stderr.lines().size == left_out and result.exit_code == min(left_out, 1)
+    day = replay_day("{courtrooms.join(" ")} {option}")
+    expect day.stdout.lines().map(line => squeezed(line)) == model_report.lines(entries)
+    expect day.stderr.lines().size == left_out and day.exit_code == min(left_out, 1)
   })
 }
 
 test "a pending request breaks a tie by badge number, in whatever order it's recorded"
     with scenarios {
-  with_tool(() => {
-    log = log_of("09:00 103\n09:00 102\n", "08:00 request 1\n").stdout
-    expect log.contains("Panel 1 goes to a: 102 ")
+  with_jurors(3, () => {
+    write_file("badges", "09:00 103\n09:00 102\n")
+    write_file("a", "08:00 request 1\n")
+    expect squeezed_log(replay_day("a")).contains("Panel 1 goes to a: 102 ")
   })
 }
 
 test "a juror who is returned goes home at once if the reserve is met" with scenarios {
-  with_tool(() => {
-    badges = "08:00 101\n08:01 102\n"
-    a = "09:00 request 1\n10:00 return 101\n12:00 done\n"
-    expect log_of(badges, a, options: "--reserve 1").stdout
+  with_jurors(8, () => {
+    write_file("badges", "08:00 101\n08:01 102\n")
+    write_file("a", "09:00 request 1\n10:00 return 101\n12:00 done\n")
+    write_file("b", "")
+    expect squeezed_log(replay_day("a b --reserve 1"))
       .contains("10:00:00 1 juror may go home: 101 ")
-    expect log_of(badges, a, options: "--reserve 2").stdout
-      .contains("12:00:00 2 jurors may go home")
+    expect squeezed_log(replay_day("a b --reserve 2")).contains("12:00:00 2 jurors may go home")
   })
-}
-
-// Summons the jurors from 101 to `last`, and returns a badge feed in which they check in a minute
-// apart.
-fn summon_up_to(last: Int) -> Text {
-  badges = List.filled_by(last - 100, at => 101 + at)
-  write_file("summons.csv", "badge,name\n{badges.map(badge => "{badge},Juror\n").join("")}")
-  "{badges.map(badge => "08:{(badge - 101).zero_pad(2)} {badge}\n").join("")}08:45 done\n"
 }
 
 test "a reserve of 21 is kept" with scenarios {
-  with_tool(() => {
-    a = "09:00 request 4\n10:00 return 101 102 103 104\n11:00 done\n"
-    result = log_of(summon_up_to(124), a, "08:00 done\n", "--reserve 21")
-    expect result.exit_code == 0
-    expect result.stdout.contains(
-      "10:00:00 3 jurors may go home: 101 Juror 102 Juror 103 Juror 11:00"
-    )
-    expect result.stdout.contains("11:00:00 21 jurors may go home: 104 Juror ")
+  with_jurors(24, () => {
+    write_swipes(24)
+    write_file("a", "09:00 request 4\n10:00 return 101 102 103 104\n11:00 done\n")
+    write_file("b", "08:00 done\n")
+    day = replay_day("a b --reserve 21")
+    log = squeezed_log(day)
+    expect day.exit_code == 0
+    expect log.contains("10:00:00 3 jurors may go home: 101 Ada 102 Ben 103 Carla 11:00")
+    expect log.contains("11:00:00 21 jurors may go home: 104 Dev ")
   })
-}
-
-// Replays a day with the courtrooms a, b and c, and returns its running log.
-fn log_of_three(badges: Str, a: Str, b: Str, c: Str) -> Text {
-  write_file("c", c)
-  result = log_of(badges, a, b, "c")
-  expect result.exit_code == 0
-  result.stdout
 }
 
 fn return_line(first: Int, last: Int) -> Text {
@@ -161,41 +172,42 @@ fn return_line(first: Int, last: Int) -> Text {
 }
 
 test "a request for 21 goes before a newer one for 2, if the room can fill either" with scenarios {
-  with_tool(() => {
-    log = log_of_three(
-      summon_up_to(123),
-      "09:00 request 22\n10:00 {return_line(102, 122)}\n12:30 done\n",
-      "09:10 request 21\n11:00 {return_line(103, 122)}\n12:00 done\n",
-      "09:20 request 2\n12:10 done\n",
-    )
-    expect log.contains("10:00:00 Panel 2 goes to b: 102 Juror ")
-    expect log.contains("11:00:00 Panel 3 goes to c: 103 Juror 104 Juror 12:00:00")
+  with_jurors(23, () => {
+    write_swipes(23)
+    write_file("a", "09:00 request 22\n10:00 {return_line(102, 122)}\n12:30 done\n")
+    write_file("b", "09:10 request 21\n11:00 {return_line(103, 122)}\n12:00 done\n")
+    write_file("c", "09:20 request 2\n12:10 done\n")
+    day = replay_day("a b c")
+    log = squeezed_log(day)
+    expect day.exit_code == 0
+    expect log.contains("10:00:00 Panel 2 goes to b: 102 Ben ")
+    expect log.contains("11:00:00 Panel 3 goes to c: 103 Carla 104 Dev 12:00:00")
   })
 }
 
 test "a small request passes one that doesn't fit yet, even if that's then turned down"
     with scenarios {
-  with_tool(() => {
-    log = log_of_three(
-      summon_up_to(105),
-      "09:00 request 3\n10:00 return 102 103\n10:05 done\n",
-      "09:10 request 4\n12:00 done\n",
-      "09:20 request 2\n11:00 return 105\n11:05 done\n",
-    )
-    expect log.contains("09:20:00 Panel 2 goes to c: 104 Juror 105 Juror 10:00:00")
+  with_jurors(5, () => {
+    write_swipes(5)
+    write_file("a", "09:00 request 3\n10:00 return 102 103\n10:05 done\n")
+    write_file("b", "09:10 request 4\n12:00 done\n")
+    write_file("c", "09:20 request 2\n11:00 return 105\n11:05 done\n")
+    day = replay_day("a b c")
+    log = squeezed_log(day)
+    expect day.exit_code == 0
+    expect log.contains("09:20:00 Panel 2 goes to c: 104 Dev 105 Elif 10:00:00")
     expect log.contains("11:05:00 b's request for 4 jurors is turned down")
   })
 }
 
 test "a bad line is reported and left out, and the day goes on" with scenarios {
-  with_tool(() => {
-    result = log_of(
-      "08:00 101\n\n08:01 101\n08:02 999\n102\n",
-      "09:00 request 0\n09:01 request 1\n",
-      "09:30 return 101\n09:31 cancel\n",
-    )
-    expect result.exit_code == 1 and result.stdout.contains("Panel 1 goes to a: 101 ")
-    expect result.stderr.lines() == [
+  with_jurors(8, () => {
+    write_file("badges", "08:00 101\n\n08:01 101\n08:02 999\n102\n")
+    write_file("a", "09:00 request 0\n09:01 request 1\n")
+    write_file("b", "09:30 return 101\n09:31 cancel\n")
+    day = replay_day("a b")
+    expect day.exit_code == 1 and squeezed_log(day).contains("Panel 1 goes to a: 101 ")
+    expect day.stderr.lines() == [
       "panels: badge reader, line 5: expected a time first, such as 08:30 or 08:30:15",
       "panels: a, line 1: a panel's size has to be a whole number, 1 or more",
       "panels: badge reader, line 3: badge 101 has already checked in",
@@ -207,10 +219,12 @@ test "a bad line is reported and left out, and the day goes on" with scenarios {
 }
 
 test "a late swipe, and a return that lists a juror twice, are refused" with scenarios {
-  with_tool(() => {
-    result = log_of("08:00 101\n08:30 done\n08:31 102\n", "09:00 request 1\n09:30 return 101 101\n")
-    expect result.exit_code == 1 and not result.stdout.contains("returns")
-    expect result.stderr.lines() == [
+  with_jurors(8, () => {
+    write_file("badges", "08:00 101\n08:30 done\n08:31 102\n")
+    write_file("a", "09:00 request 1\n09:30 return 101 101\n")
+    day = replay_day("a")
+    expect day.exit_code == 1 and not day.stdout.contains("returns")
+    expect day.stderr.lines() == [
       "panels: badge reader, line 3: check-in has closed",
       "panels: a, line 2: badge 101 is listed twice, so nobody is taken back",
     ]
@@ -218,10 +232,12 @@ test "a late swipe, and a return that lists a juror twice, are refused" with sce
 }
 
 test "a stray swipe at night doesn't keep the jurors in the room until then" with scenarios {
-  with_tool(() => {
-    result = log_of("08:00 101\n08:01 102\n23:00 {each("999", "101", "x")}\n", "09:00 request 1\n")
-    expect result.exit_code == 1
-    expect result.stdout.ends_with("09:00:00 1 juror may go home: 102 Ben Lindqvist")
+  with_jurors(8, () => {
+    write_file("badges", "08:00 101\n08:01 102\n23:00 {each("999", "101", "x")}\n")
+    write_file("a", "09:00 request 1\n")
+    day = replay_day("a")
+    expect day.exit_code == 1
+    expect squeezed_log(day).ends_with("09:00:00 1 juror may go home: 102 Ben")
   })
 }
 
@@ -230,7 +246,7 @@ fn refusal(message: Str) -> CommandResult {
 }
 
 test "the day doesn't begin if its files are wrong" with scenarios {
-  with_tool(() => {
+  with_example(() => {
     write_file("twice.csv", "badge,name\n1,Ada\n1,Bo\n")
     expect run_command("twice.csv dept-4") == refusal(`"twice.csv": badge 1 is listed twice`)
     expect run_command("none.csv dept-4") == refusal(`"none.csv": no such file or folder`)
@@ -246,7 +262,7 @@ test "the day doesn't begin if its files are wrong" with scenarios {
 }
 
 test "a second `--badges` or `--reserve` is refused by name" with scenarios {
-  with_tool(() => {
+  with_example(() => {
     write_file("north", "08:00 101\n")
     write_file("south", "08:05 102\n")
     write_file("dept-1", "09:00 request 1\n")
@@ -262,14 +278,14 @@ test "a second `--badges` or `--reserve` is refused by name" with scenarios {
 }
 
 test "a second `--replay` loses nothing, and is allowed" with scenarios {
-  with_tool(() => {
+  with_example(() => {
     expect run_command("--replay summons.csv dept-4 dept-7 --badges badges --replay")
       == CommandResult { stdout: example_report }
   })
 }
 
 test "a file can't be the badge reader's feed and a courtroom's too" with scenarios {
-  with_tool(() => {
+  with_example(() => {
     write_file("dept-1", "08:00 101\n09:00 request 1\n10:00 done\n")
     expect run_command("--replay summons.csv dept-1 --badges dept-1")
       == refusal(`badge reader ("dept-1") and dept-1 ("dept-1") are the same file or pipe`)
@@ -284,17 +300,18 @@ test "a file can't be the badge reader's feed and a courtroom's too" with scenar
 }
 
 test "separate files with equal text are separate feeds" with scenarios {
-  with_tool(() => {
-    feed = "09:00 request 1\n10:00 done\n"
-    result = log_of("08:00 101\n08:01 102\n08:02 103\n08:45 done\n", feed, feed)
-    expect result.exit_code == 0 and result.stderr == ""
-    expect result.stdout.contains("Panel 1 goes to a: 101 ")
-    expect result.stdout.contains("Panel 2 goes to b: 102 ")
+  with_jurors(8, () => {
+    write_swipes(3)
+    for name in ["a", "b"] { write_file(name, "09:00 request 1\n10:00 done\n") }
+    day = replay_day("a b")
+    expect day.exit_code == 0 and day.stderr == ""
+    expect squeezed_log(day).contains("Panel 1 goes to a: 101 ")
+    expect squeezed_log(day).contains("Panel 2 goes to b: 102 ")
   })
 }
 
 test "a live day prints each panel as it's sent, and a signal closes it" with scenarios {
-  with_tool(() => {
+  with_jurors(8, () => {
     write_file("a", "request 2\nrequest 2\n")
     day = start_command("summons.csv a")
     day.type_text("105\n")
@@ -306,15 +323,15 @@ test "a live day prints each panel as it's sent, and a signal closes it" with sc
     wait(20m)
     day.signal(each(:int, :term, :hup))
     expect day.wait_for_exit(1s) == 0
-    words = day.stdout().words().list().join(" ")
-    expect words.contains("09:10:00 Panel 1 goes to a: 105 Elif Kaya 101 Ada Okafor 09:10:00 103")
+    words = squeezed(day.stdout())
+    expect words.contains("09:10:00 Panel 1 goes to a: 105 Elif 101 Ada 09:10:00 103")
     expect words.contains("09:30:00 a's request for 2 jurors is turned down")
-    expect words.contains("103 Carla Reyes 09:10:00 0:20:00 0 released at 09:30:00")
+    expect words.contains("103 Carla 09:10:00 0:20:00 0 released at 09:30:00")
   })
 }
 
 test "a live day ends when every feed has said `done` or ended" with scenarios {
-  with_tool(() => {
+  with_jurors(8, () => {
     write_file("a", "# No trial today.\nrequest\ndone\nrequest 1\n")
     day = start_command("summons.csv a")
     wait(1s)
@@ -340,7 +357,7 @@ test "a live day ends when every feed has said `done` or ended" with scenarios {
 
 test "the clerk is told that a plain file has ended, so later lines aren't lost unseen"
     with scenarios {
-  with_tool(() => {
+  with_jurors(8, () => {
     write_file("a", "")
     day = start_command("summons.csv a")
     day.type_text("101\n")
@@ -355,7 +372,7 @@ test "the clerk is told that a plain file has ended, so later lines aren't lost 
 }
 
 test "setting the clock back doesn't put a newcomer first" with scenarios {
-  with_tool(() => {
+  with_jurors(8, () => {
     write_file("a", "request 2\n")
     day = start_command("summons.csv a")
     day.type_text("108\n")
@@ -363,16 +380,12 @@ test "setting the clock back doesn't put a newcomer first" with scenarios {
     move_clock(-1h)
     day.type_text("101\ndone\n")
     expect day.wait_for_exit(1s) == 0
-    expect day.stdout()
-      .words()
-      .list()
-      .join(" ")
-      .contains("09:01:00 Panel 1 goes to a: 108 Hugo Silva 101")
+    expect squeezed(day.stdout()).contains("09:01:00 Panel 1 goes to a: 108 Hugo 101")
   })
 }
 
 test "correcting a clock that ran fast doesn't put a newcomer first" with scenarios {
-  with_tool(() => {
+  with_jurors(8, () => {
     write_file("a", "request 3\n")
     day = start_command("summons.csv a")
     wait(1m)
@@ -384,9 +397,9 @@ test "correcting a clock that ran fast doesn't put a newcomer first" with scenar
     wait(20m)
     day.type_text("101\ndone\n")
     expect day.wait_for_exit(1s) == 0
-    words = day.stdout().words().list().join(" ")
-    expect words.contains("Panel 1 goes to a: 105 Elif Kaya 108 Hugo Silva 101 Ada Okafor")
-    expect words.contains("108 Hugo Silva 10:02:00 0:20:00 1 seated in a")
+    words = squeezed(day.stdout())
+    expect words.contains("Panel 1 goes to a: 105 Elif 108 Hugo 101 Ada")
+    expect words.contains("108 Hugo 10:02:00 0:20:00 1 seated in a")
   })
 }
 
@@ -405,7 +418,7 @@ test "whatever is done to the clock, jurors go in the order they swiped, and no 
   rng.shuffle(edit badges)
   pauses = badges.map(_ => 1 + rng.below(120))
   clock_moves = badges.map(_ => rng.below(3) * (rng.below(7201) - 3600))
-  with_tool(() => {
+  with_jurors(8, () => {
     write_file("a", "request 8\n")
     day = start_command("summons.csv a")
     for at, badge in badges {
@@ -427,7 +440,7 @@ test "whatever is done to the clock, jurors go in the order they swiped, and no 
 
 test "a live day counts the hours that the machine slept, and goes on past midnight"
     with scenarios {
-  with_tool(() => {
+  with_jurors(8, () => {
     write_file("a", "")
     day = start_command("summons.csv a")
     day.type_text("108\n")
@@ -435,14 +448,14 @@ test "a live day counts the hours that the machine slept, and goes on past midni
     move_clock(16h)
     day.type_text("101\ndone\n")
     expect day.wait_for_exit(1s) == 0
-    words = day.stdout().words().list().join(" ")
-    expect words.contains("25:01:00 101 Ada Okafor checks in")
-    expect words.contains("108 Hugo Silva 09:00:00 16:01:00 0 released at 25:01:00")
+    words = squeezed(day.stdout())
+    expect words.contains("25:01:00 101 Ada checks in")
+    expect words.contains("108 Hugo 09:00:00 16:01:00 0 released at 25:01:00")
   })
 }
 
 test "the day stops if nobody can read its panels" with scenarios {
-  with_tool(() => {
+  with_jurors(8, () => {
     write_file("a", "")
     day = start_command("summons.csv a")
     day.close_output()
@@ -452,20 +465,6 @@ test "the day stops if nobody can read its panels" with scenarios {
 }
 
 const trial_reports = embed "../test/trials/"
-const first_names = ["Ada", "Ben", "Carla", "Dev", "Elif", "Frank", "Grace", "Hugo"]
-
-// Runs a test's commands beside a summons list for this many jurors, from badge 101 up.
-fn with_jurors(count: Size, scene: fn()) {
-  with_tool(() => {
-    rows = List.filled_by(count, at => "{101 + at},{first_names[at]}\n")
-    write_file("summons.csv", "badge,name\n{rows.join("")}")
-    scene()
-  })
-}
-
-fn replay_day(arguments: Str) -> CommandResult {
-  run_command("--replay summons.csv {arguments} --badges badges")
-}
 
 fn trial_report(name: Str) -> Text {
   (_, report) =
@@ -551,19 +550,7 @@ test "`more` passes over those whom its trial has seen, and they keep their plac
 
 test "a `more` waits for unseen jurors, and nobody is released meanwhile" with scenarios {
   with_jurors(7, () => {
-    write_file(
-      "badges",
-      """
-        08:00 101
-        08:01 102
-        08:02 103
-        08:03 104
-        08:04 105
-        08:05 106
-        08:06 107
-        08:45 done
-        """,
-    )
+    write_swipes(7)
     write_file("dept-1", "09:00 request 4\n09:30 more 3\n10:00 return 102 103 104\n12:00 done\n")
     write_file("dept-2", "09:10 request 2\n11:00 return 105 106\n11:05 done\n")
     write_file("dept-3", "10:10 request 1\n10:20 request 4\n11:30 cancel\n11:45 done\n")
@@ -684,18 +671,7 @@ test "a wrong `more`, `excuse` or `next` changes nothing, and a trial may seat n
 test "the reserve counts jurors whom a trial has seen, so a `more` within it can fail"
     with scenarios {
   with_jurors(6, () => {
-    write_file(
-      "badges",
-      """
-        08:00 101
-        08:01 102
-        08:02 103
-        08:03 104
-        08:04 105
-        08:05 106
-        08:45 done
-        """,
-    )
+    write_swipes(6)
     write_file(
       "dept-1",
       """
@@ -722,7 +698,7 @@ test "a live day takes `more`, `excuse` and `next`, and stays open after them" w
     write_file("a", "request 2\nreturn 101\nmore 1\nexcuse 103\nnext\nmore 1\ndone\n")
     day = run_command("summons.csv a --badges badges")
     expect day.exit_code == 0 and day.stderr == ""
-    words = day.stdout.words().list().join(" ")
+    words = squeezed(day.stdout)
     expect words.contains("101 Ada 09:00:00 0:00:00 2 seated in a, trial 2")
     expect words.contains("102 Ben 09:00:00 0:00:00 1 seated in a, trial 1")
     expect words.contains("103 Carla 09:00:00 0:00:00 1 excused at 09:00:00")
@@ -741,17 +717,9 @@ test "each courtroom numbers its own trials, however many it has" with scenarios
   })
 }
 
-// Of eight jurors who are summoned, the first six check in, a minute apart.
-fn with_six_of_eight(scene: fn()) {
-  with_jurors(8, () => {
-    swipes = List.filled_by(6, at => "08:0{at} {101 + at}\n")
-    write_file("badges", "{swipes.join("")}08:45 done\n")
-    scene()
-  })
-}
-
 test "a recall takes back a return, and isn't counted as a panel" with scenarios {
-  with_six_of_eight(() => {
+  with_jurors(8, () => {
+    write_swipes(6)
     write_file(
       "dept-1",
       """
@@ -770,7 +738,8 @@ test "a recall takes back a return, and isn't counted as a panel" with scenarios
 }
 
 test "a recall doesn't wait for a pending request, and its jurors keep their times" with scenarios {
-  with_six_of_eight(() => {
+  with_jurors(8, () => {
+    write_swipes(6)
     write_file(
       "dept-1",
       """
@@ -790,7 +759,8 @@ test "a recall doesn't wait for a pending request, and its jurors keep their tim
 }
 
 test "a recall that's wrong, malformed or after `done` recalls nobody" with scenarios {
-  with_six_of_eight(() => {
+  with_jurors(8, () => {
+    write_swipes(6)
     write_file(
       "dept-1",
       """
@@ -826,7 +796,8 @@ test "a recall that's wrong, malformed or after `done` recalls nobody" with scen
 
 test "`next` seats a recalled juror, and the new trial can't undo the last one's returns"
     with scenarios {
-  with_six_of_eight(() => {
+  with_jurors(8, () => {
+    write_swipes(6)
     write_file(
       "dept-1",
       """
@@ -851,7 +822,8 @@ test "`next` seats a recalled juror, and the new trial can't undo the last one's
 }
 
 test "nobody is recalled from home, and a recalled juror may be excused" with scenarios {
-  with_six_of_eight(() => {
+  with_jurors(8, () => {
+    write_swipes(6)
     write_file(
       "dept-1",
       """
@@ -877,7 +849,8 @@ test "nobody is recalled from home, and a recalled juror may be excused" with sc
 }
 
 test "`more` passes over a juror who was recalled and returned again" with scenarios {
-  with_six_of_eight(() => {
+  with_jurors(8, () => {
+    write_swipes(6)
     write_file(
       "dept-1",
       """
@@ -900,7 +873,8 @@ test "`more` passes over a juror who was recalled and returned again" with scena
 }
 
 test "a juror whom another courtroom has, or has seated, can't be recalled" with scenarios {
-  with_six_of_eight(() => {
+  with_jurors(8, () => {
+    write_swipes(6)
     write_file(
       "dept-1",
       """
@@ -933,7 +907,7 @@ test "a juror whom another courtroom has, or has seated, can't be recalled" with
     ]
 
     // Once dept-2 had returned 103 too, dept-1 could have them back.
-    words = day.stdout.words().list().join(" ")
+    words = squeezed(day.stdout)
     expect words.contains("102 Ben 08:01:00 0:59:00 2 seated in dept-2, trial 1 103")
     expect words.contains("103 Carla 08:02:00 0:59:00 2 seated in dept-1 104")
     expect words.contains("104 Dev 08:03:00 1:17:00 3 seated in dept-2, trial 2 105")
@@ -962,7 +936,7 @@ test "a live day takes `recall`" with scenarios {
     write_file("a", "request 3\nreturn 102\nrecall 102\nreturn 103\ndone\n")
     day = run_command("summons.csv a --badges badges")
     expect day.exit_code == 0 and day.stderr == ""
-    words = day.stdout.words().list().join(" ")
+    words = squeezed(day.stdout)
     expect words.contains("09:00:00 a recalls 1 juror: 102 Ben 09:00:00")
     expect words.contains("102 Ben 09:00:00 0:00:00 1 seated in a 103")
   })
@@ -988,8 +962,8 @@ test "CR ends a comment in a recorded feed" with scenarios {
 test "CR LF is one ending, and CR CR LF is two" with scenarios {
   with_jurors(4, () => {
     write_file("dept-1", "09:00 request 3\n10:00 done\n")
-    badges = "08:00 104\r\n08:01 102\r\r\n08:02 103\n08:03 104\r08:04 101\r\n"
-    expect run_command("--replay summons.csv dept-1", input: badges) == CommandResult {
+    write_file("badges", "08:00 104\r\n08:01 102\r\r\n08:02 103\n08:03 104\r08:04 101\r\n")
+    expect replay_day("dept-1") == CommandResult {
       exit_code: 1,
       stdout: trial_report("mixed_endings"),
       stderr: "panels: badge reader, line 5: badge 104 has already checked in\n",
@@ -1130,7 +1104,7 @@ test "whenever and however the day closes, each line that was read is carried ou
 
 test "a summons list may have other columns and quotes, and a badge may have leading zeros"
     with scenarios {
-  with_tool(() => {
+  with_example(() => {
     summons = "name,group,badge\r\nCarla,B,100\r\n\"Okafor, Ada\",A,007\r\nBen Lind ,B, 12\r\n"
     write_file("summons.csv", summons)
     write_file("badges", "\u{feff}08:00 0100\n08:00 12\n08:00:30 007\n08:30 done\n")
