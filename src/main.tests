@@ -10,7 +10,6 @@ import ./model { Reserve, courtrooms, new_model, random_event, summoned }
 import ./model_report
 
 const example = embed "../example/"
-const example_report: Str = embed "../test/example.out"
 
 const not_a_command: Str = "expected `request SIZE`, `more SIZE`, `return BADGE...`, `recall BADGE...`, `excuse BADGE...`, `cancel`, `next` or `done`"
 
@@ -43,6 +42,14 @@ fn replay_day(arguments: Str) -> CommandResult {
   day
 }
 
+const reports = embed "../test/reports/"
+
+// All that a day should print, from test/reports/NAME.out.
+fn expected_report(name: Str) -> Text {
+  (_, report) = reports.first_where(((file, _)) => file == "{name}.out") else panic("it's there")
+  report.utf8_lossy()
+}
+
 // The same words on one line, with a single space between them.
 fn squeezed(text: Str) -> Text { text.words().list().join(" ") }
 
@@ -54,7 +61,7 @@ fn squeezed_log(day: CommandResult) -> Text {
 test "the example day" with scenarios {
   with_example(() => {
     expect run_command("summons.csv dept-4 dept-7 --badges badges --replay")
-      == CommandResult { stdout: example_report }
+      == CommandResult { stdout: expected_report("example") }
   })
 }
 
@@ -280,7 +287,7 @@ test "a second `--badges` or `--reserve` is refused by name" with scenarios {
 test "a second `--replay` loses nothing, and is allowed" with scenarios {
   with_example(() => {
     expect run_command("--replay summons.csv dept-4 dept-7 --badges badges --replay")
-      == CommandResult { stdout: example_report }
+      == CommandResult { stdout: expected_report("example") }
   })
 }
 
@@ -464,14 +471,6 @@ test "the day stops if nobody can read its panels" with scenarios {
   })
 }
 
-const trial_reports = embed "../test/trials/"
-
-fn trial_report(name: Str) -> Text {
-  (_, report) =
-    trial_reports.first_where(((file, _)) => file == "{name}.out") else panic("it's there")
-  report.utf8_lossy()
-}
-
 test "excused jurors go home for good, and one wrong badge excuses nobody" with scenarios {
   with_jurors(6, () => {
     write_file(
@@ -502,7 +501,7 @@ test "excused jurors go home for good, and one wrong badge excuses nobody" with 
     write_file("dept-2", "09:10 request 5\n09:20 request 2\n11:30 done\n")
 
     day = replay_day("dept-1 dept-2")
-    expect day.stdout == trial_report("excuse")
+    expect day.stdout == expected_report("excuse")
     expect day.exit_code == 1
     expect day.stderr.lines() == [
       "panels: dept-1, line 2: badge 105 isn't in this courtroom, so nobody is excused",
@@ -543,7 +542,7 @@ test "`more` passes over those whom its trial has seen, and they keep their plac
     write_file("dept-2", "10:10 more 2\n11:30 done\n")
 
     day = replay_day("dept-1 dept-2")
-    expect day.stdout == trial_report("more")
+    expect day.stdout == expected_report("more")
     expect day.exit_code == 0 and day.stderr == ""
   })
 }
@@ -556,7 +555,7 @@ test "a `more` waits for unseen jurors, and nobody is released meanwhile" with s
     write_file("dept-3", "10:10 request 1\n10:20 request 4\n11:30 cancel\n11:45 done\n")
 
     day = replay_day("dept-1 dept-2 dept-3 --reserve 0")
-    expect day.stdout == trial_report("more_waits")
+    expect day.stdout == expected_report("more_waits")
     expect day.exit_code == 0 and day.stderr == ""
   })
 }
@@ -577,7 +576,7 @@ test "who is unseen is judged as the panel is sent, and too few turn it down" wi
     )
 
     day = replay_day("dept-1")
-    expect day.stdout == trial_report("more_turned_down")
+    expect day.stdout == expected_report("more_turned_down")
     expect day.exit_code == 0 and day.stderr == ""
   })
 }
@@ -623,7 +622,7 @@ test "`next` seats the jury for good, and begins a trial that has seen nobody" w
     )
 
     day = replay_day("dept-1 dept-2")
-    expect day.stdout == trial_report("next")
+    expect day.stdout == expected_report("next")
     expect day.exit_code == 1
     expect day.stderr.lines() == [
       "panels: dept-1, line 5: this trial has had no panel",
@@ -656,7 +655,7 @@ test "a wrong `more`, `excuse` or `next` changes nothing, and a trial may seat n
     )
 
     day = replay_day("dept-1")
-    expect day.stdout == trial_report("mistakes")
+    expect day.stdout == expected_report("mistakes")
     expect day.exit_code == 1
     expect day.stderr.lines() == [
       "panels: dept-1, line 2: a panel's size has to be a whole number, 1 or more",
@@ -687,7 +686,7 @@ test "the reserve counts jurors whom a trial has seen, so a `more` within it can
     )
 
     day = replay_day("dept-1 --reserve 3")
-    expect day.stdout == trial_report("reserve")
+    expect day.stdout == expected_report("reserve")
     expect day.exit_code == 0 and day.stderr == ""
   })
 }
@@ -732,7 +731,7 @@ test "a recall takes back a return, and isn't counted as a panel" with scenarios
     )
 
     day = replay_day("dept-1")
-    expect day.stdout == trial_report("recall")
+    expect day.stdout == expected_report("recall")
     expect day.exit_code == 0 and day.stderr == ""
   })
 }
@@ -753,7 +752,7 @@ test "a recall doesn't wait for a pending request, and its jurors keep their tim
     write_file("dept-2", "09:30 request 5\n11:30 done\n")
 
     day = replay_day("dept-1 dept-2")
-    expect day.stdout == trial_report("recall_pending")
+    expect day.stdout == expected_report("recall_pending")
     expect day.exit_code == 0 and day.stderr == ""
   })
 }
@@ -780,7 +779,7 @@ test "a recall that's wrong, malformed or after `done` recalls nobody" with scen
     write_file("dept-2", "09:10 request 2\n10:05 return 105\n11:30 done\n")
 
     day = replay_day("dept-1 dept-2")
-    expect day.stdout == trial_report("recall_mistakes")
+    expect day.stdout == expected_report("recall_mistakes")
     expect day.exit_code == 1
     expect day.stderr.lines() == [
       "panels: dept-1, line 7: {not_a_command}",
@@ -814,7 +813,7 @@ test "`next` seats a recalled juror, and the new trial can't undo the last one's
     )
 
     day = replay_day("dept-1")
-    expect day.stdout == trial_report("recall_next")
+    expect day.stdout == expected_report("recall_next")
     expect day.exit_code == 1
     expect day.stderr.lines()
       == ["panels: dept-1, line 5: badge 103 wasn't returned by this trial, so nobody is recalled"]
@@ -839,7 +838,7 @@ test "nobody is recalled from home, and a recalled juror may be excused" with sc
     )
 
     day = replay_day("dept-1 --reserve 4")
-    expect day.stdout == trial_report("recall_gone")
+    expect day.stdout == expected_report("recall_gone")
     expect day.exit_code == 1
     expect day.stderr.lines() == [
       "panels: dept-1, line 4: badge 102 has been released, so nobody is recalled",
@@ -867,7 +866,7 @@ test "`more` passes over a juror who was recalled and returned again" with scena
     )
 
     day = replay_day("dept-1")
-    expect day.stdout == trial_report("recall_more")
+    expect day.stdout == expected_report("recall_more")
     expect day.exit_code == 0 and day.stderr == ""
   })
 }
@@ -924,7 +923,7 @@ test "a juror whom another courtroom has had can be recalled once it returns the
     write_file("dept-2", "09:10 request 1\n10:00 return 101\n11:30 done\n")
     expect replay_day("dept-1 dept-2") == CommandResult {
       exit_code: 1,
-      stdout: trial_report("recall_twice_returned"),
+      stdout: expected_report("recall_twice_returned"),
       stderr: "panels: dept-1, line 3: badge 101 is in dept-2, so nobody is recalled\n",
     }
   })
@@ -955,7 +954,7 @@ test "CR ends a comment in a recorded feed" with scenarios {
   with_jurors(3, () => {
     write_file("badges", "# north door\r08:00 103\r08:01 101\r08:02 102\r08:30 done\r")
     write_file("dept-1", "# morning\r09:00 request 2\r09:30 return 101\r10:00 done\r")
-    expect replay_day("dept-1") == CommandResult { stdout: trial_report("cr") }
+    expect replay_day("dept-1") == CommandResult { stdout: expected_report("cr") }
   })
 }
 
@@ -965,7 +964,7 @@ test "CR LF is one ending, and CR CR LF is two" with scenarios {
     write_file("badges", "08:00 104\r\n08:01 102\r\r\n08:02 103\n08:03 104\r08:04 101\r\n")
     expect replay_day("dept-1") == CommandResult {
       exit_code: 1,
-      stdout: trial_report("mixed_endings"),
+      stdout: expected_report("mixed_endings"),
       stderr: "panels: badge reader, line 5: badge 104 has already checked in\n",
     }
   })
@@ -975,7 +974,7 @@ test "a recorded feed's last line needs no ending" with scenarios {
   with_jurors(3, () => {
     write_file("badges", "08:00 102\r08:01 103\r08:02 101")
     write_file("dept-1", "09:00 request 3\n09:30 return 103\n10:00 done")
-    expect replay_day("dept-1") == CommandResult { stdout: trial_report("no_last_ending") }
+    expect replay_day("dept-1") == CommandResult { stdout: expected_report("no_last_ending") }
   })
 }
 
@@ -1109,7 +1108,7 @@ test "a summons list may have other columns and quotes, and a badge may have lea
     write_file("summons.csv", summons)
     write_file("badges", "\u{feff}08:00 0100\n08:00 12\n08:00:30 007\n08:30 done\n")
     write_file("dept-1", "09:00 request 2\n09:30 return 012\n10:00 done\n")
-    expect replay_day("dept-1") == CommandResult { stdout: trial_report("odd_lists") }
+    expect replay_day("dept-1") == CommandResult { stdout: expected_report("odd_lists") }
   })
 }
 
@@ -1119,7 +1118,7 @@ test "within a second, check-ins go first, and then the courtrooms in the order 
     write_file("badges", "09:00 104\n09:00 102\n08:00 103\n09:00 101\n")
     write_file("dept-2", "10:00 done\n09:00 request 1\n09:00 request 2\n")
     write_file("dept-1", "09:00 request 1\n08:30 request 2\n")
-    expect replay_day("dept-2 dept-1") == CommandResult { stdout: trial_report("one_second") }
+    expect replay_day("dept-2 dept-1") == CommandResult { stdout: expected_report("one_second") }
   })
 }
 
@@ -1129,7 +1128,7 @@ test "a juror who comes after the last `done` goes home at once, until check-in 
     write_file("badges", "08:00 101\n10:30 102\n10:45 done\n11:00 103\n23:00 999\n")
     write_file("dept-1", "09:00 request 1\n09:10 request 2\n10:00 done\n")
     day = replay_day("dept-1")
-    expect day.stdout == trial_report("late_swipes")
+    expect day.stdout == expected_report("late_swipes")
     expect day.exit_code == 1
     expect day.stderr.lines() == [
       "panels: badge reader, line 4: check-in has closed",
@@ -1142,7 +1141,7 @@ test "if nobody comes, a request waits until check-in closes" with scenarios {
   with_jurors(2, () => {
     write_file("badges", "# Nobody came.\n\n09:30 done\n")
     write_file("dept-1", "09:00 request 1\n10:00 done\n")
-    expect replay_day("dept-1") == CommandResult { stdout: trial_report("nobody_came") }
+    expect replay_day("dept-1") == CommandResult { stdout: expected_report("nobody_came") }
   })
 }
 
@@ -1153,7 +1152,7 @@ test "a recall is told which courtroom's `done` seated the juror" with scenarios
     write_file("dept-2", "09:40 request 1\n10:00 done\n")
     expect replay_day("dept-1 dept-2") == CommandResult {
       exit_code: 1,
-      stdout: trial_report("recall_after_done"),
+      stdout: expected_report("recall_after_done"),
       stderr: "panels: dept-1, line 3: badge 101 is in dept-2, so nobody is recalled\n",
     }
   })
@@ -1169,7 +1168,7 @@ test "a juror whom another trial has recalled and seated can't be recalled" with
     )
     expect replay_day("dept-1 dept-2") == CommandResult {
       exit_code: 1,
-      stdout: trial_report("recall_after_next"),
+      stdout: expected_report("recall_after_next"),
       stderr: "panels: dept-1, line 3: badge 101 has been seated, so nobody is recalled\n",
     }
   })

@@ -5,4 +5,4 @@ set -eu
 here=$(cd "$(dirname "$0")" && pwd)
 example=$here/../example
 "$PROGRAM" --replay "$example/summons.csv" "$example"/dept-* < "$example/badges" > out
-diff "$here/example.out" out
+diff "$here/reports/example.out" out
