@@ -56,12 +56,6 @@ test "the day's time never runs backward" with Assembly = new_clerk(none), Journ
   expect Journal.starting_at(0).map(entry => entry.time) == [500, 500]
 }
 
-type Visit = Call<Event, List<Notice>?>
-
-fn visit(event: Event) -> Visit {
-  concurrency_check.call(event, Timing { gaps: [0s, 1ms, 5ms] }, step => outcome(60, step))
-}
-
 // The jurors that the journal shows in this courtroom, once for each panel that they're on.
 fn held_by(courtroom: Str) -> List<Badge> {
   var held = List<Badge>()
@@ -88,47 +82,6 @@ fn is_nobody_on_two_panels() -> Bool {
   Set.of(held).size == held.size
 }
 
-// Asks for two panels, and seats only the first juror that it holds after each.
-fn act_as_courtroom(courtroom: Text, size: PanelSize) -> List<Visit> {
-  var visits = List<Visit>()
-  for _ in 0..2 {
-    visits.push(visit(:request(courtroom, size)))
-    held = held_by(courtroom)
-    if held.size > 1 {
-      visits.push(visit(:return_jurors(courtroom, copy held[1..])))
-    }
-  }
-
-  visits + [visit(:close_courtroom(courtroom))]
-}
-
-test "courtrooms that ask at once never share a juror, and some order explains their panels" {
-  reserve: Size? = each(none, 1)
-  with Assembly = new_clerk(reserve), Journal = Entries.new() {
-    var model = new_model(reserve)
-    for second, badge in [8, 6, 4, 2] {
-      expect outcome(second, :check_in(badge)) == model.step(second, :check_in(badge))
-    }
-
-    visits = always(is_nobody_on_two_panels, () => simulate(only: [], () => {
-      concurrency_check.merge(tasks.map_index(4, caller => match caller {
-        0 => act_as_courtroom("a", 2)
-        1 => act_as_courtroom("b", 3)
-        2 => act_as_courtroom("c", 4)
-        else => [7, 1, 5, 3].map(badge => visit(:check_in(badge)))
-      }))
-    }))
-
-    expect visits.all(call => call.result is some(some(_)))
-    expect Journal.starting_at(0).any(entry => entry.notice is :sent(_))
-    violation = concurrency_check.find_violation(model, visits, (edit state, call) => {
-      call.result is some(notices) and state.step(60, call.request) == notices
-    })
-
-    expect violation is none
-  }
-}
-
 // Whether the journal shows a juror on a `more` for a trial that has seen them, or on any panel
 // after they were excused or seated.
 fn is_anybody_sent_wrongly() -> Bool {
@@ -150,46 +103,6 @@ fn is_anybody_sent_wrongly() -> Bool {
   }
 
   false
-}
-
-// Turns a panel away, asks for more, excuses one of those, and goes on to a second trial.
-fn pick_two_juries(courtroom: Text) -> List<Visit> {
-  var visits: List<Visit> = [visit(:request(courtroom, 2))]
-  visits.push(visit(:return_jurors(courtroom, held_by(courtroom))))
-  visits.push(visit(:more(courtroom, 2)))
-  visits.push(visit(:excuse(courtroom, copy held_by(courtroom).first_items(1))))
-  visits + [visit(:next_trial(courtroom)), visit(:more(courtroom, 1))]
-}
-
-test "trials that pick juries at once get no wrong juror, and some order explains their panels" {
-  reserve: Size? = each(none, 3)
-  with Assembly = new_clerk(reserve), Journal = Entries.new() {
-    var model = new_model(reserve)
-    for second, badge in [8, 6, 4, 2] {
-      expect outcome(second, :check_in(badge)) == model.step(second, :check_in(badge))
-    }
-
-    visits = always(
-      () => is_nobody_on_two_panels() and not is_anybody_sent_wrongly(),
-      () => {
-        simulate(only: [], () => concurrency_check.merge(tasks.map_index(3, caller => match caller {
-          0 => pick_two_juries("a")
-          1 => pick_two_juries("b")
-          else => [7, 1, 5, 3].map(badge => visit(:check_in(badge)))
-        })))
-      },
-    )
-
-    // A `next` is refused if it beats its trial's first panel. The plain version says when.
-    expect visits.all(call => call.result is some(some(_)) or call.request is :next_trial(_))
-    expect Journal.starting_at(0)
-      .any(entry => entry.notice is :sent(panel) and panel.request.is_more)
-    violation = concurrency_check.find_violation(model, visits, (edit state, call) => {
-      call.result is some(notices) and state.step(60, call.request) == notices
-    })
-
-    expect violation is none
-  }
 }
 
 // Whether the journal shows a juror recalled by a trial that hadn't returned them, or from anywhere
@@ -216,6 +129,35 @@ fn is_anybody_recalled_wrongly() -> Bool {
   false
 }
 
+type Visit = Call<Event, List<Notice>?>
+
+fn visit(event: Event) -> Visit {
+  concurrency_check.call(event, Timing { gaps: [0s, 1ms, 5ms] }, step => outcome(60, step))
+}
+
+// Asks for two panels, and seats only the first juror that it holds after each.
+fn ask_twice(courtroom: Text, size: PanelSize) -> List<Visit> {
+  var visits = List<Visit>()
+  for _ in 0..2 {
+    visits.push(visit(:request(courtroom, size)))
+    held = held_by(courtroom)
+    if held.size > 1 {
+      visits.push(visit(:return_jurors(courtroom, copy held[1..])))
+    }
+  }
+
+  visits + [visit(:close_courtroom(courtroom))]
+}
+
+// Turns a panel away, asks for more, excuses one of those, and goes on to a second trial.
+fn pick_two_juries(courtroom: Text) -> List<Visit> {
+  var visits: List<Visit> = [visit(:request(courtroom, 2))]
+  visits.push(visit(:return_jurors(courtroom, held_by(courtroom))))
+  visits.push(visit(:more(courtroom, 2)))
+  visits.push(visit(:excuse(courtroom, copy held_by(courtroom).first_items(1))))
+  visits + [visit(:next_trial(courtroom)), visit(:more(courtroom, 1))]
+}
+
 // Turns a panel away, tries to get it back, and seats whoever it then has.
 fn have_second_thoughts(courtroom: Text) -> List<Visit> {
   var visits: List<Visit> = [visit(:request(courtroom, 2))]
@@ -224,30 +166,77 @@ fn have_second_thoughts(courtroom: Text) -> List<Visit> {
   visits + [visit(:recall(courtroom, panel)), visit(:next_trial(courtroom))]
 }
 
-test "a recall that races other courtrooms gets all its jurors or none, and shares nobody" {
-  reserve: Size? = each(none, 3)
+type Caller =
+  | swipes(List<Badge>)
+  | asks_twice(Text, PanelSize)
+  | picks_two_juries(Text)
+  | has_second_thoughts(Text)
+
+fn Caller.act(self) -> List<Visit> {
+  match self {
+    :swipes(badges) => badges.map(badge => visit(:check_in(badge)))
+    :asks_twice(courtroom, size) => ask_twice(courtroom, size)
+    :picks_two_juries(courtroom) => pick_two_juries(courtroom)
+    :has_second_thoughts(courtroom) => have_second_thoughts(courtroom)
+  }
+}
+
+fn is_nobody_wronged() -> Bool {
+  is_nobody_on_two_panels() and not is_anybody_sent_wrongly() and not is_anybody_recalled_wrongly()
+}
+
+data Race { refused: List<Event>, notices: List<Notice> }
+
+// Checks in the early jurors, and then lets the callers act at once. Nobody may be wronged at any
+// step, and some order of the visits has to get the same answers from the plain version.
+fn race(reserve: Size?, early: [Badge], callers: [Caller]) -> Race {
   with Assembly = new_clerk(reserve), Journal = Entries.new() {
     var model = new_model(reserve)
-    for second, badge in [8, 6, 4, 2, 7, 5] {
+    for second, badge in early {
       expect outcome(second, :check_in(badge)) == model.step(second, :check_in(badge))
     }
 
-    visits = always(
-      () => is_nobody_on_two_panels() and not is_anybody_recalled_wrongly(),
-      () => {
-        simulate(only: [], () => {
-          concurrency_check.merge(tasks.map(courtrooms, name => have_second_thoughts(name)))
-        })
-      },
-    )
+    visits = always(is_nobody_wronged, () => simulate(only: [], () => {
+      concurrency_check.merge(tasks.map(callers, caller => caller.act()))
+    }))
 
-    // A recall is refused if another courtroom or the reserve beats it. The plain version says
-    // when.
-    expect visits.all(call => call.result is some(some(_)) or call.request is :recall(_, _))
     violation = concurrency_check.find_violation(model, visits, (edit state, call) => {
       call.result is some(notices) and state.step(60, call.request) == notices
     })
 
     expect violation is none
+    Race {
+      refused: visits.filter(call => call.result is not some(some(_))).map(call => call.request),
+      notices: Journal.starting_at(0).map(entry => entry.notice),
+    }
   }
+}
+
+test "courtrooms that ask at once never share a juror, and some order explains their panels" {
+  callers: List<Caller> = [
+    :asks_twice("a", 2),
+    :asks_twice("b", 3),
+    :asks_twice("c", 4),
+    :swipes([7, 1, 5, 3]),
+  ]
+  day = race(each(none, 1), [8, 6, 4, 2], callers)
+  expect day.refused.is_empty()
+  expect day.notices.any(notice => notice is :sent(_))
+}
+
+test "trials that pick juries at once get no wrong juror, and some order explains their panels" {
+  callers: List<Caller> = [:picks_two_juries("a"), :picks_two_juries("b"), :swipes([7, 1, 5, 3])]
+  day = race(each(none, 3), [8, 6, 4, 2], callers)
+
+  // A `next` is refused if it beats its trial's first panel. The plain version says when.
+  expect day.refused.all(event => event is :next_trial(_))
+  expect day.notices.any(notice => notice is :sent(panel) and panel.request.is_more)
+}
+
+test "a recall that races other courtrooms gets all its jurors or none, and shares nobody" {
+  callers = courtrooms.map(name => Caller.has_second_thoughts(name))
+  day = race(each(none, 3), [8, 6, 4, 2, 7, 5], callers)
+
+  // A recall is refused if another courtroom or the reserve beats it. The plain version says when.
+  expect day.refused.all(event => event is :recall(_, _))
 }
