@@ -4,12 +4,11 @@ import contextlib
 import os
 import pty
 import socket
-import subprocess
 import threading
 import time
 
 from live_day import (
-    COMMAND, PATIENCE, check_times, courthouse, say, start_saying, swipe, wait_until,
+    PATIENCE, Run, check_times, courthouse, say, start_saying, swipe, wait_until, write,
 )
 
 FEEDS = ["d1", "d2", "--badges", "badges"]
@@ -72,14 +71,13 @@ def socket_pair():
 
 
 def start(arguments, log, errors):
-    return subprocess.Popen([*COMMAND, *arguments], stdout=log.theirs, stderr=errors.theirs)
+    return Run(*arguments, stdout=log.theirs, stderr=errors.theirs)
 
 
 def a_paused_terminal_lets_no_later_juror_go_first():
     with courthouse("badges", "d1", "d2"):
         terminal = Terminal()
-        day = start(FEEDS, terminal, terminal)
-        try:
+        with start(FEEDS, terminal, terminal) as day:
             say("badges", "104")
             assert wait_until(lambda: terminal.lines)
             terminal.hold()
@@ -89,9 +87,7 @@ def a_paused_terminal_lets_no_later_juror_go_first():
             say("d1", "request 2\ndone")
             say("d2", "done")
             say("badges", "done")
-            assert day.wait(PATIENCE) == 1
-        finally:
-            day.kill()
+            assert day.exit_code() == 1
 
         lines = terminal.all_lines()
         assert "Panel 1 goes to d1: 104 Juror 108 Juror" in " ".join(" ".join(lines).split()), lines
@@ -104,22 +100,20 @@ def no_message_delays_a_feed(make_output, is_stopped):
     repeats = 5000
     with courthouse("badges", "d1", "d2", "gone"):
         os.mkdir("folder")
-        open("ended", "w").close()
+        write("ended", "")
         log, errors = make_output(), make_output()
         log.hold()
         errors.hold()
-        day = start([*FEEDS, "gone", "folder", "ended"], log, errors)
-        try:
+        with start([*FEEDS, "gone", "folder", "ended"], log, errors) as day:
             say("gone", "done")
             os.remove("gone")
             say("badges", "\n".join(["104"] * (1 + repeats)))
             say("d1", "reqest 2")
-            with open("d2", "w") as writer:
-                writer.write("request 1")
+            write("d2", "request 1")
             swipes = swipe([108, 105, 101], seconds_apart=1)
             requests = swipe(["request 5"], seconds_apart=1.5, pipe="d1")
             if is_stopped:
-                day.terminate()
+                day.process.terminate()
             else:
                 for feed in ["badges", "d1", "d2"]:
                     say(feed, "done")
@@ -129,9 +123,7 @@ def no_message_delays_a_feed(make_output, is_stopped):
             assert wait_until(lambda: "Summary" in log.lines), log.lines[-5:]
             time.sleep(6 if is_stopped else 0)
             errors.resume()
-            assert day.wait(PATIENCE) == 1
-        finally:
-            day.kill()
+            assert day.exit_code() == 1
 
         lines = log.all_lines()
         check_times(swipes, lines)
@@ -155,17 +147,14 @@ def lines_stay_whole_when_both_streams_go_to_one_place(make_output):
         output = make_output()
         output.is_slow = True
         output.hold()
-        day = start(FEEDS, output, output)
-        try:
+        with start(FEEDS, output, output) as day:
             say("d1", "request 2\ncancel\ncancel\n" * repeats + "done")
             say("d2", "done")
             time.sleep(1)
             output.resume()
             assert wait_until(lambda: any("d1 is done" in line for line in output.lines))
             say("badges", "done")
-            assert day.wait(PATIENCE) == 1
-        finally:
-            day.kill()
+            assert day.exit_code() == 1
 
         lines = output.all_lines()
         assert [line for line in lines if "panels:" in line] == [
@@ -179,8 +168,7 @@ def only_a_courtroom_with_a_million_unread_messages_waits():
     count = 1_200_000
     with courthouse("badges", "d1", "d2"):
         log, errors = Terminal(), pipe()
-        day = start(FEEDS, log, errors)
-        try:
+        with start(FEEDS, log, errors) as day:
             say("d2", "cancel\n" * 999_999 + "request 2")
             assert wait_until(lambda: log.lines)
             flood = start_saying("d2", "\n".join(["return 1"] * (count - 1_000_000)))
@@ -193,9 +181,7 @@ def only_a_courtroom_with_a_million_unread_messages_waits():
             flood.join(PATIENCE)
             for feed in ["badges", "d1", "d2"]:
                 say(feed, "done")
-            assert day.wait(PATIENCE) == 1
-        finally:
-            day.kill()
+            assert day.exit_code() == 1
 
         check_times(swipes, log.all_lines())
         lines = errors.all_lines()
@@ -206,14 +192,11 @@ def the_day_goes_on_if_standard_error_is_closed():
     with courthouse("badges", "d1", "d2"):
         log, errors = Terminal(), pipe()
         os.close(errors.ours)
-        day = start(FEEDS, log, errors)
-        try:
+        with start(FEEDS, log, errors) as day:
             swipes = swipe(["oops", 101, "again", 102], seconds_apart=0.1)
             for feed in ["badges", "d1", "d2"]:
                 say(feed, "done")
-            assert day.wait(PATIENCE) == 1
-        finally:
-            day.kill()
+            assert day.exit_code() == 1
 
         check_times({badge: swipes[badge] for badge in [101, 102]}, log.all_lines())
 

@@ -6,16 +6,10 @@ import subprocess
 import termios
 import time
 
-from live_day import Day, courthouse, wait_until
+from live_day import Day, courthouse, wait_until, write
 
 FEEDS = ["d1", "--badges", "badges"]
 PAUSE = 0.2  # long enough for the program to see that a writer has gone
-
-
-def write(pipe, text):
-    """Opens the pipe for just this text, as `printf` would."""
-    with open(pipe, "wb") as writer:
-        writer.write(text.encode())
 
 
 def cr_ends_a_line_at_once():

@@ -27,14 +27,24 @@ def courthouse(*pipes, jurors=1000):
     before = os.getcwd()
     with tempfile.TemporaryDirectory(dir=before) as folder:
         os.chdir(folder)
-        with open("summons.csv", "w") as summons:
-            summons.write("badge,name\n" + "".join(f"{n},Juror\n" for n in range(jurors)))
+        write("summons.csv", "badge,name\n" + "".join(f"{n},Juror\n" for n in range(jurors)))
         for pipe in pipes:
             os.mkfifo(pipe)
         try:
             yield
         finally:
             os.chdir(before)
+
+
+def write(name, text):
+    """Opens a file or a pipe for just this text, as `printf` would."""
+    with open(name, "wb") as writer:
+        writer.write(text.encode())
+
+
+def remake(pipe):
+    os.remove(pipe)
+    os.mkfifo(pipe)
 
 
 def link(make, target, name):
@@ -60,12 +70,7 @@ OTHER_NAMES = {
 
 def start_saying(pipe, line):
     """Writes a line in the background as `echo` would, waiting first for the pipe to be read."""
-
-    def write():
-        with open(pipe, "w") as writer:
-            writer.write(line + "\n")
-
-    writer = threading.Thread(target=write, daemon=True)
+    writer = threading.Thread(target=write, args=(pipe, line + "\n"), daemon=True)
     writer.start()
     return writer
 
@@ -120,17 +125,34 @@ def refusal(*arguments, stdin=subprocess.DEVNULL):
     return line
 
 
-class Day:
-    """A run in the background, with the lines that it has printed so far."""
+class Run:
+    """A run in the background, which is killed when its `with` ends. The options are Popen's."""
 
-    def __init__(self, *arguments, stdin=subprocess.DEVNULL):
-        self.process = subprocess.Popen(
-            [*COMMAND, *arguments],
-            stdin=stdin,
-            stdout=subprocess.PIPE,
-            stderr=subprocess.PIPE,
-            text=True,
-        )
+    def __init__(self, *arguments, stdin=subprocess.DEVNULL, **options):
+        self.process = subprocess.Popen([*COMMAND, *arguments], stdin=stdin, **options)
+
+    def __enter__(self):
+        return self
+
+    def __exit__(self, *_):
+        self.process.kill()
+        self.exit_code()
+
+    def exit_code(self):
+        """Waits for the run to end."""
+        return self.process.wait(PATIENCE)
+
+    def stop(self, how=signal.SIGTERM):
+        self.process.send_signal(how)
+        return self.exit_code()
+
+
+class Day(Run):
+    """A run, with the lines that it has printed so far."""
+
+    def __init__(self, *arguments, **options):
+        pipe = subprocess.PIPE
+        super().__init__(*arguments, stdout=pipe, stderr=pipe, text=True, **options)
         self.log, self.errors = [], []
         self.readers = [
             threading.Thread(target=collect, args=(self.process.stdout, self.log)),
@@ -139,12 +161,10 @@ class Day:
         for reader in self.readers:
             reader.start()
 
-    def __enter__(self):
-        return self
-
-    def __exit__(self, *_):
-        self.process.kill()
-        self.exit_code()
+    def line(self, index):
+        """Waits for this line of the log."""
+        assert wait_until(lambda: len(self.log) > index), (self.log[-5:], self.errors)
+        return self.log[index]
 
     def count(self, text):
         return sum(text in line for line in self.log)
@@ -156,15 +176,10 @@ class Day:
         assert wait_until(lambda: self.errors == list(errors)), (errors, self.errors)
 
     def exit_code(self):
-        """Waits for the run to end."""
-        self.process.wait(PATIENCE)
+        code = super().exit_code()
         for reader in self.readers:
             reader.join()
-        return self.process.returncode
-
-    def stop(self):
-        self.process.terminate()
-        return self.exit_code()
+        return code
 
 
 def collect(stream, lines):

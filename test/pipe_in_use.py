@@ -1,33 +1,30 @@
 #!/usr/bin/env python3
 """Checks that two runs never read the same named pipe."""
+import contextlib
 import itertools
 import os
 
-from live_day import OTHER_NAMES, Day, courthouse, refusal, say, start_saying, wait_until
+from live_day import (
+    OTHER_NAMES, Day, courthouse, refusal, remake, say, start_saying, wait_until, write,
+)
 
 FEEDS = ["d1", "--badges", "badges"]
 
 
+def begin(day):
+    say("badges", "100")
+    day.expect("100 Juror checks in")
+
+
 def a_second_run_takes_no_swipes():
     with courthouse("badges", "d1"), Day(*FEEDS) as day:
-        say("badges", "100")
-        day.expect("100 Juror checks in")
+        begin(day)
         assert refusal(*FEEDS) == 'panels: badge reader ("badges") is in use by another run'
         for badge in range(101, 109):
             say("badges", str(badge))
         say("badges", "done")
         say("d1", "done")
         assert day.exit_code() == 0 and day.errors == [] and day.count("checks in") == 9
-
-
-def begin(day, badges="badges"):
-    say(badges, "100")
-    day.expect("100 Juror checks in")
-
-
-def replace(name):
-    os.remove(name)
-    os.mkfifo(name)
 
 
 def expect_in_use(feed, *arguments):
@@ -67,15 +64,14 @@ def a_pipe_is_refused_after_any_name_on_the_way_is_replaced():
             os.symlink(replaced, "alias")
             with Day(*FEEDS) as day:
                 begin(day)
-                replace(replaced)
+                remake(replaced)
                 for name in ["d1", replaced, "alias"]:
                     expect_in_use(name, name)
 
 
 def a_replay_is_refused_a_pipe_but_not_a_file():
     with courthouse("badges", "d1"):
-        with open("file", "w") as file:
-            file.write("# Nothing today.\n")
+        write("file", "# Nothing today.\n")
         with Day("file", *FEEDS) as day:
             begin(day)
             expect_in_use("d1", "--replay", "d1")
@@ -94,21 +90,18 @@ def a_killed_run_does_not_block_the_next():
 def just_one_of_several_runs_that_start_together_goes_on():
     orders = list(itertools.permutations(["d1", "d2", "d3"]))
     for _ in range(5):
-        with courthouse("d1", "d2", "d3"):
-            days = [Day("--badges", *order) for order in orders]
-            try:
-                def running():
-                    return [day for day in days if day.process.poll() is None]
+        with courthouse("d1", "d2", "d3"), contextlib.ExitStack() as runs:
+            days = [runs.enter_context(Day("--badges", *order)) for order in orders]
 
-                assert wait_until(lambda: len(running()) <= 1)
-                [winner] = running()
-                for pipe in ["d1", "d2", "d3"]:
-                    say(pipe, "done")
-                assert winner.exit_code() == 0
-                assert sorted(day.exit_code() for day in days) == [0, 2, 2, 2, 2, 2]
-            finally:
-                for day in days:
-                    day.process.kill()
+            def running():
+                return [day for day in days if day.process.poll() is None]
+
+            assert wait_until(lambda: len(running()) <= 1)
+            [winner] = running()
+            for pipe in ["d1", "d2", "d3"]:
+                say(pipe, "done")
+            assert winner.exit_code() == 0
+            assert sorted(day.exit_code() for day in days) == [0, 2, 2, 2, 2, 2]
 
 
 def a_day_runs_where_it_can_leave_no_file():

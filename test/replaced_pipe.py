@@ -8,7 +8,7 @@ import subprocess
 import threading
 import time
 
-from live_day import Day, courthouse, refusal, say, wait_until
+from live_day import Day, courthouse, refusal, remake, say, wait_until, write
 
 FEEDS = ["d1", "d2", "--badges", "badges"]
 LIMIT = 2  # seconds, to read a new pipe or to warn that there's none
@@ -34,11 +34,6 @@ def a_new_pipe_is_the_same_courtroom():
 
 
 fresh_names = (f"spare-{number}" for number in itertools.count())
-
-
-def remake(name):
-    os.remove(name)
-    os.mkfifo(name)
 
 
 def remake_target(name):
@@ -165,15 +160,10 @@ def every_line_counts_once_for_its_own_feed_whatever_is_replaced(seed):
             assert day.stop() == 1 and heard() == sorted(expected)
 
 
-def make_file(name):
-    with open(name, "w") as file:
-        file.write("request 9\n")
-
-
 def a_name_with_no_pipe_to_read_gets_one_warning_and_the_day_waits():
     stand_ins = {
         "missing": lambda name: None,
-        "file": make_file,
+        "file": lambda name: write(name, "request 9\n"),
         "folder": os.mkdir,
         "dangling": lambda name: os.symlink("nowhere", name),
         "loop": lambda name: os.symlink(name, name),

@@ -3,7 +3,7 @@
 import itertools
 import os
 
-from live_day import OTHER_NAMES, Day, courthouse, refusal, start_saying
+from live_day import OTHER_NAMES, Day, courthouse, refusal, start_saying, write
 
 
 def a_link_to_another_courtrooms_pipe_is_refused():
@@ -24,8 +24,7 @@ def any_two_feeds_are_refused_just_when_they_are_one():
                 if kind == "pipe":
                     os.mkfifo(feed)
                 else:
-                    with open(feed, "w") as file:
-                        file.write("09:00 done\n" if options else "done\n")
+                    write(feed, "09:00 done\n" if options else "done\n")
 
             shared = list(feeds)
             shared[second] = OTHER_NAMES[way](feeds[first])
