@@ -4,7 +4,9 @@ import contextlib
 import random
 import time
 
-from live_day import Day, check_times, courthouse, in_background, say, swipe, wait_until
+from live_day import (
+    Day, check_times, courthouse, in_background, request, say, swipe, wait_until,
+)
 
 CROWD = [f"busy-{number}" for number in range(10)]
 FEEDS = ["d1", *CROWD, "--badges", "badges"]
@@ -25,9 +27,9 @@ def only_those_who_flood_wait(line, flooders):
             floods.enter_context(in_background(f"yes '{line}' > {name}"))
         time.sleep(1)
         swipes = swipe(SWIPES, seconds_apart=0.2)
-        requests = swipe(["request 1"], seconds_apart=0, pipe="d1")
+        requests = request("d1", 1)
         check_swipes_and_stop(day, swipes)
-        check_times({1: requests["request 1"]}, [one for one in day.log if "d1 asks" in one], "juror")
+        check_times(requests, day.log)
 
 
 def one_line_that_takes_seconds_delays_no_swipe():

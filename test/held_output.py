@@ -8,7 +8,7 @@ import threading
 import time
 
 from live_day import (
-    PATIENCE, Run, check_times, courthouse, say, start_saying, swipe, wait_until, write,
+    PATIENCE, Run, check_times, courthouse, request, say, start_saying, swipe, wait_until, write,
 )
 
 FEEDS = ["d1", "d2", "--badges", "badges"]
@@ -111,7 +111,8 @@ def no_message_delays_a_feed(make_output, is_stopped):
             say("d1", "reqest 2")
             write("d2", "request 1")
             swipes = swipe([108, 105, 101], seconds_apart=1)
-            requests = swipe(["request 5"], seconds_apart=1.5, pipe="d1")
+            requests = request("d1", 5)
+            time.sleep(1.5)
             if is_stopped:
                 day.process.terminate()
             else:
@@ -127,7 +128,7 @@ def no_message_delays_a_feed(make_output, is_stopped):
 
         lines = log.all_lines()
         check_times(swipes, lines)
-        check_times({5: requests["request 5"]}, [line for line in lines if "asks" in line], "jurors")
+        check_times(requests, lines)
         expected = [
             'panels: "folder": it\'s a folder',
             "panels: ended has ended without `done`, so nothing more is read from it",
@@ -174,7 +175,7 @@ def only_a_courtroom_with_a_million_unread_messages_waits():
             flood = start_saying("d2", "\n".join(["return 1"] * (count - 1_000_000)))
             flood.join(2)
             say("d1", "reqest 1\nrequest 1")
-            swipes = swipe([101], seconds_apart=0)
+            swipes = swipe([101])
             assert wait_until(lambda: any("goes to d1" in line for line in log.lines))
             assert flood.is_alive()
             errors.resume()
@@ -193,12 +194,16 @@ def the_day_goes_on_if_standard_error_is_closed():
         log, errors = Terminal(), pipe()
         os.close(errors.ours)
         with start(FEEDS, log, errors) as day:
-            swipes = swipe(["oops", 101, "again", 102], seconds_apart=0.1)
+            swipes = {}
+            for badge in [101, 102]:
+                say("badges", "oops")
+                time.sleep(0.1)
+                swipes.update(swipe([badge], seconds_apart=0.1))
             for feed in ["badges", "d1", "d2"]:
                 say(feed, "done")
             assert day.exit_code() == 1
 
-        check_times({badge: swipes[badge] for badge in [101, 102]}, log.all_lines())
+        check_times(swipes, log.all_lines())
 
 
 a_paused_terminal_lets_no_later_juror_go_first()

@@ -91,28 +91,39 @@ def in_background(command):
         shell.wait()
 
 
-def swipe(badges, seconds_apart, pipe="badges"):
-    """Swipes these badges, with a pause after each. Returns when each was swiped."""
-    swipes = {}
+def say_timed(pipe, line):
+    """Returns the times just before and after the line was written."""
+    before = time.time()
+    say(pipe, line)
+    return before, time.time()
+
+
+def swipe(badges, seconds_apart=0):
+    """Swipes these badges, with a pause after each. Returns what `check_times` takes."""
+    entries = {}
     for badge in badges:
-        before = time.time()
-        say(pipe, str(badge))
-        swipes[badge] = (before, time.time())
+        entries[f"{badge} Juror checks in"] = say_timed("badges", str(badge))
         time.sleep(seconds_apart)
-    return swipes
+    return entries
 
 
-def check_times(swipes, log, ending="Juror checks in"):
-    """Checks that the log has each swipe once, timed within a second."""
-    for badge, (before, after) in swipes.items():
-        [line] = [line for line in log if line.endswith(f" {badge} {ending}")]
+def request(courtroom, size):
+    """Asks for a panel. Returns what `check_times` takes."""
+    entry = f"{courtroom} asks for {size} {'juror' if size == 1 else 'jurors'}"
+    return {entry: say_timed(courtroom, f"request {size}")}
+
+
+def check_times(entries, log):
+    """Checks that the log has each entry once, timed within a second of when its line was said."""
+    for entry, (before, after) in entries.items():
+        [line] = [line for line in log if line.endswith(f" {entry}")]
         hours, minutes, seconds = line.split()[0].split(":")
         logged = f"{int(hours) % 24:02}:{minutes}:{seconds}"
         allowed = [
             time.strftime("%H:%M:%S", time.localtime(second))
             for second in range(int(before - 0.01), int(after + 1) + 1)
         ]
-        assert logged in allowed, f"{badge} was timed at {logged}, and not in {allowed}"
+        assert logged in allowed, f"`{entry}` was timed at {logged}, and not in {allowed}"
 
 
 def refusal(*arguments, stdin=subprocess.DEVNULL):
