@@ -1,6 +1,7 @@
 #!/usr/bin/env python3
 """Checks that swipes are timed and counted, however the courtrooms keep the program busy."""
 import contextlib
+import multiprocessing
 import random
 import time
 
@@ -14,11 +15,40 @@ JURORS = 14_000
 SWIPES = [8, 5, 1, 7, 3]
 
 
-def check_swipes_and_stop(day, swipes):
-    time.sleep(1)
+def stop_and_check(day, swipes, flooders):
+    """Only the flooders' lines may be left out."""
     assert day.stop() == min(len(day.errors), 1) and "Summary" in day.log
-    assert all(error.startswith("panels: busy-") for error in day.errors), day.errors[:5]
+    about_flooders = tuple(f"panels: {name}, line " for name in flooders)
+    assert all(error.startswith(about_flooders) for error in day.errors), day.errors[:5]
     check_times(swipes, day.log)
+
+
+@contextlib.contextmanager
+def swipes_during_a_stuck_script():
+    """d2's script has been repeating its request for ten seconds, when three jurors swipe."""
+    with in_background("while :; do echo request 8 > d2; done"):
+        time.sleep(10)
+        yield swipe([108, 105, 101], seconds_apart=2)
+
+
+def a_stuck_script_lets_no_later_juror_go_first():
+    with courthouse("badges", "d1", "d2"), Day("d1", "d2", "--badges", "badges") as day:
+        with swipes_during_a_stuck_script() as swipes:
+            time.sleep(4)
+        say("d2", "done")
+        day.expect("d2 is done")
+        say("d1", "request 1\ndone")
+        say("badges", "done")
+        assert day.exit_code() == 0 and day.errors == []
+        [panel] = [at for at, line in enumerate(day.log) if "goes to" in line]
+        assert day.log[panel + 1].split() == ["108", "Juror"], day.log[panel : panel + 2]
+        check_times(swipes, day.log)
+
+
+def a_signal_during_a_stuck_script_loses_no_swipe_and_prints_the_summary():
+    with courthouse("badges", "d1", "d2"), Day("d1", "d2", "--badges", "badges") as day:
+        with swipes_during_a_stuck_script() as swipes:
+            stop_and_check(day, swipes, ["d2"])
 
 
 def only_those_who_flood_wait(line, flooders):
@@ -28,7 +58,8 @@ def only_those_who_flood_wait(line, flooders):
         time.sleep(1)
         swipes = swipe(SWIPES, seconds_apart=0.2)
         requests = request("d1", 1)
-        check_swipes_and_stop(day, swipes)
+        time.sleep(1)
+        stop_and_check(day, swipes, flooders)
         check_times(requests, day.log)
 
 
@@ -41,7 +72,9 @@ def one_line_that_takes_seconds_delays_no_swipe():
         say("busy-0", f"request {len(held)}" + "\nrequest 1" * len(held))
         assert wait_until(lambda: day.count("asks for") == 1 + len(held))
         say("busy-0", "return " + " ".join(held))
-        check_swipes_and_stop(day, swipe(SWIPES, seconds_apart=0.3))
+        swipes = swipe(SWIPES, seconds_apart=0.3)
+        time.sleep(1)
+        stop_and_check(day, swipes, ["busy-0"])
 
 
 def every_line_in_hand_at_a_signal_is_carried_out_or_reported(flooders):
@@ -63,9 +96,19 @@ def every_line_in_hand_at_a_signal_is_carried_out_or_reported(flooders):
                     assert error.startswith(f"panels: {name}, line {number}: "), error
 
 
+def stuck_scripts():
+    a_stuck_script_lets_no_later_juror_go_first()
+    a_signal_during_a_stuck_script_loses_no_swipe_and_prints_the_summary()
+
+
+# Those two mostly wait, so they run beside the rest, which keeps this script under a minute.
+beside = multiprocessing.get_context("fork").Process(target=stuck_scripts)
+beside.start()
 for line in ["request 8", "more 8", "cancel", "# busy"]:
     only_those_who_flood_wait(line, CROWD[:1])
 only_those_who_flood_wait("request 8", CROWD)
 one_line_that_takes_seconds_delays_no_swipe()
 every_line_in_hand_at_a_signal_is_carried_out_or_reported(CROWD[:1])
 every_line_in_hand_at_a_signal_is_carried_out_or_reported(CROWD)
+beside.join()
+assert beside.exitcode == 0
