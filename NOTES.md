@@ -15,8 +15,9 @@ They hold within the limits that README.md lists.
 8. My courtroom's request isn't turned down while it could still be filled.
 9. `more` never brings me a juror whom my trial has seen.
 10. A recall takes back every juror that it names, or nobody.
-11. A line that I write to my feed counts as mine, and only once. Every line that's read, unless
-    blank or a comment, is either carried out or reported, however it ends.
+11. A line that I write to my pipe, with its ending, counts once, and as mine. Whatever the feed and
+    the ending, every line that's read is either carried out or reported, unless it's blank or a
+    comment.
 12. While the command runs and isn't suspended, my swipe is timed within a second, whatever the
     courtrooms send and whether or not anybody reads the output.
 13. A run that's refused doesn't disturb the day that's running.
@@ -67,8 +68,8 @@ Feeds:
   given as standard input, or under /dev/fd or /proc, ends with its first writer and isn't followed.
 - A feed is followed by its name after its `done` too. It gets one warning each time that the name
   has gone a second without a pipe that can be read, whatever is there instead.
-- A new pipe that another feed or run is using isn't read until that one lets go of it. A pipe that's
-  moved to another feed's name changes feeds once the writers who have used it have left.
+- A new pipe that another feed or run is using isn't read until that one lets go of it. A pipe
+  that's moved to another feed's name changes feeds once the writers who have used it have left.
 - A replay keeps other runs off its named pipes as a live day does, and is refused one that's in
   use, since it would take that day's lines. Only the first feed that's found in use is named.
 
