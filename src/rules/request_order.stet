@@ -69,12 +69,6 @@ pub proof fn same_order(
     same_order(earlier, requests, jurors, first, second)
     prove every request in requests {
       fits(request, jurors, earlier, first) == fits(request, jurors, earlier, second)
-    } by {
-      count_same(
-        jurors,
-        badge => not is_on_any(earlier, badge) and first.suits(request, badge),
-        badge => not is_on_any(earlier, badge) and second.suits(request, badge),
-      )
     }
   }
 }
