@@ -84,7 +84,7 @@ pub fn Room.send_next_panel(edit self) -> Panel? {
   prove every badge: Badge { @ticket(badge) == (old self).ticket(badge) }
   prove every left: Badge {
     if @is_waiting(left) and (old self).suits(request, left) {
-      pool.has(@ticket(left)) and not picked.has(left)
+      pool.has((old self).ticket(left)) and not picked.has(left)
     }
   }
 
